@@ -1,0 +1,91 @@
+// Points and views on the canvas, and how a window shows them.
+
+import json { Json }
+
+// An F64 stops telling whole numbers apart soon after this, so the canvas ends here.
+const canvas_edge = 1e15
+const shortest_span = 1e-15
+
+// A view this long reaches both edges of the canvas from anywhere, so none needs to be longer.
+const longest_span = 4e15
+
+pub type Coordinate = F64 where -canvas_edge <= it <= canvas_edge
+pub type Span = F64 where shortest_span <= it <= longest_span
+pub type WindowSide = u32 where it >= 1
+
+// A place on the canvas, in the canvas's own units. As in a window, y grows downward.
+pub data Point is Json { x: Coordinate, y: Coordinate }
+
+// A place in a window, in pixels from its top left corner. It may be outside the window.
+pub data Pixel { x: F64, y: F64 }
+
+// A window's size in pixels.
+pub data Window is Json { width: WindowSide, height: WindowSide }
+
+// A rectangle of the canvas.
+pub data View is Json { center: Point, width: Span, height: Span }
+
+// Returns none for a window with no area, such as one that's minimized.
+pub fn Window.of(width: Int, height: Int) -> Window? {
+  Window { width: try WindowSide.of(width), height: try WindowSide.of(height) }
+}
+
+pub fn Window.has(self, pixel: Pixel) -> Bool {
+  0.0 <= pixel.x <= F64(@width) and 0.0 <= pixel.y <= F64(@height)
+}
+
+pub fn View.left(self) -> F64 { @center.x - @width / 2.0 }
+pub fn View.right(self) -> F64 { @center.x + @width / 2.0 }
+pub fn View.top(self) -> F64 { @center.y - @height / 2.0 }
+pub fn View.bottom(self) -> F64 { @center.y + @height / 2.0 }
+
+// Says whether this view is the other one, with or without margins around it.
+pub spec fn View.surrounds(self, other: View) -> Bool {
+  @center == other.center and @width >= other.width and @height >= other.height
+}
+
+// Widens or heightens the view, about its center, until it has the window's shape.
+pub fn View.fitted_to(self, window: Window) -> View {
+  claim result.surrounds(self)
+
+  across = F64(window.width)
+  down = F64(window.height)
+  View {
+    center: @center,
+    width: max(@width, nearest_span(@height * across / down)),
+    height: max(@height, nearest_span(@width * down / across)),
+  }
+}
+
+// A view as one window shows it.
+pub data Camera { view: View, window: Window }
+
+pub fn Camera.showing(view: View, window: Window) -> Camera {
+  Camera { view: view.fitted_to(window), window }
+}
+
+// The number of pixels for each unit of the canvas.
+pub fn Camera.zoom(self) -> F64 {
+  min(F64(@window.width) / @view.width, F64(@window.height) / @view.height)
+}
+
+pub fn Camera.to_window(self, point: Point) -> Pixel {
+  Pixel {
+    x: (point.x - @view.center.x) * @zoom() + F64(@window.width) / 2.0,
+    y: (point.y - @view.center.y) * @zoom() + F64(@window.height) / 2.0,
+  }
+}
+
+// A pixel that's past the canvas's edge gives the nearest point on that edge.
+pub fn Camera.to_canvas(self, x: Coordinate, y: Coordinate) -> Point {
+  nearest_point(
+    @view.center.x + (x - F64(@window.width) / 2.0) / @zoom(),
+    @view.center.y + (y - F64(@window.height) / 2.0) / @zoom(),
+  )
+}
+
+fn nearest_point(x: F64, y: F64) -> Point {
+  Point { x: x.clamp(-canvas_edge, canvas_edge), y: y.clamp(-canvas_edge, canvas_edge) }
+}
+
+fn nearest_span(length: F64) -> Span { length.clamp(shortest_span, longest_span) }

@@ -1,0 +1,42 @@
+const laptop = Window { width: 1600, height: 900 }
+const phone = Window { width: 400, height: 800 }
+const slide = View { center: Point { x: 100.0, y: 50.0 }, width: 1600.0, height: 900.0 }
+
+fn is_near(a: F64, b: F64) -> Bool { (a - b).abs() <= 1e-9 * max(1.0, b.abs()) }
+
+expect Window.of(1600, 900) == laptop
+expect Window.of(0, 900) is none and Window.of(1600, -1) is none
+
+test "a view that has the window's shape is shown as it is" {
+  camera = Camera.showing(slide, laptop)
+  expect camera.view == slide and camera.zoom() == 1.0
+}
+
+test "a tall window gets margins above and below a wide view" {
+  camera = Camera.showing(slide, phone)
+  expect camera.view == View { ..slide, height: 3200.0 }
+  expect camera.zoom() == 0.25
+  expect camera.to_window(Point { x: -700.0, y: -400.0 }) == Pixel { x: 0.0, y: 287.5 }
+  expect camera.to_canvas(400.0, 512.5) == Point { x: 900.0, y: 500.0 }
+}
+
+test "a fitted view has all of the original, and is no larger than it has to be" (
+  view: View,
+  window: Window,
+) {
+  fitted = view.fitted_to(window)
+  expect fitted.left() <= view.left() and fitted.right() >= view.right()
+  expect fitted.top() <= view.top() and fitted.bottom() >= view.bottom()
+  expect is_near(fitted.width / view.width, 1.0) or is_near(fitted.height / view.height, 1.0)
+}
+
+test "a fitted view has the window's shape" (width: WindowSide, height: WindowSide) {
+  fitted = slide.fitted_to(Window { width, height })
+  expect is_near(fitted.width / F64(width) * F64(height) / fitted.height, 1.0)
+}
+
+test "the largest view is still shown whole in the thinnest window" {
+  everything = View { ..slide, width: longest_span, height: longest_span }
+  camera = Camera.showing(everything, Window { width: 1, height: 4_000_000_000 })
+  expect camera.window.has(camera.to_window(Point { x: canvas_edge, y: -canvas_edge }))
+}
