@@ -1,6 +1,7 @@
 // Points and views on the canvas, and how a window shows them.
 
 import json { Json }
+import ./glide { Blend }
 
 // An F64 stops telling whole numbers apart soon after this, so the canvas ends here.
 const canvas_edge = 1e15
@@ -56,6 +57,25 @@ pub fn View.fitted_to(self, window: Window) -> View {
     height: max(@height, nearest_span(@width * down / across)),
   }
 }
+
+pub Point is Blend {
+  fn toward(self, other: Point, share: F64) -> Point {
+    nearest_point(between(@x, other.x, share), between(@y, other.y, share))
+  }
+}
+
+// Sizes blend linearly, as centers do, so the point that a zoom is aimed at stays still on the way.
+pub View is Blend {
+  fn toward(self, other: View, share: F64) -> View {
+    View {
+      center: @center.toward(other.center, share),
+      width: nearest_span(between(@width, other.width, share)),
+      height: nearest_span(between(@height, other.height, share)),
+    }
+  }
+}
+
+fn between(from: F64, to: F64, share: F64) -> F64 { from + (to - from) * share }
 
 // A view as one window shows it.
 pub data Camera { view: View, window: Window }
