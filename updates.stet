@@ -1,0 +1,22 @@
+// What one machine tells the others.
+
+import json { Json }
+import ./geometry { Point, View, Window }
+
+// Names one window for as long as it's open. Sequence numbers start again with each room, so the
+// updates of a new room that reused an id would look late.
+pub type Id = Text
+
+// Each update holds all of its sender's state, so the newest is enough, whatever else was lost.
+pub data Update is Json {
+  from: Id,
+  sequence: Int,
+
+  // On the sender's own clock. It's only compared with the same sender's other updates.
+  sent_ms: Int,
+  presence: Presence,
+}
+
+pub type Presence = here(State) | left
+
+pub data State { name: Text, window: Window, view: View, pointer: Point? = none }
