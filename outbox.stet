@@ -1,0 +1,23 @@
+// Decides when to tell the others about our state, and numbers what's sent.
+
+import ./options { Options }
+import ./updates { Id, Presence, State, Update }
+
+type Sent { state: State, at: Duration }
+
+pub type Outbox { count: Int = 0, last: Sent? = none }
+
+pub fn Outbox.new() -> Outbox { Outbox {} }
+
+pub fn Outbox.is_due(self, state: State, now: Duration, options: Options) -> Bool {
+  last = @last else return true
+  now - last.at >= if state == last.state { options.heartbeat } else { options.send_interval }
+}
+
+pub fn Outbox.send(edit self, from: Id, presence: Presence, now: Duration) -> Update {
+  claim result.sequence == @count and @count > old @count
+
+  @count += 1
+  if presence is :here(state) { @last = Sent { state, at: now } }
+  Update { from, sequence: @count, sent_ms: now.ms(), presence }
+}
