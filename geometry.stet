@@ -12,6 +12,7 @@ const longest_span = 4e15
 
 pub type Coordinate = F64 where -canvas_edge <= it <= canvas_edge
 pub type Span = F64 where shortest_span <= it <= longest_span
+pub type Factor = F64 where it > 0.0
 pub type WindowSide = u32 where it >= 1
 
 // A place on the canvas, in the canvas's own units. As in a window, y grows downward.
@@ -102,6 +103,42 @@ pub fn Camera.to_canvas(self, x: Coordinate, y: Coordinate) -> Point {
     @view.center.x + (x - F64(@window.width) / 2.0) / @zoom(),
     @view.center.y + (y - F64(@window.height) / 2.0) / @zoom(),
   )
+}
+
+// Moves the view right and down by this many pixels. Its center stops at the canvas's edge.
+pub fn Camera.panned(self, right: Coordinate, down: Coordinate) -> Camera {
+  center = nearest_point(@view.center.x + right / @zoom(), @view.center.y + down / @zoom())
+  Camera { view: View { ..@view, center }, window: @window }
+}
+
+// Magnifies the view, keeping what's at this pixel in place. It stops at the limits of a Span.
+pub fn Camera.zoomed(self, factor: Factor, x: Coordinate, y: Coordinate) -> Camera {
+  aim = @to_canvas(x, y)
+  scale = (1.0 / factor).clamp(
+    shortest_span / min(@view.width, @view.height),
+    longest_span / max(@view.width, @view.height),
+  )
+  view = View {
+    center: nearest_point(
+      between(aim.x, @view.center.x, scale),
+      between(aim.y, @view.center.y, scale),
+    ),
+    width: nearest_span(@view.width * scale),
+    height: nearest_span(@view.height * scale),
+  }
+
+  Camera.showing(view, @window)
+}
+
+// Keeps the center and the zoom, so a larger window shows more.
+pub fn Camera.resized(self, window: Window) -> Camera {
+  view = View {
+    center: @view.center,
+    width: nearest_span(F64(window.width) / @zoom()),
+    height: nearest_span(F64(window.height) / @zoom()),
+  }
+
+  Camera.showing(view, window)
 }
 
 fn nearest_point(x: F64, y: F64) -> Point {

@@ -23,6 +23,7 @@ pub type Period = options.Period
 
 pub type Camera = geometry.Camera
 pub type Coordinate = geometry.Coordinate
+pub type Factor = geometry.Factor
 pub type Id = updates.Id
 pub type Options = options.Options
 pub type Pixel = geometry.Pixel
@@ -86,6 +87,22 @@ pub fn Room.next_update(edit self, now: Duration) -> Update? {
 
 // Returns the last update to send, which saves the others from waiting for the timeout.
 pub fn Room.leave(take self, now: Duration) -> Update { @outbox.send(@id, :left, max(@clock, now)) }
+
+// Moves the view right and down by this many pixels. For a drag, negate the pointer's movement.
+pub fn Room.pan(edit self, right: Coordinate, down: Coordinate) {
+  @camera = @camera.panned(right, down)
+}
+
+// Magnifies the view, keeping what's at this pixel in place.
+pub fn Room.zoom(edit self, factor: Factor, x: Coordinate, y: Coordinate) {
+  @camera = @camera.zoomed(factor, x, y)
+}
+
+// Jumps to a view that shows all of this one.
+pub fn Room.look_at(edit self, view: View) { @camera = Camera.showing(view, @camera.window) }
+
+// Keeps the center and the zoom, so a larger window shows more.
+pub fn Room.resize(edit self, window: Window) { @camera = @camera.resized(window) }
 
 pub fn Room.frame(edit self, now: Duration) -> Frame {
   @advance(now)
