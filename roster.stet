@@ -1,16 +1,11 @@
 // Who is here, and the newest that has been heard from each of them.
 
+import ./options { Options }
+import ./timing { Timing }
+import ./trail { Trail }
 import ./updates { Id, State, Update }
 
-pub data Peer {
-  state: State,
-  sequence: Int,
-  sent: Duration,  // On the sender's clock. The other times are on ours.
-  heard: Duration,
-
-  // When to start showing this state. It's a little after `heard` if the update came early.
-  plays: Duration,
-}
+pub data Peer { state: State, sequence: Int, timing: Timing, trail: Trail? }
 
 pub type Roster {
   pub readonly present: Map<Id, Peer> = Map(),
@@ -28,8 +23,8 @@ pub fn Roster.is_late(self, update: Update) -> Bool {
   update.sequence <= (@newest.get(update.from) else return false)
 }
 
-// Keeps the update and returns true, unless it's late. It's held back for at most `longest_hold`.
-pub fn Roster.accept(edit self, update: Update, now: Duration, longest_hold: Duration) -> Bool {
+// Keeps the update and returns true, unless it's late.
+pub fn Roster.accept(edit self, update: Update, now: Duration, options: Options) -> Bool {
   claim result == not (old self).is_late(update)
   claim if not result { identical(self, old self) }
   claim if result {
@@ -51,26 +46,19 @@ pub fn Roster.accept(edit self, update: Update, now: Duration, longest_hold: Dur
   match update.presence {
     :left => @present.swap_remove(update.from)
     :here(state) => {
-      sent = Duration.from_ms(update.sent_ms)
-      on_pace = @present.get(update.from).map(peer => peer.next_play_time(sent)) else now
-      plays = max(now, min(on_pace, now + longest_hold))
-      @present[update.from] = Peer { state, sequence: update.sequence, sent, heard: now, plays }
+      previous = @present.get(update.from)
+      timing = Timing.after(previous?.timing, Duration.from_ms(update.sent_ms), now, options)
+      trail = state.pointer.map(pointing => Trail.after(previous?.trail, pointing, timing, options))
+      @present[update.from] = Peer { state, sequence: update.sequence, timing, trail }
     }
   }
 
   true
 }
 
-// Playing updates as far apart as they were sent hides the network's jitter. They're played a
-// twentieth closer than that, so that the delay left by one slow update wears off.
-fn Peer.next_play_time(self, sent: Duration) -> Duration {
-  gap = sent - @sent
-  @plays + gap - gap / 20
-}
-
 // Drops those who haven't been heard from for `timeout`. A newer update brings them back.
 pub fn Roster.drop_silent(edit self, now: Duration, timeout: Duration) {
   claim identical(@newest, old @newest)
 
-  @present.retain((_, peer) => now - peer.heard < timeout)
+  @present.retain((_, peer) => now - peer.timing.heard < timeout)
 }

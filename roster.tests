@@ -17,7 +17,10 @@ fn update(from: Str, sequence: Int, sent_ms: Int = 0) -> Update {
 
 test "in any order, with repeats, each sender's newest update wins" (mail: [(Sender, Sequence)]) {
   var roster = Roster.new()
-  for (sender, sequence) in mail { _ = roster.accept(update(sender.name, sequence), 0s, 0s) }
+  for (sender, sequence) in mail {
+    _ = roster.accept(update(sender.name, sequence), 0s, Options {})
+  }
+
   for sender in Sender.all {
     newest = mail.filter(sent => sent.0 == sender).map(sent => sent.1).max()
     shown = roster.present.get(sender.name).map(peer => peer.state.name.to_int() else -1)
@@ -27,20 +30,20 @@ test "in any order, with repeats, each sender's newest update wins" (mail: [(Sen
 
 test "only a newer update brings back someone who fell silent" {
   var roster = Roster.new()
-  expect roster.accept(update("ann", 2), 0s, 0s)
+  expect roster.accept(update("ann", 2), 0s, Options {})
   roster.drop_silent(29s, 30s)
   expect roster.present.has("ann")
 
   roster.drop_silent(30s, 30s)
-  expect not roster.accept(update("ann", each(1, 2)), 31s, 0s) and roster.present.is_empty()
-  expect roster.accept(update("ann", 3), 32s, 0s) and roster.present.has("ann")
+  expect not roster.accept(update("ann", each(1, 2)), 31s, Options {}) and roster.present.is_empty()
+  expect roster.accept(update("ann", 3), 32s, Options {}) and roster.present.has("ann")
 }
 
 test "updates that arrive in a bunch are spread out, but only so far" {
   var roster = Roster.new(), plays = List<Duration>()
   for n, heard in [1000ms, 1010ms, 1020ms, 1400ms] {
-    expect roster.accept(update("ann", n, sent_ms: n * 100), heard, 100ms)
-    plays.push(roster.present["ann"].plays)
+    expect roster.accept(update("ann", n, sent_ms: n * 100), heard, Options {})
+    plays.push(roster.present["ann"].timing.plays)
   }
 
   expect plays == [1000ms, 1095ms, 1120ms, 1400ms]
@@ -48,9 +51,9 @@ test "updates that arrive in a bunch are spread out, but only so far" {
 
 test "a sender's wild clock can't hold an update for long" (first: Int, second: Int) {
   var roster = Roster.new()
-  expect roster.accept(update("ann", 1, first), 1s, 100ms)
-  expect roster.accept(update("ann", 2, second), 2s, 100ms)
-  expect 2s <= roster.present["ann"].plays <= 2100ms
+  expect roster.accept(update("ann", 1, first), 1s, Options {})
+  expect roster.accept(update("ann", 2, second), 2s, Options {})
+  expect 2s <= roster.present["ann"].timing.plays <= 2100ms
 }
 
 test "an update reads back from JSON" (sent: Update) {

@@ -27,6 +27,7 @@ pub type Factor = geometry.Factor
 pub type Id = updates.Id
 pub type Options = options.Options
 pub type Pixel = geometry.Pixel
+pub type Pointing = updates.Pointing
 pub type Point = geometry.Point
 pub type Update = updates.Update
 pub type View = geometry.View
@@ -34,10 +35,14 @@ pub type Window = geometry.Window
 
 pub data Person { id: Id, name: Text }
 
+// Someone else's pointer. Its opacity is above 0 and at most 1.
+pub data Pointer { id: Id, name: Text, at: Pixel, opacity: F64 }
+
 // What to draw.
 pub data Frame {
   camera: Camera,
-  people: List<Person>,  // Everyone who's here, including us, in order of id.
+  pointers: List<Pointer>,  // Those in the window that haven't faded, in order of id.
+  people: List<Person>,     // Everyone who's here, including us, in order of id.
 }
 
 // One person's side of a shared canvas.
@@ -46,6 +51,7 @@ pub type Room {
   pub readonly camera: Camera,  // As of the last frame, and any input since.
   name: Text,
   options: Options,
+  pointer: Pointing? = none,
   roster: Roster = Roster.new(),
   outbox: Outbox = Outbox.new(),
 
@@ -71,7 +77,7 @@ pub fn Room.receive(edit self, update: Update, now: Duration) -> ignorable Bool 
 
   if update.from == @id { return false }
   heard = max(@clock, now)
-  if not @roster.accept(update, heard, @options.send_interval) { return false }
+  if not @roster.accept(update, heard, @options) { return false }
   @clock = heard
   true
 }
@@ -80,13 +86,22 @@ pub fn Room.receive(edit self, update: Update, now: Duration) -> ignorable Bool 
 // timer while no frames are drawn.
 pub fn Room.next_update(edit self, now: Duration) -> Update? {
   @advance(now)
-  state = State { name: @name, window: @camera.window, view: @camera.view }
+  state = State { name: @name, window: @camera.window, view: @camera.view, pointer: @pointer }
   if not @outbox.is_due(state, @clock, @options) { return none }
   @outbox.send(@id, :here(state), @clock)
 }
 
 // Returns the last update to send, which saves the others from waiting for the timeout.
 pub fn Room.leave(take self, now: Duration) -> Update { @outbox.send(@id, :left, max(@clock, now)) }
+
+// Puts our pointer on the canvas at this pixel. It stays at that point if the view then moves.
+pub fn Room.point_at(edit self, x: Coordinate, y: Coordinate, now: Duration) {
+  at = @camera.to_canvas(x, y)
+  if @pointer?.at != at { @pointer = Pointing { at, moved_ms: now.ms() } }
+}
+
+// Call this when the pointer leaves the window, or a finger lifts.
+pub fn Room.hide_pointer(edit self) { @pointer = none }
 
 // Moves the view right and down by this many pixels. For a drag, negate the pointer's movement.
 pub fn Room.pan(edit self, right: Coordinate, down: Coordinate) {
@@ -106,12 +121,27 @@ pub fn Room.resize(edit self, window: Window) { @camera = @camera.resized(window
 
 pub fn Room.frame(edit self, now: Duration) -> Frame {
   @advance(now)
-  Frame { camera: @camera, people: @people() }
+  Frame { camera: @camera, pointers: @pointers(), people: @people() }
 }
 
 fn Room.advance(edit self, now: Duration) {
   @clock = max(@clock, now)
   @roster.drop_silent(@clock, @options.timeout)
+}
+
+fn Room.pointers(self) -> List<Pointer> {
+  var pointers = List<Pointer>()
+  for id, peer in @roster.present {
+    trail = peer.trail else continue
+    at = @camera.to_window(trail.at(@clock))
+    opacity = trail.opacity(@clock, @options)
+    if opacity > 0.0 and @camera.window.has(at) {
+      pointers.push(Pointer { id, name: peer.state.name, at, opacity })
+    }
+  }
+
+  pointers.sort_with((a, b) => a.id < b.id)
+  pointers
 }
 
 fn Room.people(self) -> List<Person> {

@@ -1,0 +1,95 @@
+import random
+import tagalong { Pixel, Pointer, Room, Update }
+import ./helpers { due, join, phone, tell }
+
+fn pointers(edit room: Room, now: Duration) -> List<Pointer> { room.frame(now).pointers }
+fn opacity(edit room: Room, now: Duration) -> F64? { pointers(edit room, now).first()?.opacity }
+
+test "a pointer is over the same part of the canvas in another window" {
+  var ann = join("ann"), bo = join("bo", phone)
+  ann.point_at(400.0, 50.0, 0s)
+  tell(edit ann, edit bo, 0s)
+  [pointer] = pointers(edit bo, 0s) else panic("there's one pointer")
+  expect pointer.id == "ann"
+    and pointer.name == "ANN"
+    and pointer.at == Pixel { x: 100.0, y: 300.0 }
+  expect pointers(edit ann, 0s).is_empty()
+}
+
+test "a pointer glides to its new place, and a late update doesn't take it back" {
+  var ann = join("ann"), bo = join("bo")
+  ann.point_at(0.0, 0.0, 0s)
+  tell(edit ann, edit bo, 0s)
+  ann.point_at(500.0, 500.0, 1s)
+  late = due(edit ann, 1s)
+  ann.point_at(80.0, 0.0, 2s)
+  tell(edit ann, edit bo, 2s)
+  expect not bo.receive(late, 2s)
+  xs = [0, 50, 100, 150, 200, 900].map(ms => pointers(edit bo, 2s + ms * 1ms)[0].at.x)
+  expect xs == [0.0, 10.0, 40.0, 70.0, 80.0, 80.0]
+}
+
+test "a pointer that's hidden or outside the window isn't drawn" {
+  var ann = join("ann"), bo = join("bo")
+  ann.point_at(100.0, 100.0, 0s)
+  tell(edit ann, edit bo, 0s)
+  bo.pan(101.0, 0.0)
+  expect pointers(edit bo, 0s).is_empty()
+  bo.pan(-1.0, 0.0)
+  expect pointers(edit bo, 0s).size == 1
+  ann.hide_pointer()
+  tell(edit ann, edit bo, 1s)
+  expect pointers(edit bo, 1s).is_empty()
+}
+
+test "an idle pointer fades in spite of heartbeats, and comes back when it moves" {
+  var ann = join("ann"), bo = join("bo")
+  for second in 0..=5 {
+    ann.point_at(100.0, 100.0, second * 1s)
+    tell(edit ann, edit bo, second * 1s)
+  }
+
+  expect opacity(edit bo, 5s) == 1.0
+  expect opacity(edit bo, 5250ms) == 0.75
+  expect opacity(edit bo, 6s) is none
+  ann.point_at(101.0, 100.0, 7s)
+  tell(edit ann, edit bo, 7s)
+  expect opacity(edit bo, 7s) == 1.0
+}
+
+test "a newcomer with another clock sees how long a pointer has been idle" {
+  var ann = join("ann"), bo = join("bo")
+  ann.point_at(100.0, 100.0, 1h)
+  expect bo.receive(due(edit ann, 1h + 5500ms), 2s)
+  expect opacity(edit bo, 2s) == 0.5
+}
+
+test "a frame with an earlier time doesn't move a pointer back" {
+  var ann = join("ann"), bo = join("bo")
+  ann.point_at(0.0, 0.0, 0s)
+  tell(edit ann, edit bo, 0s)
+  ann.point_at(80.0, 0.0, 1s)
+  tell(edit ann, edit bo, 1s)
+  shown = pointers(edit bo, 1100ms)
+  expect pointers(edit bo, 1050ms) == shown
+}
+
+// Ann's pointer moves 1 pixel in each frame. Her updates take 40 to 120 ms to arrive, and smoothing
+// adds 150 ms, so it's shown at most 27 pixels behind.
+test "steady movement looks steady over a jittery network" (seed: u32) {
+  var ann = join("ann"), bo = join("bo"), rng = random.new(seed)
+  var mail = List<(Duration, Update)>(), last_x = 0.0
+  for tick in 0..400 {
+    now = tick * 10ms
+    ann.point_at(F64(tick), 100.0, now)
+    if ann.next_update(now) is some(update) {
+      mail.push((now + 40ms + rng.below(81) * 1ms, update))
+    }
+
+    if mail.first() is some(first) and first.0 <= now { bo.receive(mail.remove(0).1, now) }
+
+    x = pointers(edit bo, now).first()?.at.x else continue
+    if tick >= 50 { expect 0.15 < x - last_x < 1.15 and F64(tick) - x < 27.01 }
+    last_x = x
+  }
+}

@@ -1,0 +1,37 @@
+// Where to draw someone's pointer, and how faded it is.
+
+import ./geometry { Point }
+import ./glide { Glide }
+import ./options { Options }
+import ./timing { Timing }
+import ./updates { Pointing }
+
+pub type Trail { path: Glide<Point>, pointing: Pointing, moved: Duration }
+
+// Continues a trail with the pointer in a new update. With no trail, the pointer appears in place.
+pub fn Trail.after(
+  previous: Trail?,
+  pointing: Pointing,
+  timing: Timing,
+  options: Options,
+) -> Trail {
+  moved = timing.plays - max(timing.sent - Duration.from_ms(pointing.moved_ms), 0s)
+  trail = previous else return Trail { path: Glide.resting_at(pointing.at), pointing, moved }
+
+  // A heartbeat isn't movement, and mustn't disturb the fade.
+  if pointing == trail.pointing { return trail }
+
+  var path = trail.path
+  path.forget_before(timing.heard)
+  path.head_for(pointing.at, timing.plays, options.step_time())
+  Trail { path, pointing, moved }
+}
+
+pub fn Trail.at(self, now: Duration) -> Point { @path.at(now) }
+
+pub fn Trail.opacity(self, now: Duration, options: Options) -> F64 {
+  fading_for = now - @moved - options.idle_after
+  if fading_for <= 0s { return 1.0 }
+  if fading_for >= options.fade_time { return 0.0 }
+  1.0 - fading_for.float_seconds() / options.fade_time.float_seconds()
+}
