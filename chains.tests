@@ -1,0 +1,45 @@
+// Reads "ab bc" as: a follows b, and b follows c.
+fn links(pairs: Str) -> Links {
+  Map.of_pairs(pairs.words().map(pair => (copy pair[..1], copy pair[1..])))
+}
+
+expect without_circles(links("ab bc dc")) == links("ab bc dc")
+expect without_circles(links("aa")) == links("")
+expect without_circles(links("ba ab")) == links("ba")
+expect without_circles(links("ac cd db bc")) == links("ac cd db")
+expect without_circles(links("ab ba dc cd")) == links("ba dc")
+
+expect leaders_of(links("cd ab bc"), "a") == ["b", "c", "d"]
+expect leaders_of(links("cd ab bc"), "d").is_empty()
+
+// The plain version finds all that each person reaches, by adding to a set until it can't grow.
+fn reached_from(requests: Links, id: Id) -> Set<Id> {
+  var reached = Set<Id>()
+  for _ in 0..=requests.size {
+    for follower, leader in requests {
+      if follower == id or reached.has(follower) { reached.add(leader) }
+    }
+  }
+
+  reached
+}
+
+test "among five people, only the lowest id in each circle is let go, in any order" {
+  ids: List<Id> = ["a", "b", "c", "d", "e"]
+  for choices in 0..6.pow(5) {
+    var requests = Links()
+    for index, id in ids {
+      if ids.get(choices / 6.pow(index) % 6) is some(leader) { requests[id] = leader }
+    }
+
+    kept = without_circles(requests)
+    backward = Map.of(requests.entry_list().reversed(), entry => (entry.key, entry.value))
+    expect without_circles(backward) == kept
+    for id in ids {
+      is_let_go = reached_from(requests, id).keys().min() == id
+      expect kept.get(id) == if is_let_go { none } else { requests.get(id) }
+      expect not reached_from(kept, id).has(id)
+      expect Set.of(leaders_of(kept, id)) == reached_from(kept, id)
+    }
+  }
+}
