@@ -16,6 +16,9 @@ pub data Options {
   // A pointer that has been still for `idle_after` fades out over `fade_time`.
   idle_after: Period = 5s,
   fade_time: Period = 1s,
+
+  // How long our view takes to reach someone else's when we start to follow them.
+  travel_time: Period = 400ms,
 } where send_interval <= heartbeat < timeout
 
 // Steps that each last two intervals add up to a constant speed (see glide.stet).

@@ -11,6 +11,9 @@ pub fn Outbox.new() -> Outbox { Outbox {} }
 
 pub fn Outbox.is_due(self, state: State, now: Duration, options: Options) -> Bool {
   last = @last else return true
+
+  // The sooner the others hear who follows whom, the less likely they are to close a circle.
+  if state.role != last.state.role { return true }
   now - last.at >= if state == last.state { options.heartbeat } else { options.send_interval }
 }
 

@@ -1,5 +1,6 @@
 // Who is here, and the newest that has been heard from each of them.
 
+import ./chains { Links }
 import ./options { Options }
 import ./timing { Timing }
 import ./trail { Trail }
@@ -54,6 +55,17 @@ pub fn Roster.accept(edit self, update: Update, now: Duration, options: Options)
   }
 
   true
+}
+
+// Lists whom each person has asked to follow, if that's `own_id` or someone who's here.
+pub fn Roster.requests(self, own_id: Id) -> Links {
+  var requests = Links()
+  for id, peer in @present {
+    :following(leader) = peer.state.role else continue
+    if leader == own_id or @present.has(leader) { requests[id] = leader }
+  }
+
+  requests
 }
 
 // Drops those who haven't been heard from for `timeout`. A newer update brings them back.

@@ -5,14 +5,17 @@
 
 pub module
 
+import ./chains { Links }
 import ./geometry
 import ./options
 import ./outbox { Outbox }
+import ./ride { Destination, Ride }
 import ./roster { Roster }
 import ./updates
 
 pub type WindowSide = geometry.WindowSide
 
+pub type Role = updates.Role
 pub type Span = geometry.Span
 
 pub type State = updates.State
@@ -33,7 +36,12 @@ pub type Update = updates.Update
 pub type View = geometry.View
 pub type Window = geometry.Window
 
-pub data Person { id: Id, name: Text }
+// Why someone can't be followed. A circle would come of following ourselves, or one of our
+// followers.
+pub type Refusal = not_here | would_make_circle
+
+// `leader` is the person that they follow.
+pub data Person { id: Id, name: Text, leader: Id? }
 
 // Someone else's pointer. Its opacity is above 0 and at most 1.
 pub data Pointer { id: Id, name: Text, at: Pixel, opacity: F64 }
@@ -41,8 +49,12 @@ pub data Pointer { id: Id, name: Text, at: Pixel, opacity: F64 }
 // What to draw.
 pub data Frame {
   camera: Camera,
+  is_settled: Bool,         // It's false while our view is still on its way to our leader's.
   pointers: List<Pointer>,  // Those in the window that haven't faded, in order of id.
   people: List<Person>,     // Everyone who's here, including us, in order of id.
+
+  // The person that we follow, then the person that they follow, and so on.
+  leaders: List<Id>,
 }
 
 // One person's side of a shared canvas.
@@ -52,6 +64,7 @@ pub type Room {
   name: Text,
   options: Options,
   pointer: Pointing? = none,
+  ride: Ride? = none,
   roster: Roster = Roster.new(),
   outbox: Outbox = Outbox.new(),
 
@@ -86,7 +99,14 @@ pub fn Room.receive(edit self, update: Update, now: Duration) -> ignorable Bool 
 // timer while no frames are drawn.
 pub fn Room.next_update(edit self, now: Duration) -> Update? {
   @advance(now)
-  state = State { name: @name, window: @camera.window, view: @camera.view, pointer: @pointer }
+  state = State {
+    name: @name,
+    window: @camera.window,
+    view: @camera.view,
+    pointer: @pointer,
+    role: @role(),
+  }
+
   if not @outbox.is_due(state, @clock, @options) { return none }
   @outbox.send(@id, :here(state), @clock)
 }
@@ -103,30 +123,90 @@ pub fn Room.point_at(edit self, x: Coordinate, y: Coordinate, now: Duration) {
 // Call this when the pointer leaves the window, or a finger lifts.
 pub fn Room.hide_pointer(edit self) { @pointer = none }
 
-// Moves the view right and down by this many pixels. For a drag, negate the pointer's movement.
+// Moves the view right and down by this many pixels, and stops following. For a drag, negate the
+// pointer's movement.
 pub fn Room.pan(edit self, right: Coordinate, down: Coordinate) {
+  claim @ride is none and identical(@camera, (old @camera).panned(right, down))
+
+  @stop_following()
   @camera = @camera.panned(right, down)
 }
 
-// Magnifies the view, keeping what's at this pixel in place.
+// Magnifies the view, keeping what's at this pixel in place, and stops following.
 pub fn Room.zoom(edit self, factor: Factor, x: Coordinate, y: Coordinate) {
+  claim @ride is none
+
+  @stop_following()
   @camera = @camera.zoomed(factor, x, y)
 }
 
-// Jumps to a view that shows all of this one.
-pub fn Room.look_at(edit self, view: View) { @camera = Camera.showing(view, @camera.window) }
+// Jumps to a view that shows all of this one, and stops following.
+pub fn Room.look_at(edit self, view: View) {
+  claim @ride is none and @camera.view.surrounds(view)
 
-// Keeps the center and the zoom, so a larger window shows more.
-pub fn Room.resize(edit self, window: Window) { @camera = @camera.resized(window) }
-
-pub fn Room.frame(edit self, now: Duration) -> Frame {
-  @advance(now)
-  Frame { camera: @camera, pointers: @pointers(), people: @people() }
+  @stop_following()
+  @camera = Camera.showing(view, @camera.window)
 }
 
-fn Room.advance(edit self, now: Duration) {
+// A follower goes on seeing all that their leader sees. Anyone else keeps their center and zoom.
+pub fn Room.resize(edit self, window: Window) {
+  @camera = match @ride {
+    some(ride) => Camera.showing(ride.view(@clock), window)
+    none => @camera.resized(window)
+  }
+}
+
+// Starts to follow someone. Our view sets off toward theirs on the next frame.
+pub fn Room.follow(edit self, leader: Str) fails Refusal {
+  claim if fails { identical(self, old self) } else { @ride?.leader == leader }
+
+  if leader == @id { fail :would_make_circle }
+  if not @roster.present.has(leader) { fail :not_here }
+  if chains.leaders_of(@links(), leader).has(@id) { fail :would_make_circle }
+  if @ride?.leader != leader { @ride = Ride.new(leader, @camera.view) }
+}
+
+// The view stays where it is.
+pub fn Room.stop_following(edit self) { @ride = none }
+
+// Moves everything on to `now`, and returns what to draw.
+pub fn Room.frame(edit self, now: Duration) -> Frame {
+  links = @advance(now)
+  Frame {
+    camera: @camera,
+    is_settled: @ride.map(ride => ride.is_settled(@clock)) else true,
+    pointers: @pointers(),
+    people: @people(links),
+    leaders: chains.leaders_of(links, @id),
+  }
+}
+
+// Acts on what has been heard, and moves our view. Returns who follows whom.
+fn Room.advance(edit self, now: Duration) -> ignorable Links {
   @clock = max(@clock, now)
   @roster.drop_silent(@clock, @options.timeout)
+  links = @links()
+  leaders = chains.leaders_of(links, @id)
+
+  // If our leader has gone, or a circle was broken at us, the request is dropped for good.
+  // Otherwise it would take hold of our view whenever they came back or the circle opened.
+  if leaders.is_empty() { @ride = none }
+  if edit @ride is some(ride) {
+    ride.steer(Destination.of(leaders, @roster), @clock, @options)
+    @camera = Camera.showing(ride.view(@clock), @camera.window)
+  }
+
+  links
+}
+
+fn Room.role(self) -> Role {
+  if @ride is some(ride) { :following(ride.leader) } else { :free }
+}
+
+fn Room.links(self) -> Links {
+  var requests = @roster.requests(@id)
+  if @ride is some(ride) and @roster.present.has(ride.leader) { requests[@id] = ride.leader }
+  chains.without_circles(requests)
 }
 
 fn Room.pointers(self) -> List<Pointer> {
@@ -144,9 +224,10 @@ fn Room.pointers(self) -> List<Pointer> {
   pointers
 }
 
-fn Room.people(self) -> List<Person> {
-  var people = @roster.present.map((id, peer) => Person { id, name: peer.state.name })
-  people.push(Person { id: @id, name: @name })
+fn Room.people(self, links: Links) -> List<Person> {
+  var people =
+    @roster.present.map((id, peer) => Person { id, name: peer.state.name, leader: links.get(id) })
+  people.push(Person { id: @id, name: @name, leader: links.get(@id) })
   people.sort_with((a, b) => a.id < b.id)
   people
 }

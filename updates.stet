@@ -19,7 +19,15 @@ pub data Update is Json {
 
 pub type Presence = here(State) | left
 
-pub data State { name: Text, window: Window, view: View, pointer: Pointing? = none }
+pub data State {
+  name: Text,
+  window: Window,
+  view: View,
+  pointer: Pointing? = none,
+  role: Role = :free,
+}
+
+pub type Role = free | following(Id)
 
 // `moved_ms` is on the sender's clock. It tells a newcomer how long the pointer has been idle.
 pub data Pointing { at: Point, moved_ms: Int }

@@ -1,4 +1,4 @@
-import tagalong { Point, Room, Update, View, Window }
+import tagalong { Frame, Point, Room, Update, View, Window }
 
 pub const laptop = Window { width: 1600, height: 900 }
 pub const phone = Window { width: 400, height: 800 }
@@ -18,4 +18,39 @@ pub fn due(edit room: Room, now: Duration) -> Update {
 
 pub fn tell(edit sender: Room, edit receiver: Room, now: Duration) {
   expect receiver.receive(due(edit sender, now), now)
+}
+
+// Delivers each update that's due to everyone at once.
+pub fn exchange(edit rooms: [Room], now: Duration) {
+  var updates = List<Update>()
+  for edit room in rooms {
+    if room.next_update(now) is some(update) { updates.push(update) }
+  }
+
+  for edit room in rooms {
+    for update in updates { room.receive(update, now) }
+  }
+}
+
+pub fn run(edit rooms: [Room], from: Duration, to: Duration) {
+  for ms in from.ms()..=to.ms() by 20 { exchange(edit rooms, ms * 1ms) }
+}
+
+// Laptops that have all heard of one another at time 0.
+pub fn meet(ids: Str) -> List<Room> {
+  var rooms = ids.words().map(id => join(id))
+  exchange(edit rooms, 0s)
+  rooms
+}
+
+// Says who follows whom, as in "bo>ann cy>bo".
+pub fn follows(frame: Frame) -> Text {
+  frame.people.filter_map(person => person.leader.map(leader => "{person.id}>{leader}")).join(" ")
+}
+
+pub fn covers(outer: View, inner: View) -> Bool {
+  outer.left() <= inner.left()
+    and outer.right() >= inner.right()
+    and outer.top() <= inner.top()
+    and outer.bottom() >= inner.bottom()
 }
