@@ -1,4 +1,4 @@
-// The timings that an app can choose.
+// What an app can choose.
 
 pub type Period = Duration where it > 0s
 
@@ -19,6 +19,9 @@ pub data Options {
 
   // How long our view takes to reach someone else's when we start to follow them.
   travel_time: Period = 400ms,
+
+  // If this is false, a summons doesn't move us. The app can offer to follow `Frame.presenter`.
+  obeys_summons: Bool = true,
 } where send_interval <= heartbeat < timeout
 
 // Steps that each last two intervals add up to a constant speed (see glide.stet).

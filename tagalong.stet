@@ -11,6 +11,7 @@ import ./options
 import ./outbox { Outbox }
 import ./ride { Destination, Ride }
 import ./roster { Roster }
+import ./summons { Ledger, Presenter, top_presenter }
 import ./updates
 
 pub type WindowSide = geometry.WindowSide
@@ -32,6 +33,7 @@ pub type Options = options.Options
 pub type Pixel = geometry.Pixel
 pub type Pointing = updates.Pointing
 pub type Point = geometry.Point
+pub type Summons = updates.Summons
 pub type Update = updates.Update
 pub type View = geometry.View
 pub type Window = geometry.Window
@@ -55,7 +57,11 @@ pub data Frame {
 
   // The person that we follow, then the person that they follow, and so on.
   leaders: List<Id>,
+  presenter: Id?,  // The person whose summons is standing, who may be us.
 }
+
+// Someone who was summoned goes with whoever is presenting, and is let go when nobody is.
+type Stance = free | following(ride: Ride, is_summoned: Bool) | presenting(Summons)
 
 // One person's side of a shared canvas.
 pub type Room {
@@ -64,7 +70,8 @@ pub type Room {
   name: Text,
   options: Options,
   pointer: Pointing? = none,
-  ride: Ride? = none,
+  stance: Stance = :free,
+  ledger: Ledger = Ledger.new(),
   roster: Roster = Roster.new(),
   outbox: Outbox = Outbox.new(),
 
@@ -126,7 +133,7 @@ pub fn Room.hide_pointer(edit self) { @pointer = none }
 // Moves the view right and down by this many pixels, and stops following. For a drag, negate the
 // pointer's movement.
 pub fn Room.pan(edit self, right: Coordinate, down: Coordinate) {
-  claim @ride is none and identical(@camera, (old @camera).panned(right, down))
+  claim @leader() is none and identical(@camera, (old @camera).panned(right, down))
 
   @stop_following()
   @camera = @camera.panned(right, down)
@@ -134,7 +141,7 @@ pub fn Room.pan(edit self, right: Coordinate, down: Coordinate) {
 
 // Magnifies the view, keeping what's at this pixel in place, and stops following.
 pub fn Room.zoom(edit self, factor: Factor, x: Coordinate, y: Coordinate) {
-  claim @ride is none
+  claim @leader() is none
 
   @stop_following()
   @camera = @camera.zoomed(factor, x, y)
@@ -142,7 +149,7 @@ pub fn Room.zoom(edit self, factor: Factor, x: Coordinate, y: Coordinate) {
 
 // Jumps to a view that shows all of this one, and stops following.
 pub fn Room.look_at(edit self, view: View) {
-  claim @ride is none and @camera.view.surrounds(view)
+  claim @leader() is none and @camera.view.surrounds(view)
 
   @stop_following()
   @camera = Camera.showing(view, @camera.window)
@@ -150,34 +157,52 @@ pub fn Room.look_at(edit self, view: View) {
 
 // A follower goes on seeing all that their leader sees. Anyone else keeps their center and zoom.
 pub fn Room.resize(edit self, window: Window) {
-  @camera = match @ride {
-    some(ride) => Camera.showing(ride.view(@clock), window)
-    none => @camera.resized(window)
+  @camera = match @stance {
+    :following(ride, _) => Camera.showing(ride.view(@clock), window)
+    :free | :presenting(_) => @camera.resized(window)
   }
 }
 
-// Starts to follow someone. Our view sets off toward theirs on the next frame.
+// Starts to follow someone, and stops presenting. Our view sets off toward theirs on the next
+// frame.
 pub fn Room.follow(edit self, leader: Str) fails Refusal {
-  claim if fails { identical(self, old self) } else { @ride?.leader == leader }
+  claim if fails { identical(self, old self) } else { @leader() == leader }
 
   if leader == @id { fail :would_make_circle }
   if not @roster.present.has(leader) { fail :not_here }
   if chains.leaders_of(@links(), leader).has(@id) { fail :would_make_circle }
-  if @ride?.leader != leader { @ride = Ride.new(leader, @camera.view) }
+  @ledger.decline_all(@roster)
+  @ride_with(leader, is_summoned: false)
 }
 
-// The view stays where it is.
-pub fn Room.stop_following(edit self) { @ride = none }
+// The view stays where it is, and no summons that has been heard so far will move it.
+pub fn Room.stop_following(edit self) {
+  @ledger.decline_all(@roster)
+  if @stance is :following(_, _) { @stance = :free }
+}
+
+// Starts presenting, which has everyone follow us, including those who arrive later. They can still
+// pan away, and calling this again brings them back.
+pub fn Room.summon(edit self) {
+  @stop_following()
+  @stance = :presenting(@ledger.make(@roster))
+}
+
+// Lets go of those who were summoned. Those who chose to follow us carry on.
+pub fn Room.stop_presenting(edit self) {
+  if @stance is :presenting(_) { @stance = :free }
+}
 
 // Moves everything on to `now`, and returns what to draw.
 pub fn Room.frame(edit self, now: Duration) -> Frame {
   links = @advance(now)
   Frame {
     camera: @camera,
-    is_settled: @ride.map(ride => ride.is_settled(@clock)) else true,
+    is_settled: if @stance is :following(ride, _) { ride.is_settled(@clock) } else { true },
     pointers: @pointers(),
     people: @people(links),
     leaders: chains.leaders_of(links, @id),
+    presenter: @presenter()?.id,
   }
 }
 
@@ -185,13 +210,14 @@ pub fn Room.frame(edit self, now: Duration) -> Frame {
 fn Room.advance(edit self, now: Duration) -> ignorable Links {
   @clock = max(@clock, now)
   @roster.drop_silent(@clock, @options.timeout)
+  @heed_presenter()
   links = @links()
   leaders = chains.leaders_of(links, @id)
 
   // If our leader has gone, or a circle was broken at us, the request is dropped for good.
   // Otherwise it would take hold of our view whenever they came back or the circle opened.
-  if leaders.is_empty() { @ride = none }
-  if edit @ride is some(ride) {
+  if @leader() is not none and leaders.is_empty() { @stance = :free }
+  if edit @stance is :following(ride, _) {
     ride.steer(Destination.of(leaders, @roster), @clock, @options)
     @camera = Camera.showing(ride.view(@clock), @camera.window)
   }
@@ -199,13 +225,54 @@ fn Room.advance(edit self, now: Duration) -> ignorable Links {
   links
 }
 
+fn Room.presenter(self) -> Presenter? {
+  rival = top_presenter(@roster)
+  :presenting(summons) = @stance else return rival
+  ours = Presenter { id: @id, summons }
+  if rival is some(theirs) and theirs.outranks(ours) { theirs } else { ours }
+}
+
+fn Room.heed_presenter(edit self) {
+  is_summoned = @stance is :following(_, true)
+  presenter = @presenter() else {
+    if is_summoned { @stance = :free }
+    return
+  }
+
+  if presenter.id == @id { return }
+  @stop_presenting()
+  is_new = @ledger.answer(presenter)
+  if @options.obeys_summons and (is_new or is_summoned) and @leader() != presenter.id {
+    @ride_with(presenter.id, is_summoned: true)
+  }
+}
+
+// A ride with the same leader isn't started again, which would make the view stutter.
+fn Room.ride_with(edit self, leader: Str, is_summoned: Bool) {
+  ride = match @stance {
+    :following(current, _) if current.leader == leader => current
+    else => Ride.new(leader, @camera.view)
+  }
+
+  @stance = :following(ride, is_summoned)
+}
+
+// The person that we've asked to follow.
+fn Room.leader(self) -> Str? {
+  if @stance is :following(ride, _) { ride.leader } else { none }
+}
+
 fn Room.role(self) -> Role {
-  if @ride is some(ride) { :following(ride.leader) } else { :free }
+  match @stance {
+    :free => :free
+    :following(ride, _) => :following(ride.leader)
+    :presenting(summons) => :presenting(summons)
+  }
 }
 
 fn Room.links(self) -> Links {
   var requests = @roster.requests(@id)
-  if @ride is some(ride) and @roster.present.has(ride.leader) { requests[@id] = ride.leader }
+  if @leader() is some(leader) and @roster.present.has(leader) { requests[@id] = leader }
   chains.without_circles(requests)
 }
 

@@ -27,7 +27,10 @@ pub data State {
   role: Role = :free,
 }
 
-pub type Role = free | following(Id)
+pub type Role = free | following(Id) | presenting(Summons)
+
+// `serial` tells a presenter's summonses apart, and `rank` decides between presenters.
+pub data Summons { serial: Int, rank: Int }
 
 // `moved_ms` is on the sender's clock. It tells a newcomer how long the pointer has been idle.
 pub data Pointing { at: Point, moved_ms: Int }

@@ -1,0 +1,49 @@
+// Decides who is presenting, and remembers whose summons we've already answered.
+
+import ./roster { Roster }
+import ./updates { Id, Summons }
+
+pub data Presenter { id: Id, summons: Summons }
+
+// Summonses that were made at the same time have the same rank, and then the lowest id wins.
+pub fn Presenter.outranks(self, other: Presenter) -> Bool {
+  @summons.rank > other.summons.rank or (@summons.rank == other.summons.rank and @id < other.id)
+}
+
+// Of the others who are presenting, returns the one who outranks the rest.
+pub fn top_presenter(roster: Roster) -> Presenter? {
+  var top: Presenter? = none
+  for id, peer in roster.present {
+    :presenting(summons) = peer.state.role else continue
+    presenter = Presenter { id, summons }
+    if top.map(best => presenter.outranks(best)) else true { top = presenter }
+  }
+
+  top
+}
+
+pub type Ledger {
+  made: Int = 0,
+  answered: Map<Id, Int> = Map(),  // The serial of each presenter's last summons that we answered.
+}
+
+pub fn Ledger.new() -> Ledger { Ledger {} }
+
+// Makes a summons that outranks those that are standing. Only a faulty peer can reach the top rank,
+// and then ours ties with theirs.
+pub fn Ledger.make(edit self, roster: Roster) -> Summons {
+  @made += 1
+  Summons { serial: @made, rank: (top_presenter(roster)?.summons.rank else 0).saturating_add(1) }
+}
+
+// Returns true only the first time. Each of a presenter's updates repeats the summons, and that
+// mustn't pull back someone who has panned away.
+pub fn Ledger.answer(edit self, presenter: Presenter) -> Bool {
+  @answered.put(presenter.id, presenter.summons.serial) != presenter.summons.serial
+}
+
+pub fn Ledger.decline_all(edit self, roster: Roster) {
+  for id, peer in roster.present {
+    if peer.state.role is :presenting(summons) { @answered[id] = summons.serial }
+  }
+}

@@ -1,0 +1,103 @@
+import tagalong { Options, Room, Summons }
+import ./helpers { due, exchange, follows, join, laptop, meet, run, slide, tell }
+
+fn all_agree(edit rooms: [Room], now: Duration, presenter: Str?, links: Str) {
+  for edit room in rooms {
+    frame = room.frame(now)
+    expect frame.presenter == presenter and follows(frame) == links
+  }
+}
+
+test "a summons brings everyone along, even the presenter's own leader and a latecomer" {
+  var rooms = meet("ann bo cy")
+  rooms[2].follow("ann")
+  run(edit rooms, 0s, 1s)
+  rooms[2].summon()
+  rooms[2].pan(100.0, 0.0)
+  run(edit rooms, 1s, 2s)
+  rooms.push(join("di"))
+  run(edit rooms, 2s, 4s)
+  all_agree(edit rooms, 4s, "cy", "ann>cy bo>cy di>cy")
+  for room in rooms { expect room.camera.view == slide(900.0, 450.0) }
+}
+
+test "someone who pans away stays away, until the next summons" {
+  var rooms = meet("ann bo cy")
+  rooms[0].summon()
+  run(edit rooms, 0s, 1s)
+  rooms[1].pan(1.0, 0.0)
+  run(edit rooms, 1s, 5s)
+  all_agree(edit rooms, 5s, "ann", "cy>ann")
+  rooms[0].summon()
+  run(edit rooms, 5s, 6s)
+  all_agree(edit rooms, 6s, "ann", "bo>ann cy>ann")
+}
+
+test "a pan wins over a summons that arrived earlier in the same frame" {
+  var ann = join("ann"), bo = join("bo")
+  ann.summon()
+  tell(edit ann, edit bo, 0s)
+  bo.pan(1.0, 0.0)
+  expect bo.frame(0s).leaders.is_empty()
+}
+
+test "the end of a presentation only lets go of those who were summoned" {
+  var rooms = meet("ann bo cy di")
+  rooms[1].follow("ann")
+  rooms[0].summon()
+  run(edit rooms, 0s, 1s)
+  rooms[2].follow("ann")
+  rooms[0].stop_presenting()
+  run(edit rooms, 1s, 2s)
+  all_agree(edit rooms, 2s, none, "bo>ann cy>ann")
+}
+
+test "the lowest id wins between simultaneous summonses, and a later one takes over" {
+  var rooms = meet("ann bo cy")
+  for edit room in rooms[1..] { room.summon() }
+  run(edit rooms, 0s, 1s)
+  all_agree(edit rooms, 1s, "bo", "ann>bo cy>bo")
+  rooms[2].summon()
+  run(edit rooms, 1s, 2s)
+  all_agree(edit rooms, 2s, "cy", "ann>cy bo>cy")
+  rooms[2].stop_presenting()
+  run(edit rooms, 2s, 3s)
+  all_agree(edit rooms, 3s, none, "")
+}
+
+test "a delayed summons that has since ended doesn't take anyone from the presenter" {
+  var ann = join("ann"), bo = join("bo"), cy = join("cy")
+  ann.summon()
+  delayed = due(edit ann, 0s)
+  ann.stop_presenting()
+  ended = due(edit ann, 1s)
+  bo.summon()
+  for update in [due(edit bo, 2s), delayed, ended] {
+    cy.receive(update, 2s)
+    _ = cy.frame(2s)
+  }
+
+  expect cy.frame(2s).leaders == ["bo"]
+}
+
+test "an app can ask before it obeys a summons" {
+  var ann = join("ann")
+  var bo = Room.new("bo", "Bo", laptop, slide(0.0, 0.0), Options { obeys_summons: false })
+  ann.summon()
+  tell(edit ann, edit bo, 0s)
+  frame = bo.frame(0s)
+  expect frame.presenter == "ann" and frame.leaders.is_empty()
+}
+
+test "a summons of the highest rank doesn't break later ones" {
+  var zed = join("zed"), rooms = meet("ann bo")
+  var forged = due(edit zed, 0s)
+  if edit forged.presence is :here(state) {
+    state.role = :presenting(Summons { serial: 1, rank: Int.max_value() })
+  }
+
+  for edit room in rooms { room.receive(forged, 0s) }
+  rooms[0].summon()
+  exchange(edit rooms, 0s)
+  expect rooms[1].frame(0s).presenter == "ann"
+}
