@@ -7,8 +7,10 @@ pub module
 
 import ./chains { Links }
 import ./geometry
+import ./labels { Offset }
 import ./options
 import ./outbox { Outbox }
+import ./pointers { add_labels, visible_pointers }
 import ./ride { Destination, Ride }
 import ./roster { Roster }
 import ./summons { Ledger, Presenter, top_presenter }
@@ -29,10 +31,13 @@ pub type Camera = geometry.Camera
 pub type Coordinate = geometry.Coordinate
 pub type Factor = geometry.Factor
 pub type Id = updates.Id
+pub type Label = labels.Label
+pub type LabelSize = labels.LabelSize
 pub type Options = options.Options
 pub type Pixel = geometry.Pixel
-pub type Pointing = updates.Pointing
 pub type Point = geometry.Point
+pub type Pointer = pointers.Pointer
+pub type Pointing = updates.Pointing
 pub type Summons = updates.Summons
 pub type Update = updates.Update
 pub type View = geometry.View
@@ -45,9 +50,6 @@ pub type Refusal = not_here | would_make_circle
 // `leader` is the person that they follow.
 pub data Person { id: Id, name: Text, leader: Id? }
 
-// Someone else's pointer. Its opacity is above 0 and at most 1.
-pub data Pointer { id: Id, name: Text, at: Pixel, opacity: F64 }
-
 // What to draw.
 pub data Frame {
   camera: Camera,
@@ -58,6 +60,12 @@ pub data Frame {
   // The person that we follow, then the person that they follow, and so on.
   leaders: List<Id>,
   presenter: Id?,  // The person whose summons is standing, who may be us.
+}
+
+// The size of a name in a 13-pixel monospace font, with some padding. Wide characters, as in
+// Chinese, need more.
+pub fn monospace_size(name: Str) -> LabelSize {
+  LabelSize { width: u32.of(name.char_count() * 8 + 12) else u32.max_value(), height: 20 }
 }
 
 // Someone who was summoned goes with whoever is presenting, and is let go when nobody is.
@@ -72,6 +80,7 @@ pub type Room {
   pointer: Pointing? = none,
   stance: Stance = :free,
   ledger: Ledger = Ledger.new(),
+  label_offsets: Map<Id, Offset> = Map(),
   roster: Roster = Roster.new(),
   outbox: Outbox = Outbox.new(),
 
@@ -193,13 +202,20 @@ pub fn Room.stop_presenting(edit self) {
   if @stance is :presenting(_) { @stance = :free }
 }
 
-// Moves everything on to `now`, and returns what to draw.
-pub fn Room.frame(edit self, now: Duration) -> Frame {
+// Moves everything on to `now`, and returns what to draw. `measure` gives the size of a name's
+// label.
+pub fn Room.frame(
+  edit self,
+  now: Duration,
+  measure: fn(Str) -> LabelSize = monospace_size,
+) -> Frame {
   links = @advance(now)
+  var shown = visible_pointers(@roster, @camera, @clock, @options)
+  add_labels(edit shown, edit @label_offsets, @camera.window, measure)
   Frame {
     camera: @camera,
     is_settled: if @stance is :following(ride, _) { ride.is_settled(@clock) } else { true },
-    pointers: @pointers(),
+    pointers: shown,
     people: @people(links),
     leaders: chains.leaders_of(links, @id),
     presenter: @presenter()?.id,
@@ -274,21 +290,6 @@ fn Room.links(self) -> Links {
   var requests = @roster.requests(@id)
   if @leader() is some(leader) and @roster.present.has(leader) { requests[@id] = leader }
   chains.without_circles(requests)
-}
-
-fn Room.pointers(self) -> List<Pointer> {
-  var pointers = List<Pointer>()
-  for id, peer in @roster.present {
-    trail = peer.trail else continue
-    at = @camera.to_window(trail.at(@clock))
-    opacity = trail.opacity(@clock, @options)
-    if opacity > 0.0 and @camera.window.has(at) {
-      pointers.push(Pointer { id, name: peer.state.name, at, opacity })
-    }
-  }
-
-  pointers.sort_with((a, b) => a.id < b.id)
-  pointers
 }
 
 fn Room.people(self, links: Links) -> List<Person> {

@@ -1,6 +1,6 @@
 import random
-import tagalong { Pixel, Pointer, Room, Update }
-import ./helpers { due, join, phone, tell }
+import tagalong { Label, LabelSize, Pixel, Pointer, Room, Update }
+import ./helpers { due, exchange, join, meet, phone, tell }
 
 fn pointers(edit room: Room, now: Duration) -> List<Pointer> { room.frame(now).pointers }
 fn opacity(edit room: Room, now: Duration) -> F64? { pointers(edit room, now).first()?.opacity }
@@ -91,5 +91,26 @@ test "steady movement looks steady over a jittery network" (seed: u32) {
     x = pointers(edit bo, now).first()?.at.x else continue
     if tick >= 50 { expect 0.15 < x - last_x < 1.15 and F64(tick) - x < 27.01 }
     last_x = x
+  }
+}
+
+test "pointers at one spot get separate labels, of the size that the app measures" {
+  var rooms = meet("cy bo ann")
+  for edit room in rooms { room.point_at(100.0, 100.0, 1s) }
+  exchange(edit rooms, 1s)
+  frame = rooms[0].frame(1s, name => LabelSize { width: u32(name.size * 10), height: 30 })
+  expect frame.pointers.filter_map(pointer => pointer.label) == [
+    Label { left: 112, top: 116, width: 30, height: 30 },
+    Label { left: 112, top: 148, width: 20, height: 30 },
+  ]
+}
+
+test "a label doesn't flicker while its pointer trembles beside another" {
+  var rooms = meet("ann bo cy")
+  rooms[0].point_at(100.0, 100.0, 0s)
+  for second in 1..5 {
+    rooms[1].point_at(100.0, if second % 2 == 0 { 98.0 } else { 102.0 }, second * 1s)
+    exchange(edit rooms, second * 1s)
+    expect pointers(edit rooms[2], second * 1s + 500ms)[1].label?.top == 138
   }
 }

@@ -1,0 +1,59 @@
+// Works out which pointers to draw, and where their labels go.
+
+import ./geometry { Camera, Pixel, Window }
+import ./labels { Label, LabelSize, Layout, Offset, Request }
+import ./options { Options }
+import ./roster { Roster }
+import ./updates { Id }
+
+// Someone else's pointer.
+pub data Pointer {
+  id: Id,
+  name: Text,
+  at: Pixel,
+  opacity: F64,          // It's above 0 and at most 1, and is meant for the label too.
+  label: Label? = none,  // It's none if there's no room beside the pointer.
+}
+
+// Lists the pointers that are in the window and haven't faded, in order of id, without labels.
+pub fn visible_pointers(
+  roster: Roster,
+  camera: Camera,
+  now: Duration,
+  options: Options,
+) -> List<Pointer> {
+  var pointers = List<Pointer>()
+  for id, peer in roster.present {
+    trail = peer.trail else continue
+    at = camera.to_window(trail.at(now))
+    opacity = trail.opacity(now, options)
+    if opacity > 0.0 and camera.window.has(at) {
+      pointers.push(Pointer { id, name: peer.state.name, at, opacity })
+    }
+  }
+
+  pointers.sort_with((a, b) => a.id < b.id)
+  pointers
+}
+
+// `offsets` has where each label was in the last frame, and is replaced with where they are now.
+pub fn add_labels(
+  edit pointers: [Pointer],
+  edit offsets: Map<Id, Offset>,
+  window: Window,
+  measure: fn(Str) -> LabelSize,
+) {
+  previous = replace(edit offsets, Map())
+  var layout = Layout.new(window)
+  for edit pointer in pointers {
+    request = Request {
+      tip_x: u32(pointer.at.x.round().to_int_clamped(0, window.width)),
+      tip_y: u32(pointer.at.y.round().to_int_clamped(0, window.height)),
+      size: measure(pointer.name),
+      previous: previous.get(pointer.id),
+    }
+
+    pointer.label = layout.place(request)
+    if pointer.label is some(label) { offsets[pointer.id] = request.offset_of(label) }
+  }
+}
