@@ -47,7 +47,7 @@ pub fn Roster.accept(edit self, update: Update, now: Duration, options: Options)
   match update.presence {
     :left => @present.swap_remove(update.from)
     :here(state) => {
-      previous = @present.get(update.from)
+      previous: read Peer? = @present.get(update.from)
       timing = Timing.after(previous?.timing, Duration.from_ms(update.sent_ms), now, options)
       trail = state.pointer.map(pointing => Trail.after(previous?.trail, pointing, timing, options))
       @present[update.from] = Peer { state, sequence: update.sequence, timing, trail }
