@@ -1,22 +1,51 @@
 // Works out who follows whom, from whom each person has asked to follow.
 
+part proofs/circles
+
 import ./updates { Id }
 
 // Each follower's id, with the id of the person that they follow.
 pub type Links = Map<Id, Id>
 
+// Whom `id` reaches by going along this many links, if there are that many.
+pub spec fn reached(links: Links, id: Id, steps: Int) -> Id? {
+  if steps <= 0 { return id }
+  links.get(try reached(links, id, steps - 1))
+}
+
+// Says whether `id` gets back to itself in this many steps, and meets no lower id on the way.
+pub spec fn circles_as_lowest(links: Links, id: Id, steps: Int) -> Bool {
+  reached(links, id, steps) == id
+    and every step in 1..steps { reached(links, id, step) is some(other) and id <= other }
+}
+
 // Two people can each ask to follow the other before either hears of it. In such a circle, the one
 // with the lowest id stops following, and so leads the rest. This depends on nothing but the
 // requests, so every machine that has them gets the same answer.
 pub fn without_circles(requests: Links) -> Links {
+  claim every id: Id {
+    result.get(id)
+      == if any steps in 1..=requests.size { circles_as_lowest(requests, id, steps) } {
+        none
+      } else {
+        requests.get(id)
+      }
+  }
+
   requests.filter((id, _) => not is_lowest_in_circle(requests, id))
 }
 
 fn is_lowest_in_circle(requests: Links, id: Id) -> Bool {
+  claim result == any steps in 1..=requests.size { circles_as_lowest(requests, id, steps) }
+
   var current: Str = id
 
   // No circle is longer than this, but the walk may enter one that `id` isn't part of.
-  for _ in 0..requests.size {
+  for done in 0..requests.size {
+    invariant reached(requests, id, done) == current
+    invariant every step in 1..=done { reached(requests, id, step) is some(other) and id < other }
+
+    prove reached(requests, id, done + 1) == requests.get(current)
     current = requests.get(current) else return false
     if current == id { return true }
     if current < id { return false }
