@@ -16,17 +16,6 @@ import ./roster { Roster }
 import ./summons { Ledger, Presenter, top_presenter }
 import ./updates
 
-pub type WindowSide = geometry.WindowSide
-
-pub type Role = updates.Role
-pub type Span = geometry.Span
-
-pub type State = updates.State
-
-pub type Presence = updates.Presence
-
-pub type Period = options.Period
-
 pub type Camera = geometry.Camera
 pub type Coordinate = geometry.Coordinate
 pub type Factor = geometry.Factor
@@ -34,14 +23,20 @@ pub type Id = updates.Id
 pub type Label = labels.Label
 pub type LabelSize = labels.LabelSize
 pub type Options = options.Options
+pub type Period = options.Period
 pub type Pixel = geometry.Pixel
 pub type Point = geometry.Point
 pub type Pointer = pointers.Pointer
 pub type Pointing = updates.Pointing
+pub type Presence = updates.Presence
+pub type Role = updates.Role
+pub type Span = geometry.Span
+pub type State = updates.State
 pub type Summons = updates.Summons
 pub type Update = updates.Update
 pub type View = geometry.View
 pub type Window = geometry.Window
+pub type WindowSide = geometry.WindowSide
 
 // Why someone can't be followed. A circle would come of following ourselves, or one of our
 // followers.
