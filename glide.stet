@@ -32,6 +32,9 @@ pub fn Glide.head_for(edit self, target: T, starts: Duration, takes: Duration) {
   if @steps.last() is some(previous) {
     step.starts = max(step.starts, previous.starts)
     step.ends = max(step.ends, previous.ends)
+
+    // Two steps with the same times move as one. This keeps a backlog of updates from piling up.
+    if step.starts == previous.starts and step.ends == previous.ends { _ = @steps.pop() }
   }
 
   @steps.push(step)

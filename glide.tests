@@ -61,3 +61,9 @@ test "steps that have ended don't pile up" {
 
   expect glide.steps.size == 2
 }
+
+test "steps that all come at once don't pile up" {
+  var glide = Glide.resting_at(at_x(0.0))
+  for n in 1..=1000 { glide.head_for(at_x(F64(n)), 0s, 200ms) }
+  expect glide.steps.size == 1 and glide.at(100ms).x == 500.0
+}
