@@ -57,8 +57,13 @@ fn is_lowest_in_circle(requests: Links, id: Id) -> Bool {
 // Lists the person that `id` follows, then the person that they follow, and so on to the head of
 // the chain. The links have to come from `without_circles`.
 pub fn leaders_of(links: Links, id: Id) -> List<Id> {
+  claim result.first() == links.get(id)
+
   var leaders = List<Id>(), current: Str = id
-  for _ in 0..links.size {
+  for done in 0..links.size {
+    invariant leaders.size == done
+    invariant if done == 0 { current == id } else { leaders.first() == links.get(id) }
+
     current = links.get(current) else break
     leaders.push(current)
   }

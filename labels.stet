@@ -90,6 +90,8 @@ type Direction = down | up
 fn slide_clear(start: Label, direction: Direction, column: [Label], window: Window) -> Label? {
   var label = start
   while column.first_where(other => label.shares_rows_with(other)) is some(other) {
+    decreases if direction is :down { window.height - label.top } else { label.top }
+
     label.top = match direction {
       :down => other.top + other.height + label_gap
       :up => other.top - label.height - label_gap

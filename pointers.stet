@@ -36,6 +36,17 @@ pub fn visible_pointers(
   pointers
 }
 
+// Says that each label is inside the window, and apart from the others.
+pub spec fn are_labels_clear(pointers: [Pointer], window: Window) -> Bool {
+  every i in 0..pointers.size {
+    if pointers[i].label is some(label) {
+      label.is_inside(window) and every j in 0..i {
+        if pointers[j].label is some(other) { label.is_apart_from(other) }
+      }
+    }
+  }
+}
+
 // `offsets` has where each label was in the last frame, and is replaced with where they are now.
 pub fn add_labels(
   edit pointers: [Pointer],
@@ -43,9 +54,16 @@ pub fn add_labels(
   window: Window,
   measure: fn(Str) -> LabelSize,
 ) {
+  claim are_labels_clear(pointers, window)
+
   previous = replace(edit offsets, Map())
   var layout = Layout.new(window)
-  for edit pointer in pointers {
+  for done, edit pointer in pointers {
+    invariant layout.window == window and are_labels_clear(pointers[..done], window)
+    invariant every i in 0..done {
+      if pointers[i].label is some(label) { layout.placed.has(label) }
+    }
+
     request = Request {
       tip_x: u32(pointer.at.x.round().to_int_clamped(0, window.width)),
       tip_y: u32(pointer.at.y.round().to_int_clamped(0, window.height)),

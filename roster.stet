@@ -59,6 +59,8 @@ pub fn Roster.accept(edit self, update: Update, now: Duration, options: Options)
 
 // Lists whom each person has asked to follow, if that's `own_id` or someone who's here.
 pub fn Roster.requests(self, own_id: Id) -> Links {
+  claim every id, _ in result { @present.has(id) }
+
   var requests = Links()
   for id, peer in @present {
     :following(leader) = peer.state.role else continue
@@ -71,6 +73,7 @@ pub fn Roster.requests(self, own_id: Id) -> Links {
 // Drops those who haven't been heard from for `timeout`. A newer update brings them back.
 pub fn Roster.drop_silent(edit self, now: Duration, timeout: Duration) {
   claim identical(@newest, old @newest)
+  claim every id, peer in @present { identical((old @present).get(id), peer) }
 
   @present.retain((_, peer) => now - peer.timing.heard < timeout)
 }

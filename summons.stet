@@ -10,10 +10,18 @@ pub fn Presenter.outranks(self, other: Presenter) -> Bool {
   @summons.rank > other.summons.rank or (@summons.rank == other.summons.rank and @id < other.id)
 }
 
+pub spec fn is_presenting(roster: Roster, presenter: Presenter) -> Bool {
+  roster.present.get(presenter.id)?.state.role == :presenting(presenter.summons)
+}
+
 // Of the others who are presenting, returns the one who outranks the rest.
 pub fn top_presenter(roster: Roster) -> Presenter? {
+  claim if result is some(top) { is_presenting(roster, top) }
+
   var top: Presenter? = none
   for id, peer in roster.present {
+    invariant if top is some(best) { is_presenting(roster, best) }
+
     :presenting(summons) = peer.state.role else continue
     presenter = Presenter { id, summons }
     if top.map(best => presenter.outranks(best)) else true { top = presenter }
@@ -42,7 +50,15 @@ pub fn Ledger.answer(edit self, presenter: Presenter) -> Bool {
   @answered.put(presenter.id, presenter.summons.serial) != presenter.summons.serial
 }
 
+pub spec fn Ledger.has_answered_all(self, roster: Roster) -> Bool {
+  every id, peer in roster.present {
+    if peer.state.role is :presenting(summons) { @answered.get(id) == summons.serial }
+  }
+}
+
 pub fn Ledger.decline_all(edit self, roster: Roster) {
+  claim @has_answered_all(roster)
+
   for id, peer in roster.present {
     if peer.state.role is :presenting(summons) { @answered[id] = summons.serial }
   }

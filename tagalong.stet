@@ -82,6 +82,17 @@ pub type Room {
   // The latest `now` so far. A frame's time is often a little before that of the last event.
   clock: Duration = Duration.from_ms(Int.min_value()),
 }
+  claim not @roster.present.has(@id)
+
+// Says that we aren't following anyone, and that nothing we've heard so far will make us.
+pub spec fn Room.is_left_alone(self) -> Bool {
+  @leader() is none and @ledger.has_answered_all(@roster)
+}
+
+// Says whether our view has all of this person's, as of their newest update.
+pub spec fn Room.sees_view_of(self, id: Id) -> Bool {
+  @roster.present.get(id) is some(peer) and @camera.view.surrounds(peer.state.view)
+}
 
 // Starts out showing all of `view`. Give each room a new id, even if its user has been here before.
 pub fn Room.new(
@@ -109,6 +120,8 @@ pub fn Room.receive(edit self, update: Update, now: Duration) -> ignorable Bool 
 // Returns an update to send to everyone else, if one is due. Call it on each frame, and from a
 // timer while no frames are drawn.
 pub fn Room.next_update(edit self, now: Duration) -> Update? {
+  claim if (old self).is_left_alone() { @is_left_alone() and identical(@camera, old @camera) }
+
   @advance(now)
   state = State {
     name: @name,
@@ -137,7 +150,7 @@ pub fn Room.hide_pointer(edit self) { @pointer = none }
 // Moves the view right and down by this many pixels, and stops following. For a drag, negate the
 // pointer's movement.
 pub fn Room.pan(edit self, right: Coordinate, down: Coordinate) {
-  claim @leader() is none and identical(@camera, (old @camera).panned(right, down))
+  claim @is_left_alone() and identical(@camera, (old @camera).panned(right, down))
 
   @stop_following()
   @camera = @camera.panned(right, down)
@@ -145,7 +158,7 @@ pub fn Room.pan(edit self, right: Coordinate, down: Coordinate) {
 
 // Magnifies the view, keeping what's at this pixel in place, and stops following.
 pub fn Room.zoom(edit self, factor: Factor, x: Coordinate, y: Coordinate) {
-  claim @leader() is none
+  claim @is_left_alone()
 
   @stop_following()
   @camera = @camera.zoomed(factor, x, y)
@@ -153,7 +166,7 @@ pub fn Room.zoom(edit self, factor: Factor, x: Coordinate, y: Coordinate) {
 
 // Jumps to a view that shows all of this one, and stops following.
 pub fn Room.look_at(edit self, view: View) {
-  claim @leader() is none and @camera.view.surrounds(view)
+  claim @is_left_alone() and @camera.view.surrounds(view)
 
   @stop_following()
   @camera = Camera.showing(view, @camera.window)
@@ -181,6 +194,8 @@ pub fn Room.follow(edit self, leader: Str) fails Refusal {
 
 // The view stays where it is, and no summons that has been heard so far will move it.
 pub fn Room.stop_following(edit self) {
+  claim @is_left_alone() and identical(@camera, old @camera)
+
   @ledger.decline_all(@roster)
   if @stance is :following(_, _) { @stance = :free }
 }
@@ -204,21 +219,34 @@ pub fn Room.frame(
   now: Duration,
   measure: fn(Str) -> LabelSize = monospace_size,
 ) -> Frame {
-  links = @advance(now)
+  claim identical(result.camera, @camera)
+  claim if result.is_settled and result.leaders.last() is some(head) { @sees_view_of(head) }
+  claim if (old self).is_left_alone() {
+    @is_left_alone() and result.leaders.is_empty() and identical(@camera, old @camera)
+  }
+
+  claim pointers.are_labels_clear(result.pointers, @camera.window)
+
+  (links, leaders) = @advance(now)
   var shown = visible_pointers(@roster, @camera, @clock, @options)
   add_labels(edit shown, edit @label_offsets, @camera.window, measure)
   Frame {
     camera: @camera,
-    is_settled: if @stance is :following(ride, _) { ride.is_settled(@clock) } else { true },
+    is_settled: @is_settled(),
     pointers: shown,
     people: @people(links),
-    leaders: chains.leaders_of(links, @id),
+    leaders,
     presenter: @presenter()?.id,
   }
 }
 
-// Acts on what has been heard, and moves our view. Returns who follows whom.
-fn Room.advance(edit self, now: Duration) -> ignorable Links {
+// Acts on what has been heard, and moves our view. Returns who follows whom, and our leaders.
+fn Room.advance(edit self, now: Duration) -> ignorable (Links, List<Id>) {
+  claim if @is_settled() and result.1.last() is some(head) { @sees_view_of(head) }
+  claim if (old self).is_left_alone() {
+    @is_left_alone() and result.1.is_empty() and identical(@camera, old @camera)
+  }
+
   @clock = max(@clock, now)
   @roster.drop_silent(@clock, @options.timeout)
   @heed_presenter()
@@ -233,7 +261,11 @@ fn Room.advance(edit self, now: Duration) -> ignorable Links {
     @camera = Camera.showing(ride.view(@clock), @camera.window)
   }
 
-  links
+  (links, leaders)
+}
+
+fn Room.is_settled(self) -> Bool {
+  if @stance is :following(ride, _) { ride.is_settled(@clock) } else { true }
 }
 
 fn Room.presenter(self) -> Presenter? {
@@ -282,6 +314,8 @@ fn Room.role(self) -> Role {
 }
 
 fn Room.links(self) -> Links {
+  claim if result.has(@id) { @leader() is not none }
+
   var requests = @roster.requests(@id)
   if @leader() is some(leader) and @roster.present.has(leader) { requests[@id] = leader }
   chains.without_circles(requests)
