@@ -108,3 +108,36 @@ test "after a muddle, everyone agrees, and each follower sees all that their lea
     }
   }
 }
+
+type Who = Int where 0 <= it <= 3
+
+type Event =
+  | hear(from: Who, leader: Who?, Update)
+  | follow(Who)
+  | summon
+  | resize(Window)
+  | wait(Duration)
+
+test "no update, however wild, makes a circle or a frame that can't be drawn" (events: [Event]) {
+  var room = join(ids[0]), now = 0s
+  for event in events {
+    match event {
+      :hear(from, leader, wild) => {
+        var update = Update { ..wild, from: ids[from] }
+        if edit update.presence is :here(state) and leader is some(who) {
+          state.role = :following(ids[who])
+        }
+
+        room.receive(update, now)
+      }
+      :follow(who) => room.follow(ids[who]) catch _ {}
+      :summon => room.summon()
+      :resize(window) => room.resize(window)
+      :wait(time) => now += time
+    }
+
+    frame = room.frame(now)
+    expect has_no_circle(frame) and frame.camera.zoom().is_finite() and frame.camera.zoom() > 0.0
+    expect frame.pointers.all(pointer => 0.0 < pointer.opacity <= 1.0)
+  }
+}
