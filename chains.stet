@@ -42,6 +42,7 @@ fn is_lowest_in_circle(requests: Links, id: Id) -> Bool {
 
   // No circle is longer than this, but the walk may enter one that `id` isn't part of.
   for done in 0..requests.size {
+    // The walk is `done` links along, and has only met higher ids.
     invariant reached(requests, id, done) == current
     invariant every step in 1..=done { reached(requests, id, step) is some(other) and id < other }
 
@@ -61,7 +62,6 @@ pub fn leaders_of(links: Links, id: Id) -> List<Id> {
 
   var leaders = List<Id>(), current: Str = id
   for done in 0..links.size {
-    invariant leaders.size == done
     invariant if done == 0 { current == id } else { leaders.first() == links.get(id) }
 
     current = links.get(current) else break

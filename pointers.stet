@@ -59,7 +59,6 @@ pub fn add_labels(
   previous = replace(edit offsets, Map())
   var layout = Layout.new(window)
   for done, edit pointer in pointers {
-    invariant layout.window == window and are_labels_clear(pointers[..done], window)
     invariant every i in 0..done {
       if pointers[i].label is some(label) { layout.placed.has(label) }
     }

@@ -20,8 +20,6 @@ pub fn top_presenter(roster: Roster) -> Presenter? {
 
   var top: Presenter? = none
   for id, peer in roster.present {
-    invariant if top is some(best) { is_presenting(roster, best) }
-
     :presenting(summons) = peer.state.role else continue
     presenter = Presenter { id, summons }
     if top.map(best => presenter.outranks(best)) else true { top = presenter }

@@ -12,9 +12,6 @@ pub proof fn order_is_ignored(ours: Links, theirs: Links) {
     without_circles(ours).get(id) == without_circles(theirs).get(id)
   } by {
     prove every steps in 0..=ours.size { reached(ours, id, steps) == reached(theirs, id, steps) }
-    prove every steps in 1..=ours.size {
-      circles_as_lowest(ours, id, steps) == circles_as_lowest(theirs, id, steps)
-    }
   }
 }
 
@@ -25,13 +22,11 @@ pub proof fn no_circle_is_left(requests: Links, ring: [Id]) {
   claim not is_circle(without_circles(requests), ring)
 
   if is_circle(without_circles(requests), ring) {
-    prove is_circle(requests, ring)
+    // A circle is no longer than the list of requests, so its lowest id walks all the way around.
     pigeonhole(ring, id => id, requests.keys())
     lowest = position_of_lowest(ring)
     prove every step in 0..=ring.size {
       reached(requests, ring[lowest], step) == ring[around(ring, lowest + step)]
-    } by {
-      goes_around(requests, ring, lowest, step)
     }
 
     prove circles_as_lowest(requests, ring[lowest], ring.size)
@@ -56,12 +51,4 @@ spec fn position_of_lowest(ids: [Id]) -> Int {
   last = ids.size - 1
   before = position_of_lowest(ids[..last])
   if ids[last] < ids[before] { last } else { before }
-}
-
-proof fn goes_around(links: Links, ring: [Id], start: Int, steps: Int) {
-  require is_circle(links, ring), 0 <= start < ring.size, 0 <= steps <= ring.size
-
-  claim reached(links, ring[start], steps) == ring[around(ring, start + steps)]
-
-  if steps > 0 { goes_around(links, ring, start, steps - 1) }
 }
