@@ -16,3 +16,22 @@
 4. A late or repeated update never replaces a newer one, and never brings back someone who left.
 5. A name label never covers another, and is never cut off by the window.
 6. A pointer moves without jumping, and comes to rest exactly where its owner left it.
+
+## Other rules
+- Following one of your own followers is refused. A circle only forms when the requests cross on the
+  network, and then the person that it's broken at has to ask again to follow.
+- If your leader leaves or times out, your view stays where it is, and doesn't resume if they return.
+- A summons stands until the presenter stops, follows someone or goes, and latecomers obey it too.
+- Each summons pulls a person once. Summoning again brings back those who panned away.
+- A later summons takes over from an earlier one. Between simultaneous ones, the lowest id wins.
+- When a presentation ends, those who were summoned are let go, and those who chose to follow aren't.
+- Resizing the window keeps the center and the zoom of someone who isn't following.
+- A pointer stays at its point on the canvas when its owner's view moves, until they move it.
+- A pointer that's outside the window isn't returned. A hidden one vanishes at once, and appears in
+  place when it comes back.
+- A pointer fades after 5 idle seconds, over 1 second, even if it's the presenter's.
+- Lower ids get the better places for labels. A label goes in the column to the right or the left of
+  its pointer, and is left out if both are full or it's larger than the window.
+- Panning stops at ±10^15, and zooming at views of 10^-15 and 4 × 10^15 units, to keep the
+  arithmetic finite.
+- A room remembers the id and the last sequence number of everyone that it has ever heard.

@@ -1,2 +1,97 @@
 # tagalong
 Shows collaborators' pointers on a shared canvas, and lets people follow one another's view.
+
+You pass in other people's updates, local input and the time. You get back what to draw: smoothed
+pointers with separate name labels, the local view, and who is following whom. The package has no
+network, clock or screen of its own. Updates may be late, repeated, out of order or lost, and
+machines' clocks needn't agree.
+
+Add it to a program with `stet add DIR team/tagalong`, where DIR is this folder.
+
+```stet
+import json
+import team/tagalong { Point, Room, Update, View, Window }
+
+fn main() {
+  slide = View { center: Point { x: 0.0, y: 0.0 }, width: 1600.0, height: 900.0 }
+
+  // Each machine has a room. An id names one open window, so make a new one on every start.
+  var ann = Room.new("ann-7f3a", "Ann", Window { width: 1600, height: 900 }, slide)
+  var bo = Room.new("bo-91c2", "Bo", Window { width: 400, height: 800 }, slide)
+
+  ann.pan(300.0, 0.0)
+  ann.point_at(800.0, 450.0, 0s)
+  ann.summon()
+
+  // On each frame, send any update that's due, take in those that have arrived, and draw.
+  for ms in 0..=500 by 20 {
+    now = ms * 1ms
+    if ann.next_update(now) is some(update) {
+      message = json.encode(update)
+      bo.receive(json.decode<Update>(message), now)
+    }
+
+    frame = bo.frame(now)
+    if ms < 500 { continue }
+    Console.print("Bo follows {frame.leaders.join(", ")} at a zoom of {frame.camera.zoom()}")
+    for pointer in frame.pointers {
+      Console.print("{pointer.name} points at {pointer.at.x}, {pointer.at.y}")
+    }
+  }
+}
+```
+It prints:
+
+    Bo follows ann-7f3a at a zoom of 0.25
+    Ann points at 200, 400
+
+demo/ is a longer example, which prints an SVG of three people's windows. To see it, run
+`stet build demo/main.stet -o tmp/demo && tmp/demo > tmp/demo.svg`.
+
+## A room's calls
+`now` is a Duration since any fixed start, on a clock that doesn't jump. Positions are in the
+window's pixels.
+
+| Call | What it does |
+|-|-|
+| `receive(update, now)` | Takes in an update. Returns false if it's late, repeated or our own. |
+| `next_update(now)` | Returns an update to send to everyone, if one is due. Keep calling it from a timer while nothing is drawn, or the others drop us after 30 s. |
+| `frame(now, measure)` | Returns the `camera`, the `pointers`, the `people` with whom each follows, our chain of `leaders`, the `presenter`, and whether the view `is_settled`. `measure` gives the size of a name's label. Leave it out only for a 13-pixel monospace font. |
+| `point_at(x, y, now)`, `hide_pointer()` | Moves or hides our pointer. |
+| `pan(right, down)`, `zoom(factor, x, y)`, `look_at(view)` | Moves our view, and stops following. |
+| `resize(window)` | Changes the window's size, and keeps following. `Window.of(width, height)` is none for a minimized window, so skip that. |
+| `follow(id)`, `stop_following()` | `follow` fails with `:not_here` or `:would_make_circle`. |
+| `summon()`, `stop_presenting()` | Has everyone follow us, and lets them go. |
+| `leave(now)` | Returns the last update to send. |
+
+A camera has `view`, `zoom()`, `to_window(point)` and `to_canvas(x, y)`. `Room.new` also takes
+`Options` (options.stet), for how often to send, when to fade, and whether to obey a summons.
+
+A room believes what it's told. Have your server check that an update's `from` is its sender, and,
+if only some people may present, its `role`.
+
+## What's proved
+- A settled follower's view contains the newest view heard from the person at the head of their
+  chain, whatever the windows.
+- A pan or a zoom ends following at once. After it, no frame moves the view or follows anyone until
+  another update or input comes.
+- The step that breaks circles leaves none. It drops only the link of the lowest id in each, and its
+  answer doesn't depend on the order of the requests. Gathering the requests from updates, and
+  listing the answer in a frame, are only tested.
+- An update that's no newer than one already heard from its sender changes nothing, even if they've
+  left. A newer one is always accepted.
+- In each frame, every label is inside the window and apart from the others.
+
+## What's only tested
+- That a follower does settle, and also sees all that those in the middle of the chain see.
+- That a view is drawn in the window's shape, and at the right pixels.
+- That pointers move smoothly, come to rest in the right place, and fade.
+- That a label is near its pointer, and is only left out when there's no room.
+- Summonses, timeouts, and that four machines come to agree over a bad network.
+
+Numbers are checked at run time as they come in. JSON with an empty window or a coordinate beyond
+±10^15 fails to decode. Passing such a number or a NaN to a call yourself is a panic.
+
+## Speed
+With every pointer moving in one window, bench/ measured 0.14 ms a frame for 100 people, and 8 ms for
+1,000. The worst case, a single chain of 1,000 followers, took 28 ms.
