@@ -72,14 +72,14 @@ if only some people may present, its `role`.
 
 ## What's proved
 - A settled follower's view contains the newest view heard from the person at the head of their
-  chain, whatever the windows.
+  chain, whatever the windows. Finding the head is only tested.
 - A pan or a zoom ends following at once. After it, no frame moves the view or follows anyone until
   another update or input comes.
 - The step that breaks circles leaves none. It drops only the link of the lowest id in each, and its
   answer doesn't depend on the order of the requests. Gathering the requests from updates, and
   listing the answer in a frame, are only tested.
 - An update that's no newer than one already heard from its sender changes nothing, even if they've
-  left. A newer one is always accepted.
+  left. A newer one from someone else is always accepted.
 - In each frame, every label is inside the window and apart from the others.
 
 ## What's only tested
@@ -90,7 +90,8 @@ if only some people may present, its `role`.
 - Summonses, timeouts, and that four machines come to agree over a bad network.
 
 Numbers are checked at run time as they come in. JSON with an empty window or a coordinate beyond
-±10^15 fails to decode. Passing such a number or a NaN to a call yourself is a panic.
+±10^15 fails to decode. If you pass a call such a number, a NaN or a zoom factor that isn't positive,
+it panics.
 
 ## Speed
 With every pointer moving in one window, bench/ measured 0.14 ms a frame for 100 people, and 8 ms for

@@ -84,6 +84,13 @@ pub type Room {
 }
   claim not @roster.present.has(@id)
 
+  // No call forgets how new an update has to be.
+  claim every pub method except [leave] {
+    every id, before in old @roster.newest {
+      @roster.newest.get(id) is some(newest) and newest >= before
+    }
+  }
+
 // Says that we aren't following anyone, and that nothing we've heard so far will make us.
 pub spec fn Room.is_left_alone(self) -> Bool {
   @leader() is none and @ledger.has_answered_all(@roster)
@@ -108,7 +115,11 @@ pub fn Room.new(
 // Takes in an update. Returns false, and changes nothing, if it's late, repeated or our own.
 pub fn Room.receive(edit self, update: Update, now: Duration) -> ignorable Bool {
   claim result == (update.from != @id and not (old @roster).is_late(update))
-  claim if not result { identical(self, old self) }
+  claim if result {
+    @roster.newest.get(update.from) == update.sequence
+  } else {
+    identical(self, old self)
+  }
 
   if update.from == @id { return false }
   heard = max(@clock, now)
