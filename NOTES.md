@@ -1,15 +1,8 @@
 # Notes
 
-## Open questions
-- **In a chain, who is "the leader"?** If Cy follows Bo, who follows Ann, it could be either. We
-  satisfy both: Cy sees all that Bo sees, which includes all that Ann sees. The price is that a chain
-  of wide and tall windows zooms out at each link.
-- **Does a summons take people along, or ask them?** It takes them along, once, and they can pan
-  away. An app that would rather ask can turn that off.
-- **How do two windows of one user count?** As two people, since each has a view of its own.
-
 ## Rules that must always hold
 1. Once my view has settled, I see everything that the person I follow sees, whatever our windows.
+   In a chain, I see all that everyone above me sees.
 2. When I pan, I stop following at once, and nothing that I've already heard pulls me back.
 3. Nobody follows in a circle, and machines that have heard the same updates break it at the same
    person.
@@ -18,9 +11,12 @@
 6. A pointer moves without jumping, and comes to rest exactly where its owner left it.
 
 ## Other rules
+- Two windows are two people, even if they have the same user.
+- A chain of wide and tall windows zooms out at each link.
 - Following one of your own followers is refused. A circle only forms when the requests cross on the
   network, and then the person that it's broken at has to ask again to follow.
 - If your leader leaves or times out, your view stays where it is, and doesn't resume if they return.
+- A summons takes people along without asking, unless the app turns that off.
 - A summons stands until the presenter stops, follows someone or goes, and latecomers obey it too.
 - Each summons pulls a person once. Summoning again brings back those who panned away.
 - A later summons takes over from an earlier one. Between simultaneous ones, the lowest id wins.
