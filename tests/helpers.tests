@@ -48,6 +48,13 @@ pub fn follows(frame: Frame) -> Text {
   frame.people.filter_map(person => person.leader.map(leader => "{person.id}>{leader}")).join(" ")
 }
 
+pub fn all_agree(edit rooms: [Room], now: Duration, presenter: Str?, links: Str) {
+  for edit room in rooms {
+    frame = room.frame(now)
+    expect frame.presenter == presenter and follows(frame) == links
+  }
+}
+
 pub fn covers(outer: View, inner: View) -> Bool {
   outer.left() <= inner.left()
     and outer.right() >= inner.right()

@@ -1,12 +1,5 @@
 import tagalong { Options, Room, Summons }
-import ./helpers { due, exchange, follows, join, laptop, meet, run, slide, tell }
-
-fn all_agree(edit rooms: [Room], now: Duration, presenter: Str?, links: Str) {
-  for edit room in rooms {
-    frame = room.frame(now)
-    expect frame.presenter == presenter and follows(frame) == links
-  }
-}
+import ./helpers { all_agree, due, exchange, follows, join, laptop, meet, run, slide, tell }
 
 test "a summons brings everyone along, even the presenter's own leader and a latecomer" {
   var rooms = meet("ann bo cy")
