@@ -9,6 +9,7 @@
 4. A late or repeated update never replaces a newer one, and never brings back someone who left.
 5. A name label never covers another, and is never cut off by the window.
 6. A pointer moves without jumping, and comes to rest exactly where its owner left it.
+7. If I've heard from someone who knows of the current talk, and then I summon, the room comes to me.
 
 ## Other rules
 - Two windows are two people, even if they have the same user.
@@ -19,7 +20,12 @@
 - A summons takes people along without asking, unless the app turns that off.
 - A summons stands until the presenter stops, follows someone or goes, and latecomers obey it too.
 - Each summons pulls a person once. Summoning again brings back those who panned away.
-- A later summons takes over from an earlier one. Between simultaneous ones, the lowest id wins.
+- A window knows of a summons once it has made it, heard it, or heard an update that someone sent
+  while knowing of it.
+- A summons takes over from every summons that its maker knew of, whatever the ids, and whether or
+  not the earlier presenter can still be heard.
+- Between two summonses whose makers didn't know of each other's, the one at the end of the longer
+  run of takeovers wins. If the runs are as long, as when the makers knew the same, the lowest id wins.
 - When a presentation ends, those who were summoned are let go, and those who chose to follow aren't.
 - Resizing the window keeps the center and the zoom of someone who isn't following.
 - A pointer stays at its point on the canvas when its owner's view moves, until they move it.

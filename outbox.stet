@@ -1,7 +1,7 @@
 // Decides when to tell the others about our state, and numbers what's sent.
 
 import ./options { Options }
-import ./updates { Id, Presence, State, Update }
+import ./updates { History, Id, Presence, State, Update }
 
 type Sent { state: State, at: Duration }
 
@@ -17,10 +17,16 @@ pub fn Outbox.is_due(self, state: State, now: Duration, options: Options) -> Boo
   now - last.at >= if state == last.state { options.heartbeat } else { options.send_interval }
 }
 
-pub fn Outbox.send(edit self, from: Id, presence: Presence, now: Duration) -> Update {
+pub fn Outbox.send(
+  edit self,
+  from: Id,
+  presence: Presence,
+  history: History,
+  now: Duration,
+) -> Update {
   claim result.sequence == @count and @count > old @count
 
   @count += 1
   if presence is :here(state) { @last = Sent { state, at: now } }
-  Update { from, sequence: @count, sent_ms: now.ms(), presence }
+  Update { from, sequence: @count, sent_ms: now.ms(), presence, history }
 }

@@ -5,7 +5,7 @@ import ./updates { Id, Summons }
 
 pub data Presenter { id: Id, summons: Summons }
 
-// Summonses that were made at the same time have the same rank, and then the lowest id wins.
+// Summonses whose makers knew of the same ones have the same rank, and then the lowest id wins.
 pub fn Presenter.outranks(self, other: Presenter) -> Bool {
   @summons.rank > other.summons.rank or (@summons.rank == other.summons.rank and @id < other.id)
 }
@@ -29,18 +29,10 @@ pub fn top_presenter(roster: Roster) -> Presenter? {
 }
 
 pub type Ledger {
-  made: Int = 0,
   answered: Map<Id, Int> = Map(),  // The serial of each presenter's last summons that we answered.
 }
 
 pub fn Ledger.new() -> Ledger { Ledger {} }
-
-// Makes a summons that outranks those that are standing. Only a faulty peer can reach the top rank,
-// and then ours ties with theirs.
-pub fn Ledger.make(edit self, roster: Roster) -> Summons {
-  @made += 1
-  Summons { serial: @made, rank: (top_presenter(roster)?.summons.rank else 0).saturating_add(1) }
-}
 
 // Returns true only the first time. Each of a presenter's updates repeats the summons, and that
 // mustn't pull back someone who has panned away.

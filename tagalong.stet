@@ -7,6 +7,7 @@ pub module
 
 import ./chains { Links }
 import ./geometry
+import ./history
 import ./labels { Offset }
 import ./options
 import ./outbox { Outbox }
@@ -19,6 +20,7 @@ import ./updates
 pub type Camera = geometry.Camera
 pub type Coordinate = geometry.Coordinate
 pub type Factor = geometry.Factor
+pub type History = updates.History
 pub type Id = updates.Id
 pub type Label = labels.Label
 pub type LabelSize = labels.LabelSize
@@ -74,6 +76,7 @@ pub type Room {
   options: Options,
   pointer: Pointing? = none,
   stance: Stance = :free,
+  history: History = Map(),
   ledger: Ledger = Ledger.new(),
   label_offsets: Map<Id, Offset> = Map(),
   roster: Roster = Roster.new(),
@@ -124,6 +127,7 @@ pub fn Room.receive(edit self, update: Update, now: Duration) -> ignorable Bool 
   if update.from == @id { return false }
   heard = max(@clock, now)
   if not @roster.accept(update, heard, @options) { return false }
+  history.hear(edit @history, update)
   @clock = heard
   true
 }
@@ -143,11 +147,13 @@ pub fn Room.next_update(edit self, now: Duration) -> Update? {
   }
 
   if not @outbox.is_due(state, @clock, @options) { return none }
-  @outbox.send(@id, :here(state), @clock)
+  @outbox.send(@id, :here(state), @history, @clock)
 }
 
 // Returns the last update to send, which saves the others from waiting for the timeout.
-pub fn Room.leave(take self, now: Duration) -> Update { @outbox.send(@id, :left, max(@clock, now)) }
+pub fn Room.leave(take self, now: Duration) -> Update {
+  @outbox.send(@id, :left, @history, max(@clock, now))
+}
 
 // Puts our pointer on the canvas at this pixel. It stays at that point if the view then moves.
 pub fn Room.point_at(edit self, x: Coordinate, y: Coordinate, now: Duration) {
@@ -215,7 +221,7 @@ pub fn Room.stop_following(edit self) {
 // pan away, and calling this again brings them back.
 pub fn Room.summon(edit self) {
   @stop_following()
-  @stance = :presenting(@ledger.make(@roster))
+  @stance = :presenting(history.summon(edit @history, @id))
 }
 
 // Lets go of those who were summoned. Those who chose to follow us carry on.

@@ -15,6 +15,7 @@ pub data Update is Json {
   // On the sender's own clock. It's only compared with the same sender's other updates.
   sent_ms: Int,
   presence: Presence,
+  history: History = Map(),  // Older versions of this package leave it out.
 }
 
 pub type Presence = here(State) | left
@@ -31,6 +32,9 @@ pub type Role = free | following(Id) | presenting(Summons)
 
 // `serial` tells a presenter's summonses apart, and `rank` decides between presenters.
 pub data Summons { serial: Int, rank: Int }
+
+// The newest summons that a window knows of, from each window that has made one.
+pub type History = Map<Id, Summons>
 
 // `moved_ms` is on the sender's clock. It tells a newcomer how long the pointer has been idle.
 pub data Pointing { at: Point, moved_ms: Int }
