@@ -1,7 +1,7 @@
 // One presenter takes over from another. A window goes silent by being left out of `run`.
 
 import tagalong { Room }
-import ./helpers { all_agree, join, meet, run, slide }
+import ./helpers { all_agree, due, join, meet, run, slide }
 
 // The first room goes silent at 2 s. At 5 s its user opens this window, and at 7 s she summons.
 fn come_back_as(id: Str, edit rooms: List<Room>) {
@@ -74,4 +74,48 @@ test "all agree after such a summons in the middle of a talk, and the next one t
   rooms[2].summon()
   run(edit rooms, 4s, 5s)
   all_agree(edit rooms, 5s, "zed", "ann>zed bo>zed")
+}
+
+test "a summons that was taken over stays over, and its maker may summon anew" {
+  // Ann may or may not have heard from the others when she summons.
+  var rooms = if each(true, false) {
+    meet("ann bo cy")
+  } else {
+    [join("ann"), join("bo"), join("cy")]
+  }
+
+  rooms[0].summon()
+  run(edit rooms, 0s, 2s)
+  run(edit rooms[1..], 2s, 3s)
+  rooms[1].summon()
+  run(edit rooms[1..], 3s, 5s)
+  rooms[1].pan(1000.0, 0.0)
+  run(edit rooms[1..], 5s, 6s)
+  rooms[1].stop_presenting()
+  run(edit rooms[1..], 6s, 8s)
+  all_agree(edit rooms[1..], 8s, none, "")
+  expect rooms[2].camera.view == slide(1800.0, 450.0)
+
+  run(edit rooms[1..], 8s, 9s)
+  run(edit rooms, 9s, 12s)
+  all_agree(edit rooms, 12s, none, "")
+  expect rooms[2].camera.view == slide(1800.0, 450.0)
+
+  rooms[0].summon()
+  run(edit rooms, 12s, 13s)
+  all_agree(edit rooms, 13s, "ann", "bo>ann cy>ann")
+}
+
+test "a goodbye is enough to learn of a takeover from, before or after the old summons arrives" {
+  var ann = join("ann"), bo = join("bo"), cy = join("cy")
+  ann.summon()
+  summons = due(edit ann, 0s)
+  bo.receive(summons, 0s)
+  bo.summon()
+  var mail = [summons, bo.leave(1s)]
+  if each(false, true) { mail.reverse() }
+  for update in mail { cy.receive(update, 1s) }
+
+  frame = cy.frame(1s)
+  expect frame.presenter is none and frame.leaders.is_empty()
 }
