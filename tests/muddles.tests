@@ -4,20 +4,30 @@
 import json
 import random
 import tagalong { Room, Update }
-import ./helpers { due, exchange, join }
+import ./helpers { all_agree, due, exchange, join, slide }
 
-type Sent { json: Text }
+// The model names a summons by its place in `World.made`, and keeps whole sets of them.
+type Made { maker: Text, knew: Set<Int> }
+type Sent { json: Text, knew: Set<Int> }
 
 type World {
   rng: random.Rng,
   rooms: List<Room> = ["cy", "ann", "ed", "bo"].map(id => join(id)),
+  made: List<Made> = [],
+  knows: List<Set<Int>> = List.filled(4, Set<Int>()),
   mail: List<Sent> = [],
   now: Duration = 0s,
 }
 
+fn World.summon(edit self, who: Int) {
+  @rooms[who].summon()
+  @made.push(Made { maker: @rooms[who].id, knew: @knows[who] })
+  @knows[who].add(@made.size - 1)
+}
+
 fn World.send(edit self, who: Int) {
   update = @rooms[who].next_update(@now) else return
-  @mail.push(Sent { json: json.encode(update) })
+  @mail.push(Sent { json: json.encode(update), knew: @knows[who] })
 }
 
 // A recent update is likelier to arrive than an old one.
@@ -25,15 +35,37 @@ fn World.hear(edit self, who: Int) {
   if @mail.is_empty() { return }
   sent = @mail[@mail.size - 1 - @rng.below(1 + @rng.below(@mail.size))]
   @rooms[who].receive(json.decode<Update>(sent.json), @now)
+  @knows[who].add_all(sent.knew)
 }
 
 fn World.act(edit self, who: Int) {
   match @rng.below(20) {
-    0..=1 => @rooms[who].summon()
+    0..=1 => @summon(who)
     2 => @rooms[who].stop_presenting()
     3 => @rooms[who].pan(100.0, 0.0)
     4..=9 => @send(who)
     else => @hear(who)
+  }
+}
+
+// Says whether `who` knows of a summons by `maker` that, as far as they know, wasn't taken over.
+fn World.may_stand(self, who: Int, maker: Str) -> Bool {
+  known = @knows[who]
+  known.any(
+    summons => @made[summons].maker == maker
+      and not known.any(later => @made[later].knew.has(summons))
+  )
+}
+
+// Nobody here chooses to follow, so only a summons can move a view.
+fn World.expect_no_ghost(edit self, who: Int) {
+  before = @rooms[who].camera
+  frame = @rooms[who].frame(@now)
+  if frame.presenter is some(presenter) { expect @may_stand(who, presenter) }
+  if frame.leaders.first() is some(leader) {
+    expect frame.presenter == leader
+  } else {
+    expect frame.camera == before
   }
 }
 
@@ -48,7 +80,9 @@ fn after_muddle(seed: u32) -> World {
   var world = World { rng: random.new(seed) }
   for _ in 0..world.rng.below(200) {
     world.now += 50ms
-    world.act(world.rng.below(4))
+    who = world.rng.below(4)
+    world.act(who)
+    if world.rng.below(2) == 0 { world.expect_no_ghost(who) }
   }
 
   for _ in 0..world.rng.below(4) { _ = world.rooms.remove(world.rng.below(world.rooms.size)) }
@@ -89,4 +123,21 @@ test "whatever came before, the room comes to the lowest id of those who summon 
 
   world.flow(1s)
   world.expect_all_with(makers.sorted()[0])
+}
+
+test "once the newest talk ends, nobody is moved until a newcomer summons" (seed: u32) {
+  var world = after_muddle(seed)
+  world.rooms[0].summon()
+  world.rooms[0].look_at(slide(-5000.0, 0.0))
+  world.flow(1s)
+  world.rooms[0].stop_presenting()
+  world.flow(2s)
+  all_agree(edit world.rooms, world.now, none, "")
+  for room in world.rooms { expect room.camera.view == slide(-5000.0, 0.0) }
+
+  var newcomer = join("zed")
+  newcomer.summon()
+  world.rooms.push(newcomer)
+  world.flow(1s)
+  world.expect_all_with("zed")
 }
