@@ -10,6 +10,7 @@
 5. A name label never covers another, and is never cut off by the window.
 6. A pointer moves without jumping, and comes to rest exactly where its owner left it.
 7. If I've heard from someone who knows of the current talk, and then I summon, the room comes to me.
+8. A summons that has been taken over never moves the view of anyone who knows that it was.
 
 ## Other rules
 - Two windows are two people, even if they have the same user.
@@ -18,12 +19,15 @@
   network, and then the person that it's broken at has to ask again to follow.
 - If your leader leaves or times out, your view stays where it is, and doesn't resume if they return.
 - A summons takes people along without asking, unless the app turns that off.
-- A summons stands until the presenter stops, follows someone or goes, and latecomers obey it too.
+- A summons stands until the presenter stops, follows someone, goes or is taken over from, and
+  latecomers obey it too.
 - Each summons pulls a person once. Summoning again brings back those who panned away.
 - A window knows of a summons once it has made it, heard it, or heard an update that someone sent
   while knowing of it.
 - A summons takes over from every summons that its maker knew of, whatever the ids, and whether or
   not the earlier presenter can still be heard.
+- A summons that was taken over is over for good, also after the newer one ends. If its maker was
+  only cut off, they stop presenting once they hear from the others again. They may summon anew.
 - Between two summonses whose makers didn't know of each other's, the one at the end of the longer
   run of takeovers wins. If the runs are as long, as when the makers knew the same, the lowest id wins.
 - When a presentation ends, those who were summoned are let go, and those who chose to follow aren't.

@@ -1,31 +1,61 @@
-// Keeps track of the summonses that a window knows of. Each update passes them on, so they're known
-// even to those who never heard from their makers.
+// Keeps track of the summonses that a window knows of, and of which have been taken over. Each
+// update passes that on, so it reaches even those who never heard from their makers.
+//
+// A rank can't say whether a summons was taken over, since that of someone who has heard nothing
+// is as low as the oldest.
 
-import ./updates { History, Id, Summons, Update }
+import ./updates { History, Id, Known, Summons, Update }
+
+pub spec fn knows_of(history: History, maker: Id, summons: Summons) -> Bool {
+  history.get(maker) is some(known) and known.summons.serial >= summons.serial
+}
+
+// A maker's own next summons takes over too.
+pub fn is_taken_over(history: History, maker: Id, summons: Summons) -> Bool {
+  known = history.get(maker) else return false
+  known.summons.serial > summons.serial
+    or (known.summons.serial == summons.serial and known.is_taken_over)
+}
+
+// Says that `history` knows of every summons and every takeover that `other` does.
+pub spec fn includes(history: History, other: History) -> Bool {
+  every maker, known in other { has_learned(history, maker, known) }
+}
+
+spec fn has_learned(history: History, maker: Id, known: Known) -> Bool {
+  knows_of(history, maker, known.summons)
+    and if known.is_taken_over { is_taken_over(history, maker, known.summons) }
+}
 
 // Learns all that the update's sender knew.
 pub fn hear(edit history: History, update: Update) {
-  for maker, summons in update.history { learn(edit history, maker, summons) }
+  claim includes(history, old history) and includes(history, update.history)
+
+  for maker, known in update.history { learn(edit history, maker, known) }
 
   // An update from an older version has no history, and so only tells of its sender's summons.
   if update.presence is :here(state) and state.role is :presenting(summons) {
-    learn(edit history, update.from, summons)
+    learn(edit history, update.from, Known { summons })
   }
 }
 
-// Makes a summons that outranks all that we know of. Its rank depends on nothing else, so makers
-// who know the same will tie. Only a faulty peer can bring a number to the top of its range.
+// Makes a summons that takes over from all that we know of. Its rank depends on nothing else, so
+// makers who know the same will tie. Only a faulty peer can bring a number to the top of its range.
 pub fn summon(edit history: History, maker: Id) -> Summons {
+  claim every id, known in old history { is_taken_over(history, id, known.summons) }
+
   summons = Summons {
-    serial: (history.get(maker)?.serial else 0).saturating_add(1),
-    rank: (history.map((_, known) => known.rank).max() else 0).saturating_add(1),
+    serial: (history.get(maker)?.summons.serial else 0).saturating_add(1),
+    rank: (history.map((_, known) => known.summons.rank).max() else 0).saturating_add(1),
   }
 
-  learn(edit history, maker, summons)
+  for _, edit known in history { known.is_taken_over = true }
+  learn(edit history, maker, Known { summons })
   summons
 }
 
-fn learn(edit history: History, maker: Id, summons: Summons) {
-  if history.get(maker) is some(known) and known.serial >= summons.serial { return }
-  history[maker] = summons
+fn learn(edit history: History, maker: Id, news: Known) {
+  claim includes(history, old history) and has_learned(history, maker, news)
+
+  if not is_taken_over(history, maker, news.summons) { history[maker] = news }
 }

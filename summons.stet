@@ -1,7 +1,8 @@
 // Decides who is presenting, and remembers whose summons we've already answered.
 
+import ./history { is_taken_over }
 import ./roster { Roster }
-import ./updates { Id, Summons }
+import ./updates { History, Id, Summons }
 
 pub data Presenter { id: Id, summons: Summons }
 
@@ -14,13 +15,17 @@ pub spec fn is_presenting(roster: Roster, presenter: Presenter) -> Bool {
   roster.present.get(presenter.id)?.state.role == :presenting(presenter.summons)
 }
 
-// Of the others who are presenting, returns the one who outranks the rest.
-pub fn top_presenter(roster: Roster) -> Presenter? {
-  claim if result is some(top) { is_presenting(roster, top) }
+// Of the others who are presenting and haven't been taken over, returns the one who outranks the
+// rest.
+pub fn top_presenter(roster: Roster, history: History) -> Presenter? {
+  claim if result is some(top) {
+    is_presenting(roster, top) and not is_taken_over(history, top.id, top.summons)
+  }
 
   var top: Presenter? = none
   for id, peer in roster.present {
     :presenting(summons) = peer.state.role else continue
+    if is_taken_over(history, id, summons) { continue }
     presenter = Presenter { id, summons }
     if top.map(best => presenter.outranks(best)) else true { top = presenter }
   }

@@ -22,6 +22,7 @@ pub type Coordinate = geometry.Coordinate
 pub type Factor = geometry.Factor
 pub type History = updates.History
 pub type Id = updates.Id
+pub type Known = updates.Known
 pub type Label = labels.Label
 pub type LabelSize = labels.LabelSize
 pub type Options = options.Options
@@ -286,13 +287,14 @@ fn Room.is_settled(self) -> Bool {
 }
 
 fn Room.presenter(self) -> Presenter? {
-  rival = top_presenter(@roster)
+  rival = top_presenter(@roster, @history)
   :presenting(summons) = @stance else return rival
   ours = Presenter { id: @id, summons }
   if rival is some(theirs) and theirs.outranks(ours) { theirs } else { ours }
 }
 
 fn Room.heed_presenter(edit self) {
+  if @stance is :presenting(ours) and history.is_taken_over(@history, @id, ours) { @stance = :free }
   is_summoned = @stance is :following(_, true)
   presenter = @presenter() else {
     if is_summoned { @stance = :free }

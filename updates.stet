@@ -34,7 +34,9 @@ pub type Role = free | following(Id) | presenting(Summons)
 pub data Summons { serial: Int, rank: Int }
 
 // The newest summons that a window knows of, from each window that has made one.
-pub type History = Map<Id, Summons>
+pub type History = Map<Id, Known>
+
+pub data Known { summons: Summons, is_taken_over: Bool = false }
 
 // `moved_ms` is on the sender's clock. It tells a newcomer how long the pointer has been idle.
 pub data Pointing { at: Point, moved_ms: Int }

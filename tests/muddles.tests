@@ -4,7 +4,7 @@
 import json
 import random
 import tagalong { Room, Update }
-import ./helpers { all_agree, due, exchange, join, slide }
+import ./helpers { due, exchange, join, slide }
 
 // The model names a summons by its place in `World.made`, and keeps whole sets of them.
 type Made { maker: Text, knew: Set<Int> }
@@ -132,8 +132,11 @@ test "once the newest talk ends, nobody is moved until a newcomer summons" (seed
   world.flow(1s)
   world.rooms[0].stop_presenting()
   world.flow(2s)
-  all_agree(edit world.rooms, world.now, none, "")
-  for room in world.rooms { expect room.camera.view == slide(-5000.0, 0.0) }
+  for edit room in world.rooms {
+    frame = room.frame(world.now)
+    expect frame.presenter is none and frame.leaders.is_empty()
+    expect frame.camera.view == slide(-5000.0, 0.0)
+  }
 
   var newcomer = join("zed")
   newcomer.summon()
