@@ -87,6 +87,7 @@ pub type Room {
   clock: Duration = Duration.from_ms(Int.min_value()),
 }
   claim not @roster.present.has(@id)
+  claim if @stance is :following(_, true) { @options.obeys_summons }
 
   // No call forgets how new an update has to be.
   claim every pub method except [leave] {
@@ -94,6 +95,20 @@ pub type Room {
       @roster.newest.get(id) is some(newest) and newest >= before
     }
   }
+
+  // No call forgets a summons, or that one was taken over.
+  claim every pub method except [leave] { history.includes(@history, old @history) }
+
+// Says whether this person is presenting, by a summons that we don't know to have been taken over.
+pub spec fn Room.has_standing_summons(self, id: Id) -> Bool {
+  role = if id == @id { @role() } else { @roster.present.get(id)?.state.role else :free }
+  role is :presenting(summons) and not history.is_taken_over(@history, id, summons)
+}
+
+// Says that if we're following someone because we were summoned, their summons is standing.
+pub spec fn Room.obeys_only_standing_summons(self) -> Bool {
+  if @stance is :following(ride, true) { @has_standing_summons(ride.leader) }
+}
 
 // Says that we aren't following anyone, and that nothing we've heard so far will make us.
 pub spec fn Room.is_left_alone(self) -> Bool {
@@ -121,6 +136,7 @@ pub fn Room.receive(edit self, update: Update, now: Duration) -> ignorable Bool 
   claim result == (update.from != @id and not (old @roster).is_late(update))
   claim if result {
     @roster.newest.get(update.from) == update.sequence
+      and history.includes(@history, update.history)
   } else {
     identical(self, old self)
   }
@@ -137,6 +153,8 @@ pub fn Room.receive(edit self, update: Update, now: Duration) -> ignorable Bool 
 // timer while no frames are drawn.
 pub fn Room.next_update(edit self, now: Duration) -> Update? {
   claim if (old self).is_left_alone() { @is_left_alone() and identical(@camera, old @camera) }
+  claim @obeys_only_standing_summons()
+  claim if result is some(update) { identical(update.history, @history) }
 
   @advance(now)
   state = State {
@@ -221,6 +239,8 @@ pub fn Room.stop_following(edit self) {
 // Starts presenting, which has everyone follow us, including those who arrive later. They can still
 // pan away, and calling this again brings them back.
 pub fn Room.summon(edit self) {
+  claim every id, known in old @history { history.is_taken_over(@history, id, known.summons) }
+
   @stop_following()
   @stance = :presenting(history.summon(edit @history, @id))
 }
@@ -243,6 +263,8 @@ pub fn Room.frame(
     @is_left_alone() and result.leaders.is_empty() and identical(@camera, old @camera)
   }
 
+  claim if result.presenter is some(id) { @has_standing_summons(id) }
+  claim @obeys_only_standing_summons()
   claim pointers.are_labels_clear(result.pointers, @camera.window)
 
   (links, leaders) = @advance(now)
@@ -260,6 +282,7 @@ pub fn Room.frame(
 
 // Acts on what has been heard, and moves our view. Returns who follows whom, and our leaders.
 fn Room.advance(edit self, now: Duration) -> ignorable (Links, List<Id>) {
+  claim @obeys_only_standing_summons()
   claim if @is_settled() and result.1.last() is some(head) { @sees_view_of(head) }
   claim if (old self).is_left_alone() {
     @is_left_alone() and result.1.is_empty() and identical(@camera, old @camera)
@@ -311,6 +334,8 @@ fn Room.heed_presenter(edit self) {
 
 // A ride with the same leader isn't started again, which would make the view stutter.
 fn Room.ride_with(edit self, leader: Str, is_summoned: Bool) {
+  proved require if is_summoned { @options.obeys_summons }
+
   ride = match @stance {
     :following(current, _) if current.leader == leader => current
     else => Ride.new(leader, @camera.view)
