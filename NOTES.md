@@ -30,6 +30,8 @@
   only cut off, they stop presenting once they hear from the others again. They may summon anew.
 - Between two summonses whose makers didn't know of each other's, the one at the end of the longer
   run of takeovers wins. If the runs are as long, as when the makers knew the same, the lowest id wins.
+- A summons from an older version, which doesn't say what its maker knew of, takes over from those of
+  lower rank that are known when it's first heard.
 - When a presentation ends, those who were summoned are let go, and those who chose to follow aren't.
 - Resizing the window keeps the center and the zoom of someone who isn't following.
 - A pointer stays at its point on the canvas when its owner's view moves, until they move it.

@@ -6,7 +6,7 @@
 
 import ./updates { History, Id, Known, Summons, Update }
 
-pub spec fn knows_of(history: History, maker: Id, summons: Summons) -> Bool {
+fn knows_of(history: History, maker: Id, summons: Summons) -> Bool {
   history.get(maker) is some(known) and known.summons.serial >= summons.serial
 }
 
@@ -33,10 +33,16 @@ pub fn hear(edit history: History, update: Update) {
 
   for maker, known in update.history { learn(edit history, maker, known) }
 
-  // An update from an older version has no history, and so only tells of its sender's summons.
-  if update.presence is :here(state) and state.role is :presenting(summons) {
-    learn(edit history, update.from, Known { summons })
+  // Only an older version leaves its own summons out of the history. It ranks a summons above those
+  // that it hears, so that's all there is to tell what its maker knew of.
+  :here(state) = update.presence else return
+  :presenting(summons) = state.role else return
+  if knows_of(history, update.from, summons) { return }
+  for _, edit known in history {
+    if known.summons.rank < summons.rank { known.is_taken_over = true }
   }
+
+  learn(edit history, update.from, Known { summons })
 }
 
 // Makes a summons that takes over from all that we know of. Its rank depends on nothing else, so
