@@ -1,7 +1,7 @@
 // One presenter takes over from another. A window goes silent by being left out of `run`.
 
 import tagalong { Room }
-import ./helpers { all_agree, due, join, meet, run, slide }
+import ./helpers { all_agree, due, exchange, join, meet, run, slide, tell }
 
 // The first room goes silent at 2 s. At 5 s its user opens this window, and at 7 s she summons.
 fn come_back_as(id: Str, edit rooms: List<Room>) {
@@ -118,4 +118,32 @@ test "a goodbye is enough to learn of a takeover from, before or after the old s
 
   frame = cy.frame(1s)
   expect frame.presenter is none and frame.leaders.is_empty()
+}
+
+test "a new window that summons before hearing from anyone takes over from a dead one" {
+  var rooms = meet("ann-1 bo cy")
+  for _ in 0..each(1, 2) { rooms[0].summon() }
+  run(edit rooms, 0s, 2s)
+  rooms[0] = join("ann-2")
+  rooms[0].summon()
+  run(edit rooms, 2s, 5s)
+  all_agree(edit rooms, 5s, "ann-2", "bo>ann-2 cy>ann-2")
+  rooms[0].stop_presenting()
+  run(edit rooms, 5s, 6s)
+  all_agree(edit rooms, 6s, none, "")
+}
+
+test "the lowest id wins a tie, even if the loser first hears of it from someone else" {
+  // Bo waits for good if he had heard from anyone when he summoned, and otherwise for a heartbeat.
+  var ann = join("ann"), rooms: List<Room> = [join("bo"), join("cy")]
+  (has_heard, ann_is_heard) = each((true, 5s), (false, 900ms))
+  if has_heard { exchange(edit rooms, 0s) }
+  ann.summon()
+  rooms[0].summon()
+  tell(edit ann, edit rooms[1], 0s)
+  run(edit rooms, 0s, ann_is_heard)
+  ann.pan(1.0, 0.0)
+  rooms.push(ann)
+  run(edit rooms, ann_is_heard, 7s)
+  all_agree(edit rooms, 7s, "ann", "bo>ann cy>ann")
 }
