@@ -144,3 +144,26 @@ test "once the newest talk ends, nobody is moved until a newcomer summons" (seed
   world.flow(1s)
   world.expect_all_with("zed")
 }
+
+test "a newcomer summons at once, and all soon agree, whether the presenter is alive or not" (
+  seed: u32,
+) {
+  var world = after_muddle(seed)
+  world.rooms[0].summon()
+  world.flow(1s + world.rng.below(1000) * 1ms)
+  if world.rng.below(2) == 0 { _ = world.rooms.remove(0) }
+
+  var newcomer = join(["al", "di", "zed"][world.rng.below(3)])
+  newcomer.summon()
+  world.rooms.push(newcomer)
+  world.flow(2500ms)
+  world.expect_all_with(world.rooms[0].frame(world.now).presenter else panic("nobody won"))
+}
+
+// Until then, they may differ over a dead window whose last update only some of them heard.
+test "after any muddle, all agree once the dead windows have timed out" (seed: u32) {
+  var world = after_muddle(seed)
+  if world.rooms.size < 4 { world.flow(28s) }
+  presenters = List.filled_by(world.rooms.size, who => world.rooms[who].frame(world.now).presenter)
+  expect presenters.all(presenter => presenter == presenters[0])
+}
