@@ -11,6 +11,7 @@
 6. A pointer moves without jumping, and comes to rest exactly where its owner left it.
 7. If I've heard from someone who knows of the current talk, and then I summon, the room comes to me.
 8. A summons that has been taken over never moves the view of anyone who knows that it was.
+9. Once updates flow again, everyone agrees on who is presenting.
 
 ## Other rules
 - Two windows are two people, even if they have the same user.
@@ -30,6 +31,8 @@
   only cut off, they stop presenting once they hear from the others again. They may summon anew.
 - Between two summonses whose makers didn't know of each other's, the one at the end of the longer
   run of takeovers wins. If the runs are as long, as when the makers knew the same, the lowest id wins.
+- A summons that's made before hearing from anyone competes like any other with those whose makers are
+  then heard. A heartbeat after the first update arrives, it takes over from the rest that outrank it.
 - A summons from an older version, which doesn't say what its maker knew of, takes over from those of
   lower rank that are known when it's first heard.
 - When a presentation ends, those who were summoned are let go, and those who chose to follow aren't.

@@ -3,18 +3,25 @@
 import ./options { Options }
 import ./updates { History, Id, Presence, State, Update }
 
-type Sent { state: State, at: Duration }
+type Sent { state: State, history: History, at: Duration }
 
 pub type Outbox { count: Int = 0, last: Sent? = none }
 
 pub fn Outbox.new() -> Outbox { Outbox {} }
 
-pub fn Outbox.is_due(self, state: State, now: Duration, options: Options) -> Bool {
+pub fn Outbox.is_due(
+  self,
+  state: State,
+  history: History,
+  now: Duration,
+  options: Options,
+) -> Bool {
   last = @last else return true
 
   // The sooner the others hear who follows whom, the less likely they are to close a circle.
   if state.role != last.state.role { return true }
-  now - last.at >= if state == last.state { options.heartbeat } else { options.send_interval }
+  is_unchanged = state == last.state and history == last.history
+  now - last.at >= if is_unchanged { options.heartbeat } else { options.send_interval }
 }
 
 pub fn Outbox.send(
@@ -27,6 +34,6 @@ pub fn Outbox.send(
   claim result.sequence == @count and @count > old @count
 
   @count += 1
-  if presence is :here(state) { @last = Sent { state, at: now } }
+  if presence is :here(state) { @last = Sent { state, history, at: now } }
   Update { from, sequence: @count, sent_ms: now.ms(), presence, history }
 }

@@ -1,6 +1,6 @@
 // Decides who is presenting, and remembers whose summons we've already answered.
 
-import ./history { is_taken_over }
+import ./history { includes, is_taken_over }
 import ./roster { Roster }
 import ./updates { History, Id, Summons }
 
@@ -31,6 +31,18 @@ pub fn top_presenter(roster: Roster, history: History) -> Presenter? {
   }
 
   top
+}
+
+// Has `ours` take over from each summons that outranks it and whose maker isn't here. We'd never
+// give way to one of those, though anyone who heard from its maker would prefer it.
+pub fn take_over_from_absent(edit history: History, ours: Presenter, roster: Roster) {
+  claim includes(history, old history) and history.get(ours.id) == (old history).get(ours.id)
+
+  for id, edit known in history {
+    if id == ours.id or roster.present.has(id) { continue }
+    rival = Presenter { id, summons: known.summons }
+    if rival.outranks(ours) { known.is_taken_over = true }
+  }
 }
 
 pub type Ledger {

@@ -14,7 +14,7 @@ import ./outbox { Outbox }
 import ./pointers { add_labels, visible_pointers }
 import ./ride { Destination, Ride }
 import ./roster { Roster }
-import ./summons { Ledger, Presenter, top_presenter }
+import ./summons { Ledger, Presenter, take_over_from_absent, top_presenter }
 import ./updates
 
 pub type Camera = geometry.Camera
@@ -66,8 +66,12 @@ pub fn monospace_size(name: Str) -> LabelSize {
   LabelSize { width: u32.of(name.char_count() * 8 + 12) else u32.max_value(), height: 20 }
 }
 
-// Someone who was summoned goes with whoever is presenting, and is let go when nobody is.
-type Stance = free | following(ride: Ride, is_summoned: Bool) | presenting(Summons)
+// Someone who was summoned goes with whoever is presenting, and is let go when nobody is. A blind
+// summons is one that was made before hearing from anyone.
+type Stance =
+  | free
+  | following(ride: Ride, is_summoned: Bool)
+  | presenting(summons: Summons, is_blind: Bool)
 
 // One person's side of a shared canvas.
 pub type Room {
@@ -82,6 +86,7 @@ pub type Room {
   label_offsets: Map<Id, Offset> = Map(),
   roster: Roster = Roster.new(),
   outbox: Outbox = Outbox.new(),
+  first_heard: Duration? = none,
 
   // The latest `now` so far. A frame's time is often a little before that of the last event.
   clock: Duration = Duration.from_ms(Int.min_value()),
@@ -145,6 +150,7 @@ pub fn Room.receive(edit self, update: Update, now: Duration) -> ignorable Bool 
   heard = max(@clock, now)
   if not @roster.accept(update, heard, @options) { return false }
   history.hear(edit @history, update)
+  if @first_heard is none { @first_heard = heard }
   @clock = heard
   true
 }
@@ -165,7 +171,7 @@ pub fn Room.next_update(edit self, now: Duration) -> Update? {
     role: @role(),
   }
 
-  if not @outbox.is_due(state, @clock, @options) { return none }
+  if not @outbox.is_due(state, @history, @clock, @options) { return none }
   @outbox.send(@id, :here(state), @history, @clock)
 }
 
@@ -212,7 +218,7 @@ pub fn Room.look_at(edit self, view: View) {
 pub fn Room.resize(edit self, window: Window) {
   @camera = match @stance {
     :following(ride, _) => Camera.showing(ride.view(@clock), window)
-    :free | :presenting(_) => @camera.resized(window)
+    :free | :presenting(_, _) => @camera.resized(window)
   }
 }
 
@@ -242,12 +248,12 @@ pub fn Room.summon(edit self) {
   claim every id, known in old @history { history.is_taken_over(@history, id, known.summons) }
 
   @stop_following()
-  @stance = :presenting(history.summon(edit @history, @id))
+  @stance = :presenting(history.summon(edit @history, @id), is_blind: @first_heard is none)
 }
 
 // Lets go of those who were summoned. Those who chose to follow us carry on.
 pub fn Room.stop_presenting(edit self) {
-  if @stance is :presenting(_) { @stance = :free }
+  if @stance is :presenting(_, _) { @stance = :free }
 }
 
 // Moves everything on to `now`, and returns what to draw. `measure` gives the size of a name's
@@ -282,6 +288,7 @@ pub fn Room.frame(
 
 // Acts on what has been heard, and moves our view. Returns who follows whom, and our leaders.
 fn Room.advance(edit self, now: Duration) -> ignorable (Links, List<Id>) {
+  claim if @stance is :presenting(_, _) { @has_standing_summons(@id) }
   claim @obeys_only_standing_summons()
   claim if @is_settled() and result.1.last() is some(head) { @sees_view_of(head) }
   claim if (old self).is_left_alone() {
@@ -311,25 +318,39 @@ fn Room.is_settled(self) -> Bool {
 
 fn Room.presenter(self) -> Presenter? {
   rival = top_presenter(@roster, @history)
-  :presenting(summons) = @stance else return rival
+  :presenting(summons, _) = @stance else return rival
   ours = Presenter { id: @id, summons }
   if rival is some(theirs) and theirs.outranks(ours) { theirs } else { ours }
 }
 
 fn Room.heed_presenter(edit self) {
-  if @stance is :presenting(ours) and history.is_taken_over(@history, @id, ours) { @stance = :free }
+  if @stance is :presenting(ours, _) and history.is_taken_over(@history, @id, ours) {
+    @stance = :free
+  }
+
   is_summoned = @stance is :following(_, true)
   presenter = @presenter() else {
     if is_summoned { @stance = :free }
     return
   }
 
-  if presenter.id == @id { return }
+  if presenter.id == @id {
+    if @stance is :presenting(_, true) and @has_had_time_to_hear_all() {
+      take_over_from_absent(edit @history, presenter, @roster)
+    }
+
+    return
+  }
+
   @stop_presenting()
   is_new = @ledger.answer(presenter)
   if @options.obeys_summons and (is_new or is_summoned) and @leader() != presenter.id {
     @ride_with(presenter.id, is_summoned: true)
   }
+}
+
+fn Room.has_had_time_to_hear_all(self) -> Bool {
+  @first_heard is some(first) and @clock - first > @options.heartbeat
 }
 
 // A ride with the same leader isn't started again, which would make the view stutter.
@@ -353,7 +374,7 @@ fn Room.role(self) -> Role {
   match @stance {
     :free => :free
     :following(ride, _) => :following(ride.leader)
-    :presenting(summons) => :presenting(summons)
+    :presenting(summons, _) => :presenting(summons)
   }
 }
 

@@ -147,3 +147,15 @@ test "the lowest id wins a tie, even if the loser first hears of it from someone
   run(edit rooms, ann_is_heard, 7s)
   all_agree(edit rooms, 7s, "ann", "bo>ann cy>ann")
 }
+
+test "news of a takeover doesn't wait for a heartbeat, even if its maker has already stopped" {
+  var rooms = meet("ann bo")
+  rooms[0].summon()
+  run(edit rooms, 0s, 100ms)
+  rooms[1].stop_following()
+  run(edit rooms, 100ms, 200ms)
+  rooms[1].summon()
+  rooms[1].stop_presenting()
+  run(edit rooms, 200ms, 400ms)
+  all_agree(edit rooms, 400ms, none, "")
+}
