@@ -1,15 +1,18 @@
 // Times one room among many people, who all move their pointers in its window and follow someone.
-// One long chain, in order of id, is the worst case for finding circles.
+// One long chain, in order of id, is the worst case for finding circles. Everyone having
+// summoned at some time is the worst case for an update's history.
 
 import random
-import tagalong { Point, Pointing, Room, State, Update, View, Window }
+import tagalong { Known, Point, Pointing, Room, State, Summons, Update, View, Window }
 
 const window = Window { width: 1920, height: 1080 }
 const view = View { center: Point { x: 960.0, y: 540.0 }, width: 1920.0, height: 1080.0 }
 const frames = 120
 
-fn time_per_frame(people: Int, is_chain: Bool) -> Duration {
+fn time_per_frame(people: Int, is_chain: Bool, summoners: Int = 0) -> Duration {
   ids = List.filled_by(people, n => "person {n.zero_pad(5)}")
+  past = Known { summons: Summons { serial: 1, rank: 1 }, is_taken_over: true }
+  history = Map.of(ids[..summoners], id => (id, past))
   var room = Room.new("me", "Me", window, view), rng = random.new(1)
   started = Clock.monotonic()
   for tick in 0..frames {
@@ -22,7 +25,13 @@ fn time_per_frame(people: Int, is_chain: Bool) -> Duration {
       }
 
       room.receive(
-        Update { from: ids[n], sequence: tick, sent_ms: now.ms(), presence: :here(state) },
+        Update {
+          from: ids[n],
+          sequence: tick,
+          sent_ms: now.ms(),
+          presence: :here(state),
+          history: copy history,
+        },
         now,
       )
     }
@@ -40,5 +49,9 @@ fn main() {
     audience = time_per_frame(people, is_chain: false)
     chain = time_per_frame(people, is_chain: true)
     Console.print("{people} people: {audience} a frame as an audience, and {chain} as a chain")
+    for summoners in [10, people] {
+      time = time_per_frame(people, is_chain: false, summoners)
+      Console.print("  {time} as an audience, of whom {summoners} have summoned")
+    }
   }
 }
