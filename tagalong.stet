@@ -216,6 +216,8 @@ pub fn Room.look_at(edit self, view: View) {
 
 // A follower goes on seeing all that their leader sees. Anyone else keeps their center and zoom.
 pub fn Room.resize(edit self, window: Window) {
+  claim @obeys_only_standing_summons()
+
   @camera = match @stance {
     :following(ride, _) => Camera.showing(ride.view(@clock), window)
     :free | :presenting(_, _) => @camera.resized(window)

@@ -1,7 +1,7 @@
 // One presenter takes over from another. A window goes silent by being left out of `run`.
 
 import tagalong { Room }
-import ./helpers { all_agree, due, exchange, join, meet, run, slide, tell }
+import ./helpers { all_agree, due, exchange, join, meet, phone, run, slide, tell }
 
 // The first room goes silent at 2 s. At 5 s its user opens this window, and at 7 s she summons.
 fn come_back_as(id: Str, edit rooms: List<Room>) {
@@ -158,4 +158,18 @@ test "news of a takeover doesn't wait for a heartbeat, even if its maker has alr
   rooms[1].stop_presenting()
   run(edit rooms, 200ms, 400ms)
   all_agree(edit rooms, 400ms, none, "")
+}
+
+test "a resize doesn't carry on toward a summons that was taken over since the last frame" {
+  var ann = join("ann"), bo = join("bo"), cy = join("cy")
+  ann.pan(1000.0, 0.0)
+  ann.summon()
+  summons = due(edit ann, 0s)
+  bo.receive(summons, 0s)
+  cy.receive(summons, 0s)
+  expect cy.frame(0s).leaders == ["ann"]
+  bo.summon()
+  cy.receive(bo.leave(1s), 1s)
+  cy.resize(phone)
+  expect cy.frame(1s).camera.view.center == slide(800.0, 450.0).center
 }
