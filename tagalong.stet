@@ -218,6 +218,7 @@ pub fn Room.look_at(edit self, view: View) {
 pub fn Room.resize(edit self, window: Window) {
   claim @obeys_only_standing_summons()
 
+  if @stance is :following(_, true) { @heed_presenter() }
   @camera = match @stance {
     :following(ride, _) => Camera.showing(ride.view(@clock), window)
     :free | :presenting(_, _) => @camera.resized(window)
