@@ -1,5 +1,11 @@
 # Notes
 
+## Open questions
+- **Is a summons that lost a tie over for good?** Only once its maker hears the winner, and stops.
+  If their window dies first and the winner then stops, it stands until the timeout.
+- **Does rule 9 cover a dead presenter whom only some have heard?** We take it not to until the
+  timeout. Those who heard the window name it, and a newcomer, who can't, doesn't.
+
 ## Rules that must always hold
 1. Once my view has settled, I see everything that the person I follow sees, whatever our windows.
    In a chain, I see all that everyone above me sees.
@@ -9,7 +15,8 @@
 4. A late or repeated update never replaces a newer one, and never brings back someone who left.
 5. A name label never covers another, and is never cut off by the window.
 6. A pointer moves without jumping, and comes to rest exactly where its owner left it.
-7. If I've heard from someone who knows of the current talk, and then I summon, the room comes to me.
+7. If I've heard from someone who knows of the current talk, and then I summon, the room comes to
+   me.
 8. A summons that has been taken over never moves the view of anyone who knows that it was.
 9. Once updates flow again, everyone agrees on who is presenting.
 
@@ -29,12 +36,13 @@
   not the earlier presenter can still be heard.
 - A summons that was taken over is over for good, also after the newer one ends. If its maker was
   only cut off, they stop presenting once they hear from the others again. They may summon anew.
-- Between two summonses whose makers didn't know of each other's, the one at the end of the longer
-  run of takeovers wins. If the runs are as long, as when the makers knew the same, the lowest id wins.
-- A summons that's made before hearing from anyone competes like any other with those whose makers are
-  then heard. A heartbeat after the first update arrives, it takes over from the rest that outrank it.
-- A summons from an older version, which doesn't say what its maker knew of, takes over from those of
-  lower rank that are known when it's first heard.
+- A summons ranks one above the highest that its maker knew of. Between two whose makers didn't know
+  of each other's, the higher rank wins, and then the lowest id. So if they knew of the same earlier
+  ones, the lowest id wins.
+- A summons that's made before hearing from anyone competes in that way with presenters who are then
+  heard. From a heartbeat after the first update arrives, it takes over from those who aren't.
+- A summons from an older version, which doesn't say what its maker knew of, takes over from those
+  of lower rank that are known when it's first heard.
 - When a presentation ends, those who were summoned are let go, and those who chose to follow aren't.
 - Resizing the window keeps the center and the zoom of someone who isn't following.
 - A pointer stays at its point on the canvas when its owner's view moves, until they move it.

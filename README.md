@@ -67,8 +67,22 @@ window's pixels.
 A camera has `view`, `zoom()`, `to_window(point)` and `to_canvas(x, y)`. `Room.new` also takes
 `Options` (options.stet), for how often to send, when to fade, and whether to obey a summons.
 
-A room believes what it's told. Have your server check that an update's `from` is its sender, and,
-if only some people may present, its `role`.
+A room believes what it's told. Have your server check that an update's `from` is its sender. If
+only some people may present, check its `role` too, and empty the `history` of everyone else's
+updates, since a false one can end a talk.
+
+## Summonses
+A summons takes over for good from every one that its maker knew of, even if that presenter's window
+has died. Each update's `history` passes on the summonses that its sender knows of. If two people
+who know the same summon at once, the lowest id wins.
+
+- Someone who summons before hearing from anyone can't know what's going on. If nobody is
+  presenting, that summons works. Otherwise either may win, and all machines come to agree.
+  Summoning again, once the others have been heard, takes over.
+- If a presenter's window dies and nobody takes over, those who heard it go on naming it until the
+  timeout.
+- Updates from the older version, which have no `history`, are still read. But a window that runs it
+  only learns of a takeover by hearing the new presenter while they present.
 
 ## What's proved
 - A settled follower's view contains the newest view heard from the person at the head of their
@@ -80,6 +94,10 @@ if only some people may present, its `role`.
   listing the answer in a frame, are only tested.
 - An update that's no newer than one already heard from its sender changes nothing, even if they've
   left. A newer one from someone else is always accepted.
+- Once a room knows that a summons was taken over, it never forgets. No frame names a presenter for
+  that summons, and after any frame, `next_update` or `resize`, nobody is following because of it.
+- Summoning marks every summons in the room's history as taken over. `next_update` sends the whole
+  history, and a room that accepts the update learns all of it.
 - In each frame, every label is inside the window and apart from the others.
 
 ## What's only tested
@@ -87,7 +105,9 @@ if only some people may present, its `role`.
 - That a view is drawn in the window's shape, and at the right pixels.
 - That pointers move smoothly, come to rest in the right place, and fade.
 - That a label is near its pointer, and is only left out when there's no room.
-- Summonses, timeouts, and that four machines come to agree over a bad network.
+- That a summons which stands is obeyed, who wins between two, and that a goodbye carries the
+  history.
+- Summonses from the older version, timeouts, and that machines come to agree over a bad network.
 
 Numbers are checked at run time as they come in. JSON with an empty window or a coordinate beyond
 ±10^15 fails to decode. If you pass a call such a number, a NaN or a zoom factor that isn't positive,
@@ -96,3 +116,6 @@ it panics.
 ## Speed
 With every pointer moving in one window, bench/ measured 0.14 ms a frame for 100 people, and 8 ms for
 1,000. The worst case, a single chain of 1,000 followers, took 28 ms.
+
+An update grows by about 100 bytes of JSON for each window that has ever summoned in the room, with
+UUIDs as ids. If all 1,000 people have, that's 100 KB, and a frame takes 11 ms, not counting JSON.
