@@ -34,6 +34,16 @@ test "a pan wins over a summons that arrived earlier in the same frame" {
   expect bo.frame(0s).leaders.is_empty()
 }
 
+test "choosing whom to follow wins over a summons that arrived earlier in the same frame" {
+  var rooms = meet("ann bo cy")
+  rooms[0].summon()
+  exchange(edit rooms, 0s)
+  rooms[1].follow("cy")
+  rooms[2].stop_following()
+  run(edit rooms, 0s, 3s)
+  all_agree(edit rooms, 3s, "ann", "bo>cy")
+}
+
 test "the end of a presentation only lets go of those who were summoned" {
   var rooms = meet("ann bo cy di")
   rooms[1].follow("ann")
@@ -80,6 +90,18 @@ test "an app can ask before it obeys a summons" {
   tell(edit ann, edit bo, 0s)
   frame = bo.frame(0s)
   expect frame.presenter == "ann" and frame.leaders.is_empty()
+}
+
+test "someone who loses a tie stops presenting, even if they don't obey summonses" {
+  bo = Room.new("bo", "Bo", laptop, slide(0.0, 0.0), Options { obeys_summons: false })
+  var rooms: List<Room> = [join("ann"), bo]
+  exchange(edit rooms, 0s)
+  for edit room in rooms { room.summon() }
+  run(edit rooms, 0s, 1s)
+  all_agree(edit rooms, 1s, "ann", "")
+  rooms[0].stop_presenting()
+  run(edit rooms, 1s, 2s)
+  all_agree(edit rooms, 2s, none, "")
 }
 
 test "a summons of the highest rank doesn't break later ones" {

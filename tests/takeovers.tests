@@ -49,6 +49,34 @@ test "the lowest id wins if the presenter summons again just as someone else doe
   all_agree(edit rooms, 2s, "ann", "bo>ann cy>ann")
 }
 
+test "between makers who didn't know of each other, the higher rank wins before the lowest id" {
+  // Bo misses Cy's talk, so his summons ranks below Zed's.
+  var rooms = meet("bo cy zed")
+  rooms[1].summon()
+  run(edit rooms[1..], 0s, 1s)
+  rooms[0].summon()
+  rooms[2].summon()
+  run(edit rooms, 1s, 2s)
+  all_agree(edit rooms, 2s, "zed", "bo>zed cy>zed")
+}
+
+test "a summons ranks above one that was taken over by a lower rank" {
+  var rooms = meet("ann-1 zed")
+  for _ in 0..3 { rooms[0].summon() }
+  run(edit rooms, 0s, 1s)
+  rooms[0] = join("ann-2")
+  rooms[0].summon()
+  run(edit rooms, 1s, 4s)
+  all_agree(edit rooms, 4s, "ann-2", "zed>ann-2")
+
+  // Zed's rank is 4, and Bo's is 3.
+  rooms[1].summon()
+  rooms.push(join("bo"))
+  for _ in 0..3 { rooms[2].summon() }
+  run(edit rooms, 4s, 5s)
+  all_agree(edit rooms, 5s, "zed", "ann-2>zed bo>zed")
+}
+
 test "a summons that's made before hearing from anyone works if nobody is presenting" {
   var rooms = meet("ann bo")
   rooms[0].summon()
@@ -145,6 +173,19 @@ test "the lowest id wins a tie, even if the loser first hears of it from someone
   ann.pan(1.0, 0.0)
   rooms.push(ann)
   run(edit rooms, ann_is_heard, 7s)
+  all_agree(edit rooms, 7s, "ann", "bo>ann cy>ann")
+}
+
+test "a summons that's made on opening doesn't take over from someone who is here" {
+  // Bo has heard Ann, but for a while only hears of her summons from Cy.
+  var ann = join("ann"), rooms: List<Room> = [join("bo"), join("cy")]
+  rooms[0].summon()
+  tell(edit ann, edit rooms[0], 0s)
+  ann.summon()
+  tell(edit ann, edit rooms[1], 0s)
+  run(edit rooms, 0s, 5s)
+  rooms.push(ann)
+  run(edit rooms, 5s, 7s)
   all_agree(edit rooms, 7s, "ann", "bo>ann cy>ann")
 }
 
