@@ -42,6 +42,21 @@ test "a pointer that's hidden or outside the window isn't drawn" {
   expect pointers(edit bo, 1s).is_empty()
 }
 
+test "a pointer is drawn on each edge of the window, but not a pixel beyond it" {
+  var ann = join("ann"), bo = join("bo")
+  (x, y, right, down) = each(
+    (0.0, 450.0, 1.0, 0.0),
+    (1600.0, 450.0, -1.0, 0.0),
+    (800.0, 0.0, 0.0, 1.0),
+    (800.0, 900.0, 0.0, -1.0),
+  )
+  ann.point_at(x, y, 0s)
+  tell(edit ann, edit bo, 0s)
+  expect pointers(edit bo, 0s).first()?.at == Pixel { x, y }
+  bo.pan(right, down)
+  expect pointers(edit bo, 0s).is_empty()
+}
+
 test "an idle pointer fades in spite of heartbeats, and comes back when it moves" {
   var ann = join("ann"), bo = join("bo")
   for second in 0..=5 {
@@ -72,6 +87,26 @@ test "a frame with an earlier time doesn't move a pointer back" {
   tell(edit ann, edit bo, 1s)
   shown = pointers(edit bo, 1100ms)
   expect pointers(edit bo, 1050ms) == shown
+}
+
+test "a frame with a time before the last update's is drawn at the update's time" {
+  var ann = join("ann"), bo = join("bo"), cy = join("cy")
+  ann.point_at(0.0, 0.0, 0s)
+  tell(edit ann, edit bo, 0s)
+  ann.point_at(80.0, 0.0, 1s)
+  tell(edit ann, edit bo, 1s)
+  tell(edit cy, edit bo, 1100ms)
+  expect pointers(edit bo, 1050ms)[0].at.x == 40.0
+}
+
+test "an update with a time before the last frame's doesn't make a pointer jump" {
+  var ann = join("ann"), bo = join("bo")
+  ann.point_at(0.0, 0.0, 0s)
+  tell(edit ann, edit bo, 0s)
+  _ = bo.frame(1100ms)
+  ann.point_at(80.0, 0.0, 1s)
+  tell(edit ann, edit bo, 1s)
+  expect [1100ms, 1200ms].map(now => pointers(edit bo, now)[0].at.x) == [0.0, 40.0]
 }
 
 // Ann's pointer moves 1 pixel in each frame. Her updates take 40 to 120 ms to arrive, and smoothing
