@@ -46,8 +46,9 @@
 - When a presentation ends, those who were summoned are let go, and those who chose to follow aren't.
 - Resizing the window keeps the center and the zoom of someone who isn't following.
 - A pointer stays at its point on the canvas when its owner's view moves, until they move it.
-- A pointer that's outside the window isn't returned. A hidden one vanishes at once, and appears in
-  place when it comes back.
+- A pointer that's outside the window isn't returned. One that's within a thousandth of a pixel of
+  it is drawn on the edge.
+- A hidden pointer vanishes at once, and appears in place when it comes back.
 - A pointer fades after 5 idle seconds, over 1 second, even if it's the presenter's.
 - Lower ids get the better places for labels. A label goes in the column to the right or the left of
   its pointer, and is left out if both are full or it's larger than the window.

@@ -10,6 +10,9 @@ const shortest_span = 1e-15
 // A view this long reaches both edges of the canvas from anywhere, so none needs to be longer.
 const longest_span = 4e15
 
+// Rounding can put a point on the edge of a view a little outside the window. This is in pixels.
+const rounding_slack = 0.001
+
 pub type Coordinate = F64 where -canvas_edge <= it <= canvas_edge
 pub type Span = F64 where shortest_span <= it <= longest_span
 pub type Factor = F64 where it > 0.0
@@ -94,6 +97,25 @@ pub fn Camera.to_window(self, point: Point) -> Pixel {
   Pixel {
     x: (point.x - @view.center.x) * @zoom() + F64(@window.width) / 2.0,
     y: (point.y - @view.center.y) * @zoom() + F64(@window.height) / 2.0,
+  }
+}
+
+// Returns the pixel to draw a point at, or none if it's outside the window.
+internal fn Camera.locate(self, point: Point) -> Pixel? {
+  exact = @to_window(point)
+  pixel = Pixel {
+    x: nudge_inside(exact.x, @window.width),
+    y: nudge_inside(exact.y, @window.height),
+  }
+
+  if @window.has(pixel) { pixel } else { none }
+}
+
+fn nudge_inside(position: F64, side: WindowSide) -> F64 {
+  if -rounding_slack <= position <= F64(side) + rounding_slack {
+    position.clamp(0.0, F64(side))
+  } else {
+    position
   }
 }
 

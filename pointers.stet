@@ -25,9 +25,9 @@ pub fn visible_pointers(
   var pointers = List<Pointer>()
   for id, peer in roster.present {
     trail = peer.trail else continue
-    at = camera.to_window(trail.at(now))
+    at = camera.locate(trail.at(now)) else continue
     opacity = trail.opacity(now, options)
-    if opacity > 0.0 and camera.window.has(at) {
+    if opacity > 0.0 {
       pointers.push(Pointer { id, name: peer.state.name, at, opacity })
     }
   }

@@ -3,7 +3,7 @@
 
 import json
 import random
-import tagalong { Frame, Point, Room, Update, Window }
+import tagalong { Camera, Frame, Pixel, Point, Room, Update, Window }
 import ./helpers { covers, follows, join }
 
 const ids: List<Text> = ["cy", "ann", "di", "bo"]
@@ -79,6 +79,21 @@ fn has_no_circle(frame: Frame) -> Bool {
   left.is_empty()
 }
 
+// A pointer that only rounding puts outside the window is drawn on its edge.
+fn drawn_at(point: Point?, camera: Camera) -> Pixel? {
+  at = camera.to_window(try point)
+  nearest = Pixel {
+    x: at.x.clamp(0.0, F64(camera.window.width)),
+    y: at.y.clamp(0.0, F64(camera.window.height)),
+  }
+
+  if (at.x - nearest.x).abs() <= 0.001 and (at.y - nearest.y).abs() <= 0.001 {
+    nearest
+  } else {
+    none
+  }
+}
+
 test "after a muddle, everyone agrees, and each follower sees all that their leader sees" (
   seed: u32,
 ) {
@@ -102,9 +117,8 @@ test "after a muddle, everyone agrees, and each follower sees all that their lea
       if frame.leaders.has(id) { expect covers(frame.camera.view, frames[other].camera.view) }
       if other == who { continue }
 
-      expected = world.pointed_at[other].map(point => frame.camera.to_window(point))
       shown = frame.pointers.first_where(pointer => pointer.id == id)?.at
-      expect shown == if expected is some(at) and frame.camera.window.has(at) { at } else { none }
+      expect shown == drawn_at(world.pointed_at[other], frame.camera)
     }
   }
 }

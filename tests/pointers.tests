@@ -1,5 +1,5 @@
 import random
-import tagalong { Label, LabelSize, Pixel, Pointer, Room, Update }
+import tagalong { Label, LabelSize, Pixel, Pointer, Room, Update, Window }
 import ./helpers { due, exchange, join, meet, phone, tell }
 
 fn pointers(edit room: Room, now: Duration) -> List<Pointer> { room.frame(now).pointers }
@@ -55,6 +55,20 @@ test "a pointer is drawn on each edge of the window, but not a pixel beyond it" 
   expect pointers(edit bo, 0s).first()?.at == Pixel { x, y }
   bo.pan(right, down)
   expect pointers(edit bo, 0s).is_empty()
+}
+
+test "a follower sees the leader's pointer in each corner of their window, at any zoom" {
+  window = each(phone, Window { width: 1920, height: 1080 }, Window { width: 3440, height: 1440 })
+  (x, y) = (each(0.0, 1600.0), each(0.0, 900.0))
+  for tenths in 1..=40 {
+    var ann = join("ann"), bo = join("bo", window)
+    ann.zoom(F64(tenths) / 10.0, 333.0, 77.0)
+    ann.point_at(x, y, 0s)
+    ann.summon()
+    tell(edit ann, edit bo, 0s)
+    _ = bo.frame(0s)
+    expect pointers(edit bo, 1s) is [pointer] and window.has(pointer.at)
+  }
 }
 
 test "an idle pointer fades in spite of heartbeats, and comes back when it moves" {
