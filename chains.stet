@@ -19,6 +19,20 @@ pub spec fn circles_as_lowest(links: Links, id: Id, steps: Int) -> Bool {
     and every step in 1..steps { reached(links, id, step) is some(other) and id <= other }
 }
 
+pub spec fn is_lowest_in_a_circle(links: Links, id: Id) -> Bool {
+  any steps: Int { steps >= 1 and circles_as_lowest(links, id, steps) }
+}
+
+// Says that nobody can go along more links than there are, as they could in a circle.
+pub spec fn every_chain_ends(links: Links) -> Bool {
+  every id: Id { reached(links, id, links.size + 1) is none }
+}
+
+// Says that each of these people follows the next.
+pub spec fn is_path(links: Links, path: [Id]) -> Bool {
+  every i in 1..path.size { links.get(path[i - 1]) == path[i] }
+}
+
 // Two people can each ask to follow the other before either hears of it. In such a circle, the one
 // with the lowest id stops following, and so leads the rest. This depends on nothing but the
 // requests, so every machine that has them gets the same answer.
@@ -56,17 +70,28 @@ fn is_lowest_in_circle(requests: Links, id: Id) -> Bool {
 }
 
 // Lists the person that `id` follows, then the person that they follow, and so on to the head of
-// the chain. The links have to come from `without_circles`.
+// the chain.
 pub fn leaders_of(links: Links, id: Id) -> List<Id> {
-  claim result.first() == links.get(id)
+  proved require every_chain_ends(links)
+
+  claim result.first() == links.get(id) and is_path(links, result)
+  claim if result.last() is some(head) { not links.has(head) }
 
   var leaders = List<Id>(), current: Str = id
   for done in 0..links.size {
-    invariant if done == 0 { current == id } else { leaders.first() == links.get(id) }
+    invariant leaders.size == done and reached(links, id, done) == current
+    invariant if done == 0 {
+      current == id
+    } else {
+      leaders.first() == links.get(id) and leaders.last() == current
+    }
 
-    current = links.get(current) else break
+    invariant is_path(links, leaders)
+
+    current = links.get(current) else return leaders
     leaders.push(current)
   }
 
+  prove reached(links, id, links.size + 1) == links.get(current)
   leaders
 }

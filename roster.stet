@@ -59,7 +59,15 @@ pub fn Roster.accept(edit self, update: Update, now: Duration, options: Options)
 
 // Lists whom each person has asked to follow, if that's `own_id` or someone who's here.
 pub fn Roster.requests(self, own_id: Id) -> Links {
-  claim every id, _ in result { @present.has(id) }
+  claim every id: Id {
+    result.get(id)
+      == if @present.get(id)?.state.role is some(:following(leader))
+          and (leader == own_id or @present.has(leader)) {
+            some(leader)
+          } else {
+            none
+          }
+  }
 
   var requests = Links()
   for id, peer in @present {

@@ -92,6 +92,7 @@ pub type Room {
   clock: Duration = Duration.from_ms(Int.min_value()),
 }
   claim not @roster.present.has(@id)
+  claim if @stance is :following(ride, _) { ride.leader != @id }
   claim if @stance is :following(_, true) { @options.obeys_summons }
 
   // No call forgets how new an update has to be.
@@ -104,10 +105,30 @@ pub type Room {
   // No call forgets a summons, or that one was taken over.
   claim every pub method except [leave] { history.includes(@history, old @history) }
 
+// Our own role, or the one in this person's newest update.
+pub spec fn Room.role_of(self, id: Id) -> Role {
+  if id == @id { @role() } else { @roster.present.get(id)?.state.role else :free }
+}
+
+// Whom this person has asked to follow, if both are here.
+pub spec fn Room.request_of(self, id: Id) -> Id? {
+  :following(leader) = @role_of(id) else return none
+  if leader == @id or @roster.present.has(leader) { leader } else { none }
+}
+
+// Says that `leader` is whom this person asked to follow, unless a circle is broken at them.
+pub spec fn Room.is_leader_of(self, id: Id, leader: Id?) -> Bool {
+  leader == @request_of(id) or (leader is none and chains.is_lowest_in_a_circle(@requests(), id))
+}
+
+// Says that these are the person that we follow, the person that they follow, and so on to the end.
+pub spec fn Room.is_our_chain(self, leaders: [Id]) -> Bool {
+  leaders.first() == @leader() and every i, id in leaders { @is_leader_of(id, leaders.get(i + 1)) }
+}
+
 // Says whether this person is presenting, by a summons that we don't know to have been taken over.
 pub spec fn Room.has_standing_summons(self, id: Id) -> Bool {
-  role = if id == @id { @role() } else { @roster.present.get(id)?.state.role else :free }
-  role is :presenting(summons) and not history.is_taken_over(@history, id, summons)
+  @role_of(id) is :presenting(summons) and not history.is_taken_over(@history, id, summons)
 }
 
 // Says that if we're following someone because we were summoned, their summons is standing.
@@ -267,6 +288,7 @@ pub fn Room.frame(
   measure: fn(Str) -> LabelSize = monospace_size,
 ) -> Frame {
   claim identical(result.camera, @camera)
+  claim @is_our_chain(result.leaders)
   claim if result.is_settled and result.leaders.last() is some(head) { @sees_view_of(head) }
   claim if (old self).is_left_alone() {
     @is_left_alone() and result.leaders.is_empty() and identical(@camera, old @camera)
@@ -293,6 +315,7 @@ pub fn Room.frame(
 fn Room.advance(edit self, now: Duration) -> ignorable (Links, List<Id>) {
   claim if @stance is :presenting(_, _) { @has_standing_summons(@id) }
   claim @obeys_only_standing_summons()
+  claim @is_our_chain(result.1)
   claim if @is_settled() and result.1.last() is some(head) { @sees_view_of(head) }
   claim if (old self).is_left_alone() {
     @is_left_alone() and result.1.is_empty() and identical(@camera, old @camera)
@@ -358,6 +381,7 @@ fn Room.has_had_time_to_hear_all(self) -> Bool {
 
 // A ride with the same leader isn't started again, which would make the view stutter.
 fn Room.ride_with(edit self, leader: Str, is_summoned: Bool) {
+  proved require leader != @id
   proved require if is_summoned { @options.obeys_summons }
 
   ride = match @stance {
@@ -383,10 +407,19 @@ fn Room.role(self) -> Role {
 
 fn Room.links(self) -> Links {
   claim if result.has(@id) { @leader() is not none }
+  claim every id: Id { @is_leader_of(id, result.get(id)) }
+  claim chains.every_chain_ends(result)
+
+  proof chains.chains_end(@requests())
+  chains.without_circles(@requests())
+}
+
+fn Room.requests(self) -> Links {
+  claim every id: Id { result.get(id) == @request_of(id) }
 
   var requests = @roster.requests(@id)
   if @leader() is some(leader) and @roster.present.has(leader) { requests[@id] = leader }
-  chains.without_circles(requests)
+  requests
 }
 
 fn Room.people(self, links: Links) -> List<Person> {

@@ -33,6 +33,56 @@ pub proof fn no_circle_is_left(requests: Links, ring: [Id]) {
   }
 }
 
+// So every chain comes to a head, who follows nobody.
+pub proof fn chains_end(requests: Links) {
+  claim every_chain_ends(without_circles(requests))
+
+  prove every id: Id {
+    reached(without_circles(requests), id, without_circles(requests).size + 1) is none
+  } by {
+    chain_ends(requests, id)
+  }
+}
+
+// A longer walk would meet more followers than there are, and none of them twice.
+proof fn chain_ends(requests: Links, id: Id) {
+  claim reached(without_circles(requests), id, without_circles(requests).size + 1) is none
+
+  links = without_circles(requests)
+  if reached(links, id, links.size + 1) is not none {
+    path = walk(links, id, links.size)
+    path_never_repeats(requests, path)
+    prove every i in 0..path.size - 1 { links.get(path[i]) == path[i + 1] }
+    prove every i in 0..path.size { links.has(path[i]) }
+    pigeonhole(path, each => each, links.keys())
+  }
+}
+
+proof fn path_never_repeats(requests: Links, path: [Id]) {
+  require is_path(without_circles(requests), path)
+
+  claim path.all_distinct(id => id)
+
+  if path.size > 0 {
+    before = path[..path.size - 1]
+    path_never_repeats(requests, before)
+    if before.find(path[path.size - 1]) is some(start) {
+      prove is_circle(without_circles(requests), before[start..])
+      no_circle_is_left(requests, before[start..])
+    }
+  }
+}
+
+// Lists `id`, and whom it reaches at each of this many links.
+spec fn walk(links: Links, id: Id, steps: Int) -> [Id] {
+  claim if steps >= 0 and reached(links, id, steps) is some(last) {
+    result.size == steps + 1 and result[steps] == last and is_path(links, result)
+  }
+
+  if steps <= 0 { return [id] }
+  walk(links, id, steps - 1) + [reached(links, id, steps) else id]
+}
+
 pub spec fn is_circle(links: Links, ring: [Id]) -> Bool {
   every i in 0..ring.size { links.get(ring[i]) == ring.get(around(ring, i + 1)) }
 }

@@ -47,6 +47,17 @@ test "the end of a chain moves without waiting for the middle" {
   expect rooms[2].frame(2200ms).camera.view == slide(900.0, 450.0)
 }
 
+test "a chain ends at a leader who follows someone that we can't hear" {
+  var ann = join("ann"), bo = join("bo"), cy = join("cy")
+  ann.pan(800.0, 0.0)
+  tell(edit ann, edit bo, 0s)
+  bo.follow("ann")
+  _ = bo.frame(0s)
+  tell(edit bo, edit cy, 1s)
+  cy.follow("bo")
+  expect cy.frame(1s).leaders == ["bo"] and cy.frame(2s).camera.view == slide(1600.0, 450.0)
+}
+
 test "a follower who resizes sees all of the leader's view at once" {
   var rooms = meet("ann bo")
   rooms[1].follow("ann")
