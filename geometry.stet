@@ -1,5 +1,7 @@
 // Points and views on the canvas, and how a window shows them.
 
+part proofs/fitting
+
 import json { Json }
 import ./glide { Blend }
 
@@ -51,6 +53,7 @@ pub spec fn View.surrounds(self, other: View) -> Bool {
 
 // Widens or heightens the view, about its center, until it has the window's shape.
 pub fn View.fitted_to(self, window: Window) -> View {
+  claim never panics
   claim result.surrounds(self)
 
   across = F64(window.width)

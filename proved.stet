@@ -12,3 +12,25 @@ pub fn frame_with_any_sizes(
 ) -> Frame {
   room.frame(now, name => sizes.get(name) else usual)
 }
+
+// Rule 1, between two machines. `leader` is anywhere above `follower` in a chain, at `place`.
+pub fn follower_sees_all_that_a_leader_sees(
+  edit follower: Room,
+  our_time: Duration,
+  edit leader: Room,
+  their_time: Duration,
+  place: Size,
+) -> ProofOnly<Bool> {
+  claim result
+
+  ours = follower.frame(our_time)
+  theirs = leader.frame(their_time)
+  spec is_caught_up = ours.is_settled
+    and theirs.is_settled
+    and ours.leaders.get(place) == leader.id
+    and ours.leaders[place + 1..] == theirs.leaders
+    and follower.is_up_to_date_with(leader, theirs.leaders)
+
+  proof if is_caught_up { follower.sees_leader(ours.leaders, place, leader) }
+  proof_only(if is_caught_up { ours.camera.view.surrounds(theirs.camera.view) })
+}

@@ -9,17 +9,34 @@ import ./updates { Id }
 // What the person that we follow sees, or will see once they've settled.
 pub data Destination { view: View, head: Id, plays: Duration }
 
+// The view that the first of a chain of people settles on. The head's is their own, and each of the
+// others fits the next one's to their window.
+pub spec fn settled_view(chain: [Id], roster: Roster) -> View? {
+  state = (try roster.present.get(try chain.first())).state
+  if chain.size == 1 { return state.view }
+  (try settled_view(chain[1..], roster)).fitted_to(state.window)
+}
+
 // `leaders` runs from the person that we follow to the head of the chain. The view is worked out
 // from the head's and the windows in between, since waiting for each follower to pass it on would
 // add a delay at every link.
 pub fn Destination.of(leaders: [Id], roster: Roster) -> Destination {
   require not leaders.is_empty(), leaders.all(id => roster.present.has(id))
 
+  claim identical(settled_view(leaders, roster), some(result.view))
   claim result.view.surrounds(roster.present[leaders[leaders.size - 1]].state.view)
+  claim every i in 0..leaders.size {
+    settled_view(leaders[i..], roster) is some(theirs) and result.view.surrounds(theirs)
+  }
 
   head = leaders[leaders.size - 1]
   var view = roster.present[head].state.view
-  for id in reverse leaders[..leaders.size - 1] {
+  for at, id in reverse leaders[..leaders.size - 1] {
+    invariant identical(settled_view(leaders[at..], roster), some(view))
+    invariant every i in at..leaders.size {
+      settled_view(leaders[i..], roster) is some(theirs) and view.surrounds(theirs)
+    }
+
     view = view.fitted_to(roster.present[id].state.window)
   }
 

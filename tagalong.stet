@@ -5,6 +5,8 @@
 
 pub module
 
+part proofs/leaders
+
 import ./chains { Links }
 import ./geometry
 import ./history
@@ -12,7 +14,7 @@ import ./labels { Offset }
 import ./options
 import ./outbox { Outbox }
 import ./pointers { add_labels, visible_pointers }
-import ./ride { Destination, Ride }
+import ./ride { Destination, Ride, settled_view }
 import ./roster { Roster }
 import ./summons { Ledger, Presenter, take_over_from_absent, top_presenter }
 import ./updates
@@ -105,9 +107,12 @@ pub type Room {
   // No call forgets a summons, or that one was taken over.
   claim every pub method except [leave] { history.includes(@history, old @history) }
 
+// What this person's newest update said, if they're here.
+pub spec fn Room.heard_from(self, id: Id) -> State? { @roster.present.get(id)?.state }
+
 // Our own role, or the one in this person's newest update.
 pub spec fn Room.role_of(self, id: Id) -> Role {
-  if id == @id { @role() } else { @roster.present.get(id)?.state.role else :free }
+  if id == @id { @role() } else { @heard_from(id)?.role else :free }
 }
 
 // Whom this person has asked to follow, if both are here.
@@ -143,7 +148,29 @@ pub spec fn Room.is_left_alone(self) -> Bool {
 
 // Says whether our view has all of this person's, as of their newest update.
 pub spec fn Room.sees_view_of(self, id: Id) -> Bool {
-  @roster.present.get(id) is some(peer) and @camera.view.surrounds(peer.state.view)
+  @heard_from(id) is some(state) and @camera.view.surrounds(state.view)
+}
+
+// Says that our view is just what the first of these leaders settles on, fitted to our window, and
+// so has all that each of them settles on.
+pub spec fn Room.has_settled_behind(self, leaders: [Id]) -> Bool {
+  settled_view(leaders, @roster) is some(view)
+    and @camera.view == view.fitted_to(@camera.window)
+    and every i in 0..leaders.size {
+      settled_view(leaders[i..], @roster) is some(theirs) and @camera.view.surrounds(theirs)
+    }
+}
+
+// Says that we've heard the window of this leader, and the same as they have from those `above`
+// them. If there's nobody above them, we've heard their view instead.
+pub spec fn Room.is_up_to_date_with(self, leader: Room, above: [Id]) -> Bool {
+  @heard_from(leader.id) is some(state)
+    and state.window == leader.camera.window
+    and (above.size > 0 or identical(state.view, leader.camera.view))
+    and every id in above {
+      identical(@heard_from(id)?.view, leader.heard_from(id)?.view)
+        and @heard_from(id)?.window == leader.heard_from(id)?.window
+    }
 }
 
 // Starts out showing all of `view`. Give each room a new id, even if its user has been here before.
@@ -167,6 +194,13 @@ pub fn Room.receive(edit self, update: Update, now: Duration) -> ignorable Bool 
     identical(self, old self)
   }
 
+  claim every id: Id {
+    identical(
+      @heard_from(id),
+      if result and id == update.from { update.state() } else { (old self).heard_from(id) },
+    )
+  }
+
   if update.from == @id { return false }
   heard = max(@clock, now)
   if not @roster.accept(update, heard, @options) { return false }
@@ -182,6 +216,13 @@ pub fn Room.next_update(edit self, now: Duration) -> Update? {
   claim if (old self).is_left_alone() { @is_left_alone() and identical(@camera, old @camera) }
   claim @obeys_only_standing_summons()
   claim if result is some(update) { identical(update.history, @history) }
+  claim if result is some(update) {
+    update.from == @id
+      and update.state() is some(sent)
+      and identical(sent.view, @camera.view)
+      and sent.window == @camera.window
+      and sent.role == @role()
+  }
 
   @advance(now)
   state = State {
@@ -289,7 +330,10 @@ pub fn Room.frame(
 ) -> Frame {
   claim identical(result.camera, @camera)
   claim @is_our_chain(result.leaders)
-  claim if result.is_settled and result.leaders.last() is some(head) { @sees_view_of(head) }
+  claim if result.is_settled and result.leaders.last() is some(head) {
+    @sees_view_of(head) and @has_settled_behind(result.leaders)
+  }
+
   claim if (old self).is_left_alone() {
     @is_left_alone() and result.leaders.is_empty() and identical(@camera, old @camera)
   }
@@ -316,7 +360,10 @@ fn Room.advance(edit self, now: Duration) -> ignorable (Links, List<Id>) {
   claim if @stance is :presenting(_, _) { @has_standing_summons(@id) }
   claim @obeys_only_standing_summons()
   claim @is_our_chain(result.1)
-  claim if @is_settled() and result.1.last() is some(head) { @sees_view_of(head) }
+  claim if @is_settled() and result.1.last() is some(head) {
+    @sees_view_of(head) and @has_settled_behind(result.1)
+  }
+
   claim if (old self).is_left_alone() {
     @is_left_alone() and result.1.is_empty() and identical(@camera, old @camera)
   }
@@ -331,7 +378,9 @@ fn Room.advance(edit self, now: Duration) -> ignorable (Links, List<Id>) {
   // Otherwise it would take hold of our view whenever they came back or the circle opened.
   if @leader() is not none and leaders.is_empty() { @stance = :free }
   if edit @stance is :following(ride, _) {
-    ride.steer(Destination.of(leaders, @roster), @clock, @options)
+    destination = Destination.of(leaders, @roster)
+    ride.steer(destination, @clock, @options)
+    proof geometry.equal_views_fit_alike(ride.target(), destination.view, @camera.window)
     @camera = Camera.showing(ride.view(@clock), @camera.window)
   }
 

@@ -20,6 +20,10 @@ pub data Update is Json {
 
 pub type Presence = here(State) | left
 
+pub spec fn Update.state(self) -> State? {
+  if @presence is :here(state) { state } else { none }
+}
+
 pub data State {
   name: Text,
   window: Window,

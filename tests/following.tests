@@ -34,6 +34,13 @@ test "each follower in a chain settles on all that their leader sees" (
   for index in 1..4 {
     expect covers(rooms[index].camera.view, rooms[index - 1].camera.view)
   }
+
+  // What the proof in proved.stet supposes does come about.
+  for index in 0..3 {
+    theirs = rooms[index].frame(1s)
+    expect theirs.is_settled
+    claim rooms[3].is_up_to_date_with(rooms[index], theirs.leaders)
+  }
 }
 
 test "the end of a chain moves without waiting for the middle" {
