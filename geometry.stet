@@ -51,6 +51,11 @@ pub spec fn View.surrounds(self, other: View) -> Bool {
   @center == other.center and @width >= other.width and @height >= other.height
 }
 
+// Says that the point is in this view or on its edge.
+pub spec fn View.has(self, point: Point) -> Bool {
+  (point.x - @center.x).abs() <= @width / 2.0 and (point.y - @center.y).abs() <= @height / 2.0
+}
+
 // Widens or heightens the view, about its center, until it has the window's shape.
 pub fn View.fitted_to(self, window: Window) -> View {
   claim never panics
@@ -97,6 +102,17 @@ pub fn Camera.zoom(self) -> F64 {
 }
 
 pub fn Camera.to_window(self, point: Point) -> Pixel {
+  // All of the view is in the window, to within a thousandth of a pixel.
+  claim if @view.has(point) {
+    -0.001 <= result.x <= F64(@window.width) + 0.001
+      and -0.001 <= result.y <= F64(@window.height) + 0.001
+  }
+
+  proof if @view.has(point) {
+    lands_inside(point.x - @view.center.x, @view.width, F64(@window.width), @zoom())
+    lands_inside(point.y - @view.center.y, @view.height, F64(@window.height), @zoom())
+  }
+
   Pixel {
     x: (point.x - @view.center.x) * @zoom() + F64(@window.width) / 2.0,
     y: (point.y - @view.center.y) * @zoom() + F64(@window.height) / 2.0,
@@ -105,6 +121,11 @@ pub fn Camera.to_window(self, point: Point) -> Pixel {
 
 // Returns the pixel to draw a point at, or none if it's outside the window.
 internal fn Camera.locate(self, point: Point) -> Pixel? {
+  claim if @view.has(point) { result is not none }
+  claim if result is some(pixel) {
+    0.0 <= pixel.x <= F64(@window.width) and 0.0 <= pixel.y <= F64(@window.height)
+  }
+
   exact = @to_window(point)
   pixel = Pixel {
     x: nudge_inside(exact.x, @window.width),

@@ -40,3 +40,17 @@ test "the largest view is still shown whole in the thinnest window" {
   camera = Camera.showing(everything, Window { width: 1, height: 4_000_000_000 })
   expect camera.window.has(camera.to_window(Point { x: canvas_edge, y: -canvas_edge }))
 }
+
+test "a view's corners are drawn in any window, and two of its edges are on the window's" (
+  width: Span,
+  height: Span,
+  window: Window,
+) {
+  // Around 0, no digits of the corners are lost.
+  view = View { center: Point { x: 0.0, y: 0.0 }, width: min(width, 1e5), height: min(height, 1e5) }
+  camera = Camera.showing(view, window)
+  first = camera.locate(Point { x: view.left(), y: view.top() }) else panic("it's in the view")
+  last = camera.locate(Point { x: view.right(), y: view.bottom() }) else panic("it's in the view")
+  expect is_near(last.x - first.x, F64(window.width))
+    or is_near(last.y - first.y, F64(window.height))
+}

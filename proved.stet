@@ -1,6 +1,7 @@
 // This file is only here for its proofs, and the package's users can't import it.
 
-import ./tagalong { Frame, LabelSize, Room }
+import ./geometry
+import ./tagalong { Frame, LabelSize, Point, Room }
 
 // The claims on `frame` are proved for the closures that the package passes to it. This one can
 // give any name any size, so that they hold for every font.
@@ -13,13 +14,15 @@ pub fn frame_with_any_sizes(
   room.frame(now, name => sizes.get(name) else usual)
 }
 
-// Rule 1, between two machines. `leader` is anywhere above `follower` in a chain, at `place`.
+// Rule 1, between two machines. `leader` is anywhere above `follower` in a chain, at `place`, and
+// `point` is anywhere on the canvas.
 pub fn follower_sees_all_that_a_leader_sees(
   edit follower: Room,
   our_time: Duration,
   edit leader: Room,
   their_time: Duration,
   place: Size,
+  point: Point,
 ) -> ProofOnly<Bool> {
   claim result
 
@@ -32,5 +35,14 @@ pub fn follower_sees_all_that_a_leader_sees(
     and follower.is_up_to_date_with(leader, theirs.leaders)
 
   proof if is_caught_up { follower.sees_leader(ours.leaders, place, leader) }
-  proof_only(if is_caught_up { ours.camera.view.surrounds(theirs.camera.view) })
+  proof if is_caught_up and theirs.camera.view.has(point) {
+    geometry.surrounded_view_is_drawn(ours.camera, theirs.camera.view, point)
+  }
+
+  proof_only(
+    if is_caught_up {
+      ours.camera.view.surrounds(theirs.camera.view)
+        and if theirs.camera.view.has(point) { ours.camera.locate(point) is not none }
+    }
+  )
 }
