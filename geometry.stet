@@ -92,7 +92,21 @@ fn between(from: F64, to: F64, share: F64) -> F64 { from + (to - from) * share }
 // A view as one window shows it.
 pub data Camera { view: View, window: Window }
 
+// Says that the window shows no more than the view, to within a thousandth of a pixel.
+pub spec fn Camera.is_filled(self) -> Bool {
+  fills(@view.width, @zoom(), @window.width) and fills(@view.height, @zoom(), @window.height)
+}
+
+// The longest span needn't fill its side, since there's no canvas beyond it.
+pub spec fn fills(span: Span, zoom: F64, side: WindowSide) -> Bool {
+  span >= 4e15 or span * zoom >= F64(side) - 0.001
+}
+
 pub fn Camera.showing(view: View, window: Window) -> Camera {
+  claim result.is_filled()
+
+  proof fitted_side_is_filled(view.width, view.height, F64(window.width), F64(window.height))
+  proof fitted_side_is_filled(view.height, view.width, F64(window.height), F64(window.width))
   Camera { view: view.fitted_to(window), window }
 }
 

@@ -93,6 +93,7 @@ pub type Room {
   // The latest `now` so far. A frame's time is often a little before that of the last event.
   clock: Duration = Duration.from_ms(Int.min_value()),
 }
+  claim @camera.is_filled()
   claim not @roster.present.has(@id)
   claim if @stance is :following(ride, _) { ride.leader != @id }
   claim if @stance is :following(_, true) { @options.obeys_summons }

@@ -31,3 +31,24 @@ pub proof fn surrounded_view_is_drawn(camera: Camera, view: View, point: Point) 
 
   prove camera.view.has(point)
 }
+
+// `span` and `side` are along one axis, and the others are across it.
+proof fn fitted_side_is_filled(span: Span, other_span: Span, side: F64, other_side: F64) {
+  require 1.0 <= side <= 4294967295.0, 1.0 <= other_side <= 4294967295.0
+
+  spec fitted = max(span, nearest_span(other_span * side / other_side))
+  spec other_fitted = max(other_span, nearest_span(span * other_side / side))
+  claim fitted * (side / fitted) >= side - 0.001
+  claim fitted >= 4e15 or fitted * (other_side / other_fitted) >= side - 0.001
+
+  if fitted < 4e15 {
+    prove fitted >= other_span * side / other_side
+    prove other_fitted == other_span or other_fitted <= span * other_side / side
+    if other_fitted == other_span {
+      prove (other_span * side / other_side) * (other_side / other_span) >= side - 0.0005
+      prove fitted * (other_side / other_span) >= side - 0.001
+    } else {
+      prove span * (other_side / other_fitted) >= side - 0.0005
+    }
+  }
+}
