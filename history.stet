@@ -49,6 +49,9 @@ pub fn hear(edit history: History, update: Update) {
 // makers who know the same will tie. Only a faulty peer can bring a number to the top of its range.
 pub fn summon(edit history: History, maker: Id) -> Summons {
   claim every id, known in old history { is_taken_over(history, id, known.summons) }
+  claim every _, known in old history {
+    result.rank > known.summons.rank or result.rank == Int.max_value()
+  }
 
   summons = Summons {
     serial: (history.get(maker)?.summons.serial else 0).saturating_add(1),

@@ -1,7 +1,7 @@
 // This file is only here for its proofs, and the package's users can't import it.
 
 import ./geometry
-import ./tagalong { Frame, LabelSize, Point, Room }
+import ./tagalong { Frame, Id, LabelSize, Point, Room }
 
 // The claims on `frame` are proved for the closures that the package passes to it. This one can
 // give any name any size, so that they hold for every font.
@@ -43,6 +43,24 @@ pub fn follower_sees_all_that_a_leader_sees(
     if is_caught_up {
       ours.camera.view.surrounds(theirs.camera.view)
         and if theirs.camera.view.has(point) { ours.camera.locate(point) is not none }
+    }
+  )
+}
+
+// Rule 9, between two machines that have come to know of the same standing summonses.
+pub fn rooms_name_the_same_presenter(
+  edit one: Room,
+  one_time: Duration,
+  edit other: Room,
+  other_time: Duration,
+) -> ProofOnly<Bool> {
+  claim result
+
+  first = one.frame(one_time)
+  second = other.frame(other_time)
+  proof_only(
+    if every id: Id { one.standing_summons(id) == other.standing_summons(id) } {
+      first.presenter == second.presenter
     }
   )
 }

@@ -11,6 +11,15 @@ pub fn Presenter.outranks(self, other: Presenter) -> Bool {
   @summons.rank > other.summons.rank or (@summons.rank == other.summons.rank and @id < other.id)
 }
 
+// The rule that `outranks` has to follow.
+pub spec fn Presenter.wins_or_is(self, other: Presenter) -> Bool {
+  if @summons.rank == other.summons.rank {
+    @id <= other.id
+  } else {
+    @summons.rank > other.summons.rank
+  }
+}
+
 pub spec fn is_presenting(roster: Roster, presenter: Presenter) -> Bool {
   roster.present.get(presenter.id)?.state.role == :presenting(presenter.summons)
 }
@@ -20,6 +29,12 @@ pub spec fn is_presenting(roster: Roster, presenter: Presenter) -> Bool {
 pub fn top_presenter(roster: Roster, history: History) -> Presenter? {
   claim if result is some(top) {
     is_presenting(roster, top) and not is_taken_over(history, top.id, top.summons)
+  }
+
+  claim every id, peer in roster.present {
+    if peer.state.role is :presenting(summons) and not is_taken_over(history, id, summons) {
+      result is some(top) and top.wins_or_is(Presenter { id, summons })
+    }
   }
 
   var top: Presenter? = none
@@ -37,6 +52,7 @@ pub fn top_presenter(roster: Roster, history: History) -> Presenter? {
 // give way to one of those, though anyone who heard from its maker would prefer it.
 pub fn take_over_from_absent(edit history: History, ours: Presenter, roster: Roster) {
   claim includes(history, old history) and history.get(ours.id) == (old history).get(ours.id)
+  claim every id, _ in roster.present { history.get(id) == (old history).get(id) }
 
   for id, edit known in history {
     if id == ours.id or roster.present.has(id) { continue }

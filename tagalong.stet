@@ -132,9 +132,23 @@ pub spec fn Room.is_our_chain(self, leaders: [Id]) -> Bool {
   leaders.first() == @leader() and every i, id in leaders { @is_leader_of(id, leaders.get(i + 1)) }
 }
 
-// Says whether this person is presenting, by a summons that we don't know to have been taken over.
-pub spec fn Room.has_standing_summons(self, id: Id) -> Bool {
-  @role_of(id) is :presenting(summons) and not history.is_taken_over(@history, id, summons)
+// The summons that this person is presenting by, unless we know it to have been taken over.
+pub spec fn Room.standing_summons(self, id: Id) -> Summons? {
+  :presenting(summons) = @role_of(id) else return none
+  if history.is_taken_over(@history, id, summons) { none } else { summons }
+}
+
+pub spec fn Room.has_standing_summons(self, id: Id) -> Bool { @standing_summons(id) is not none }
+
+// Says that this is whoever has the standing summons of the highest rank, and then the lowest id.
+pub spec fn Room.is_rightful_presenter(self, presenter: Id?) -> Bool {
+  id = presenter else return every other: Id { not @has_standing_summons(other) }
+  summons = @standing_summons(id) else return false
+  every other: Id {
+    if @standing_summons(other) is some(theirs) {
+      theirs.rank < summons.rank or (theirs.rank == summons.rank and id <= other)
+    }
+  }
 }
 
 // Says that if we're following someone because we were summoned, their summons is standing.
@@ -340,6 +354,7 @@ pub fn Room.frame(
   }
 
   claim if result.presenter is some(id) { @has_standing_summons(id) }
+  claim @is_rightful_presenter(result.presenter)
   claim @obeys_only_standing_summons()
   claim pointers.are_labels_clear(result.pointers, @camera.window)
 
@@ -393,6 +408,10 @@ fn Room.is_settled(self) -> Bool {
 }
 
 fn Room.presenter(self) -> Presenter? {
+  claim if @stance is not :presenting(_, _) or @has_standing_summons(@id) {
+    @is_rightful_presenter(result?.id)
+  }
+
   rival = top_presenter(@roster, @history)
   :presenting(summons, _) = @stance else return rival
   ours = Presenter { id: @id, summons }
