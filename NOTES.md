@@ -30,6 +30,8 @@
 - A summons stands until the presenter stops, follows someone, goes or is taken over from, and
   latecomers obey it too.
 - Each summons pulls a person once. Summoning again brings back those who panned away.
+- A pan, or a choice of leader, declines every summons that has been heard from its maker, even if
+  they've since timed out. It doesn't decline one that's only known of through someone else.
 - A window knows of a summons once it has made it, heard it, or heard an update that someone sent
   while knowing of it.
 - A summons takes over from every summons that its maker knew of, whatever the ids, and whether or

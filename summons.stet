@@ -2,7 +2,7 @@
 
 import ./history { includes, is_taken_over }
 import ./roster { Roster }
-import ./updates { History, Id, Summons }
+import ./updates { History, Id, Summons, Update }
 
 pub data Presenter { id: Id, summons: Summons }
 
@@ -61,11 +61,17 @@ pub fn take_over_from_absent(edit history: History, ours: Presenter, roster: Ros
   }
 }
 
-pub type Ledger {
-  answered: Map<Id, Int> = Map(),  // The serial of each presenter's last summons that we answered.
-}
+// For each presenter, the serial of their last summons that we heard, and that we answered. Both
+// outlive a presenter's stay, since one who times out may come back with the same summons.
+pub type Ledger { pub readonly heard: Map<Id, Int> = Map(), answered: Map<Id, Int> = Map() }
 
 pub fn Ledger.new() -> Ledger { Ledger {} }
+
+pub fn Ledger.hear(edit self, update: Update) {
+  if update.presence is :here(state) and state.role is :presenting(summons) {
+    @heard[update.from] = summons.serial
+  }
+}
 
 // Returns true only the first time. Each of a presenter's updates repeats the summons, and that
 // mustn't pull back someone who has panned away.
@@ -73,16 +79,12 @@ pub fn Ledger.answer(edit self, presenter: Presenter) -> Bool {
   @answered.put(presenter.id, presenter.summons.serial) != presenter.summons.serial
 }
 
-pub spec fn Ledger.has_answered_all(self, roster: Roster) -> Bool {
-  every id, peer in roster.present {
-    if peer.state.role is :presenting(summons) { @answered.get(id) == summons.serial }
-  }
+pub spec fn Ledger.has_answered_all(self) -> Bool {
+  every id, serial in @heard { @answered.get(id) == serial }
 }
 
-pub fn Ledger.decline_all(edit self, roster: Roster) {
-  claim @has_answered_all(roster)
+pub fn Ledger.decline_all(edit self) {
+  claim @has_answered_all() and identical(@heard, old @heard)
 
-  for id, peer in roster.present {
-    if peer.state.role is :presenting(summons) { @answered[id] = summons.serial }
-  }
+  for id, serial in @heard { @answered[id] = serial }
 }

@@ -98,6 +98,13 @@ pub type Room {
   claim if @stance is :following(ride, _) { ride.leader != @id }
   claim if @stance is :following(_, true) { @options.obeys_summons }
 
+  claim every id, peer in @roster.present {
+    if peer.state.role is :presenting(summons) { @has_heard(id, summons) }
+  }
+
+  // Only a presenter's next summons replaces the one that we heard.
+  claim every pub method except [leave, receive] { identical(@ledger.heard, old @ledger.heard) }
+
   // No call forgets how new an update has to be.
   claim every pub method except [leave] {
     every id, before in old @roster.newest {
@@ -156,10 +163,13 @@ pub spec fn Room.obeys_only_standing_summons(self) -> Bool {
   if @stance is :following(ride, true) { @has_standing_summons(ride.leader) }
 }
 
-// Says that we aren't following anyone, and that nothing we've heard so far will make us.
-pub spec fn Room.is_left_alone(self) -> Bool {
-  @leader() is none and @ledger.has_answered_all(@roster)
+// Says that this is the last summons that we heard in this person's own updates.
+pub spec fn Room.has_heard(self, id: Id, summons: Summons) -> Bool {
+  @ledger.heard.get(id) == summons.serial
 }
+
+// Says that we aren't following anyone, and that nothing we've heard so far will make us.
+pub spec fn Room.is_left_alone(self) -> Bool { @leader() is none and @ledger.has_answered_all() }
 
 // Says whether our view has all of this person's, as of their newest update.
 pub spec fn Room.sees_view_of(self, id: Id) -> Bool {
@@ -216,10 +226,20 @@ pub fn Room.receive(edit self, update: Update, now: Duration) -> ignorable Bool 
     )
   }
 
+  // Only a summons that we haven't heard can pull back someone who has panned away.
+  spec is_new_summons = update.state()?.role is some(:presenting(summons))
+    and not (old self).has_heard(update.from, summons)
+  claim identical(@camera, old @camera)
+  claim if (old self).is_left_alone() and not is_new_summons { @is_left_alone() }
+  claim every id, serial in old @ledger.heard {
+    @ledger.heard.get(id) == serial or (id == update.from and is_new_summons)
+  }
+
   if update.from == @id { return false }
   heard = max(@clock, now)
   if not @roster.accept(update, heard, @options) { return false }
   history.hear(edit @history, update)
+  @ledger.hear(update)
   if @first_heard is none { @first_heard = heard }
   @clock = heard
   true
@@ -294,6 +314,7 @@ pub fn Room.look_at(edit self, view: View) {
 // A follower goes on seeing all that their leader sees. Anyone else keeps their center and zoom.
 pub fn Room.resize(edit self, window: Window) {
   claim @obeys_only_standing_summons()
+  claim if (old self).is_left_alone() { @is_left_alone() }
 
   if @stance is :following(_, true) { @heed_presenter() }
   @camera = match @stance {
@@ -306,11 +327,12 @@ pub fn Room.resize(edit self, window: Window) {
 // frame.
 pub fn Room.follow(edit self, leader: Str) fails Refusal {
   claim if fails { identical(self, old self) } else { @leader() == leader }
+  claim if succeeds { @ledger.has_answered_all() }
 
   if leader == @id { fail :would_make_circle }
   if not @roster.present.has(leader) { fail :not_here }
   if chains.leaders_of(@links(), leader).has(@id) { fail :would_make_circle }
-  @ledger.decline_all(@roster)
+  @ledger.decline_all()
   @ride_with(leader, is_summoned: false)
 }
 
@@ -318,7 +340,7 @@ pub fn Room.follow(edit self, leader: Str) fails Refusal {
 pub fn Room.stop_following(edit self) {
   claim @is_left_alone() and identical(@camera, old @camera)
 
-  @ledger.decline_all(@roster)
+  @ledger.decline_all()
   if @stance is :following(_, _) { @stance = :free }
 }
 

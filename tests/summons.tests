@@ -34,6 +34,38 @@ test "a pan wins over a summons that arrived earlier in the same frame" {
   expect bo.frame(0s).leaders.is_empty()
 }
 
+test "a summons that was heard before a pan doesn't pull, even after its maker timed out" {
+  // Cy hears Bo's summons, and goes with Ann's, which wins. Bo is cut off, and never hears hers.
+  var rooms = meet("ann cy bo")
+  for who in [0, 2] {
+    rooms[who].summon()
+    rooms[1].receive(due(edit rooms[who], 0s), 0s)
+  }
+
+  silent_until = each(5s, 40s)
+  run(edit rooms[..2], 0s, silent_until)
+  rooms[0].stop_presenting()
+  has_panned = each(true, false)
+  if has_panned { rooms[1].pan(1.0, 0.0) }
+  run(edit rooms, silent_until, silent_until + 2s)
+  all_agree(
+    edit rooms[1..],
+    silent_until + 2s,
+    "bo",
+    if has_panned { "ann>bo" } else { "ann>bo cy>bo" },
+  )
+}
+
+test "a latecomer who pans before hearing the presenter is still brought along" {
+  var rooms = meet("ann bo"), cy = join("cy")
+  rooms[0].summon()
+  run(edit rooms, 0s, 1s)
+  tell(edit rooms[1], edit cy, 2s)
+  cy.pan(1.0, 0.0)
+  tell(edit rooms[0], edit cy, 2s)
+  expect cy.frame(2s).leaders == ["ann"]
+}
+
 test "choosing whom to follow wins over a summons that arrived earlier in the same frame" {
   var rooms = meet("ann bo cy")
   rooms[0].summon()
