@@ -5,7 +5,7 @@
 
 pub module
 
-part proofs/leaders
+part terms, proofs/leaders
 
 import ./chains { Links }
 import ./geometry
@@ -114,89 +114,6 @@ pub type Room {
 
   // No call forgets a summons, or that one was taken over.
   claim every pub method except [leave] { history.includes(@history, old @history) }
-
-// What this person's newest update said, if they're here.
-pub spec fn Room.heard_from(self, id: Id) -> State? { @roster.present.get(id)?.state }
-
-// Our own role, or the one in this person's newest update.
-pub spec fn Room.role_of(self, id: Id) -> Role {
-  if id == @id { @role() } else { @heard_from(id)?.role else :free }
-}
-
-// Whom this person has asked to follow, if both are here.
-pub spec fn Room.request_of(self, id: Id) -> Id? {
-  :following(leader) = @role_of(id) else return none
-  if leader == @id or @roster.present.has(leader) { leader } else { none }
-}
-
-// Says that `leader` is whom this person asked to follow, unless a circle is broken at them.
-pub spec fn Room.is_leader_of(self, id: Id, leader: Id?) -> Bool {
-  leader == @request_of(id) or (leader is none and chains.is_lowest_in_a_circle(@requests(), id))
-}
-
-// Says that these are the person that we follow, the person that they follow, and so on to the end.
-pub spec fn Room.is_our_chain(self, leaders: [Id]) -> Bool {
-  leaders.first() == @leader() and every i, id in leaders { @is_leader_of(id, leaders.get(i + 1)) }
-}
-
-// The summons that this person is presenting by, unless we know it to have been taken over.
-pub spec fn Room.standing_summons(self, id: Id) -> Summons? {
-  :presenting(summons) = @role_of(id) else return none
-  if history.is_taken_over(@history, id, summons) { none } else { summons }
-}
-
-pub spec fn Room.has_standing_summons(self, id: Id) -> Bool { @standing_summons(id) is not none }
-
-// Says that this is whoever has the standing summons of the highest rank, and then the lowest id.
-pub spec fn Room.is_rightful_presenter(self, presenter: Id?) -> Bool {
-  id = presenter else return every other: Id { not @has_standing_summons(other) }
-  summons = @standing_summons(id) else return false
-  every other: Id {
-    if @standing_summons(other) is some(theirs) {
-      theirs.rank < summons.rank or (theirs.rank == summons.rank and id <= other)
-    }
-  }
-}
-
-// Says that if we're following someone because we were summoned, their summons is standing.
-pub spec fn Room.obeys_only_standing_summons(self) -> Bool {
-  if @stance is :following(ride, true) { @has_standing_summons(ride.leader) }
-}
-
-// Says that this is the last summons that we heard in this person's own updates.
-pub spec fn Room.has_heard(self, id: Id, summons: Summons) -> Bool {
-  @ledger.heard.get(id) == summons.serial
-}
-
-// Says that we aren't following anyone, and that nothing we've heard so far will make us.
-pub spec fn Room.is_left_alone(self) -> Bool { @leader() is none and @ledger.has_answered_all() }
-
-// Says whether our view has all of this person's, as of their newest update.
-pub spec fn Room.sees_view_of(self, id: Id) -> Bool {
-  @heard_from(id) is some(state) and @camera.view.surrounds(state.view)
-}
-
-// Says that our view is just what the first of these leaders settles on, fitted to our window, and
-// so has all that each of them settles on.
-pub spec fn Room.has_settled_behind(self, leaders: [Id]) -> Bool {
-  settled_view(leaders, @roster) is some(view)
-    and @camera.view == view.fitted_to(@camera.window)
-    and every i in 0..leaders.size {
-      settled_view(leaders[i..], @roster) is some(theirs) and @camera.view.surrounds(theirs)
-    }
-}
-
-// Says that we've heard the window of this leader, and the same as they have from those `above`
-// them. If there's nobody above them, we've heard their view instead.
-pub spec fn Room.is_up_to_date_with(self, leader: Room, above: [Id]) -> Bool {
-  @heard_from(leader.id) is some(state)
-    and state.window == leader.camera.window
-    and (above.size > 0 or identical(state.view, leader.camera.view))
-    and every id in above {
-      identical(@heard_from(id)?.view, leader.heard_from(id)?.view)
-        and @heard_from(id)?.window == leader.heard_from(id)?.window
-    }
-}
 
 // Starts out showing all of `view`. Give each room a new id, even if its user has been here before.
 pub fn Room.new(
