@@ -79,6 +79,10 @@ pub fn Ledger.answer(edit self, presenter: Presenter) -> Bool {
   @answered.put(presenter.id, presenter.summons.serial) != presenter.summons.serial
 }
 
+pub spec fn Ledger.has_answered(self, id: Id, summons: Summons) -> Bool {
+  @answered.get(id) == summons.serial
+}
+
 pub spec fn Ledger.has_answered_all(self) -> Bool {
   every id, serial in @heard { @answered.get(id) == serial }
 }

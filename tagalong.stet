@@ -266,6 +266,9 @@ pub fn Room.stop_following(edit self) {
 pub fn Room.summon(edit self) {
   claim every id, known in old @history { history.is_taken_over(@history, id, known.summons) }
 
+  // Only a faulty peer can use up our serial numbers.
+  claim (old @history).get(@id)?.summons.serial == Int.max_value() or @has_standing_summons(@id)
+
   @stop_following()
   @stance = :presenting(history.summon(edit @history, @id), is_blind: @first_heard is none)
 }
@@ -293,7 +296,7 @@ pub fn Room.frame(
   }
 
   claim if result.presenter is some(id) { @has_standing_summons(id) }
-  claim @is_rightful_presenter(result.presenter)
+  claim @is_rightful_presenter(result.presenter) and @has_heeded(old self, result.presenter)
   claim @obeys_only_standing_summons()
   claim pointers.are_labels_clear(result.pointers, @camera.window)
 
@@ -314,6 +317,7 @@ pub fn Room.frame(
 fn Room.advance(edit self, now: Duration) -> ignorable (Links, List<Id>) {
   claim if @stance is :presenting(_, _) { @has_standing_summons(@id) }
   claim @obeys_only_standing_summons()
+  claim @has_heeded(old self, @presenter()?.id)
   claim @is_our_chain(result.1)
   claim if @is_settled() and result.1.last() is some(head) {
     @sees_view_of(head) and @has_settled_behind(result.1)
@@ -358,6 +362,8 @@ fn Room.presenter(self) -> Presenter? {
 }
 
 fn Room.heed_presenter(edit self) {
+  claim @has_heeded(old self, @presenter()?.id)
+
   if @stance is :presenting(ours, _) and history.is_taken_over(@history, @id, ours) {
     @stance = :free
   }
@@ -416,9 +422,11 @@ fn Room.role(self) -> Role {
 fn Room.links(self) -> Links {
   claim if result.has(@id) { @leader() is not none }
   claim every id: Id { @is_leader_of(id, result.get(id)) }
+  claim if @request_of(@id) is some(leader) and @request_of(leader) is none { result.has(@id) }
   claim chains.every_chain_ends(result)
 
   proof chains.chains_end(@requests())
+  proof chains.link_to_a_head_is_kept(@requests(), @id)
   chains.without_circles(@requests())
 }
 

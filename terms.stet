@@ -50,6 +50,20 @@ pub spec fn Room.obeys_only_standing_summons(self) -> Bool {
   if @stance is :following(ride, true) { @has_standing_summons(ride.leader) }
 }
 
+// Says that we have to go with this presenter, because we haven't yet obeyed or declined their
+// summons, or because we're still away on an earlier one.
+pub spec fn Room.is_bound_by(self, id: Id, summons: Summons) -> Bool {
+  @options.obeys_summons
+    and (not @ledger.has_answered(id, summons) or @stance is :following(_, true))
+}
+
+// Says that the presenter is the only one presenting here, and that we follow them if we had to.
+pub spec fn Room.has_heeded(self, before: Room, presenter: Id?) -> Bool {
+  if @stance is :presenting(_, _) { return presenter == @id }
+  id = presenter else return true
+  if @standing_summons(id) is some(summons) and before.is_bound_by(id, summons) { @leader() == id }
+}
+
 // Says that this is the last summons that we heard in this person's own updates.
 pub spec fn Room.has_heard(self, id: Id, summons: Summons) -> Bool {
   @ledger.heard.get(id) == summons.serial

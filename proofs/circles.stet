@@ -44,6 +44,18 @@ pub proof fn chains_end(requests: Links) {
   }
 }
 
+// Someone whose leader follows nobody is in no circle.
+pub proof fn link_to_a_head_is_kept(requests: Links, id: Id) {
+  claim if requests.get(id) is some(leader) and not requests.has(leader) {
+    not is_lowest_in_a_circle(requests, id)
+  }
+
+  if requests.get(id) is some(leader) and not requests.has(leader) {
+    prove reached(requests, id, 1) == leader
+    prove reached(requests, id, 2) is none
+  }
+}
+
 // A longer walk would meet more followers than there are, and none of them twice.
 proof fn chain_ends(requests: Links, id: Id) {
   claim reached(without_circles(requests), id, without_circles(requests).size + 1) is none
