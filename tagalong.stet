@@ -287,6 +287,7 @@ pub fn Room.frame(
 ) -> Frame {
   claim identical(result.camera, @camera)
   claim @is_our_chain(result.leaders)
+  claim @lists_everyone(result.people) and has_no_circle(result.people)
   claim if result.is_settled and result.leaders.last() is some(head) {
     @sees_view_of(head) and @has_settled_behind(result.leaders)
   }
@@ -318,7 +319,8 @@ fn Room.advance(edit self, now: Duration) -> ignorable (Links, List<Id>) {
   claim if @stance is :presenting(_, _) { @has_standing_summons(@id) }
   claim @obeys_only_standing_summons()
   claim @has_heeded(old self, @presenter()?.id)
-  claim @is_our_chain(result.1)
+  claim @is_our_chain(result.1) and chains.every_chain_ends(result.0)
+  claim every id: Id { @is_leader_of(id, result.0.get(id)) }
   claim if @is_settled() and result.1.last() is some(head) {
     @sees_view_of(head) and @has_settled_behind(result.1)
   }
@@ -335,7 +337,12 @@ fn Room.advance(edit self, now: Duration) -> ignorable (Links, List<Id>) {
 
   // If our leader has gone, or a circle was broken at us, the request is dropped for good.
   // Otherwise it would take hold of our view whenever they came back or the circle opened.
-  if @leader() is not none and leaders.is_empty() { @stance = :free }
+  spec asked = @requests()
+  if @leader() is not none and leaders.is_empty() {
+    @stance = :free
+    proof chains.other_circles_stay(asked, @requests(), @id)
+  }
+
   if edit @stance is :following(ride, _) {
     destination = Destination.of(leaders, @roster)
     ride.steer(destination, @clock, @options)
@@ -439,6 +446,14 @@ fn Room.requests(self) -> Links {
 }
 
 fn Room.people(self, links: Links) -> List<Person> {
+  claim are_linked_by(result, links)
+  claim every person in result { @is_here(person.id) }
+  claim every id: Id {
+    if @is_here(id) {
+      any person in result { person.id == id }
+    }
+  }
+
   var people =
     @roster.present.map((id, peer) => Person { id, name: peer.state.name, leader: links.get(id) })
   people.push(Person { id: @id, name: @name, leader: links.get(@id) })

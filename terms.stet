@@ -5,6 +5,8 @@ part of tagalong
 // What this person's newest update said, if they're here.
 pub spec fn Room.heard_from(self, id: Id) -> State? { @roster.present.get(id)?.state }
 
+pub spec fn Room.is_here(self, id: Id) -> Bool { id == @id or @roster.present.has(id) }
+
 // Our own role, or the one in this person's newest update.
 pub spec fn Room.role_of(self, id: Id) -> Role {
   if id == @id { @role() } else { @heard_from(id)?.role else :free }
@@ -13,7 +15,7 @@ pub spec fn Room.role_of(self, id: Id) -> Role {
 // Whom this person has asked to follow, if both are here.
 pub spec fn Room.request_of(self, id: Id) -> Id? {
   :following(leader) = @role_of(id) else return none
-  if leader == @id or @roster.present.has(leader) { leader } else { none }
+  if @is_here(leader) { leader } else { none }
 }
 
 // Says that `leader` is whom this person asked to follow, unless a circle is broken at them.
@@ -24,6 +26,29 @@ pub spec fn Room.is_leader_of(self, id: Id, leader: Id?) -> Bool {
 // Says that these are the person that we follow, the person that they follow, and so on to the end.
 pub spec fn Room.is_our_chain(self, leaders: [Id]) -> Bool {
   leaders.first() == @leader() and every i, id in leaders { @is_leader_of(id, leaders.get(i + 1)) }
+}
+
+// Says that everyone here is listed, each with their leader, and nobody else is.
+pub spec fn Room.lists_everyone(self, people: [Person]) -> Bool {
+  (every person in people {
+    @is_here(person.id) and @is_leader_of(person.id, person.leader)
+  })
+    and every id: Id {
+      if @is_here(id) {
+        any person in people { person.id == id }
+      }
+    }
+}
+
+// Says that going from any of these people to their leader, and on, comes to an end.
+pub spec fn has_no_circle(people: [Person]) -> Bool {
+  any links: Links {
+    are_linked_by(people, links) and chains.every_chain_ends(links)
+  }
+}
+
+pub spec fn are_linked_by(people: [Person], links: Links) -> Bool {
+  every person in people { person.leader == links.get(person.id) }
 }
 
 // The summons that this person is presenting by, unless we know it to have been taken over.
