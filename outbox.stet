@@ -5,7 +5,7 @@ import ./updates { History, Id, Presence, State, Update }
 
 type Sent { state: State, history: History, at: Duration }
 
-pub type Outbox { count: Int = 0, last: Sent? = none }
+pub type Outbox { pub readonly count: Int = 0, last: Sent? = none }
 
 pub fn Outbox.new() -> Outbox { Outbox {} }
 

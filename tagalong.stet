@@ -112,6 +112,9 @@ pub type Room {
     }
   }
 
+  // No call lets a sequence number be used again.
+  claim every pub method except [leave] { @outbox.count >= old @outbox.count }
+
   // No call forgets a summons, or that one was taken over.
   claim every pub method except [leave] { history.includes(@history, old @history) }
 
@@ -170,6 +173,7 @@ pub fn Room.next_update(edit self, now: Duration) -> Update? {
   claim if result is some(update) { identical(update.history, @history) }
   claim if result is some(update) {
     update.from == @id
+      and old @outbox.count < update.sequence <= @outbox.count
       and update.state() is some(sent)
       and identical(sent.view, @camera.view)
       and sent.window == @camera.window
@@ -191,6 +195,9 @@ pub fn Room.next_update(edit self, now: Duration) -> Update? {
 
 // Returns the last update to send, which saves the others from waiting for the timeout.
 pub fn Room.leave(take self, now: Duration) -> Update {
+  claim result.from == old @id and result.sequence > old @outbox.count
+  claim result.presence is :left and identical(result.history, old @history)
+
   @outbox.send(@id, :left, @history, max(@clock, now))
 }
 
