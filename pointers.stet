@@ -22,6 +22,9 @@ pub fn visible_pointers(
   now: Duration,
   options: Options,
 ) -> List<Pointer> {
+  claim every pointer in result { is_in_place(pointer, roster, camera, now) }
+  claim has_all_in_view(result, roster, camera, now, options)
+
   var pointers = List<Pointer>()
   for id, peer in roster.present {
     trail = peer.trail else continue
@@ -34,6 +37,33 @@ pub fn visible_pointers(
 
   pointers.sort_with((a, b) => a.id < b.id)
   pointers
+}
+
+// Says that the pointer isn't hidden, and that if it's at rest, it's drawn where it was
+// left.
+pub spec fn is_in_place(pointer: Pointer, roster: Roster, camera: Camera, now: Duration) -> Bool {
+  trail = roster.present.get(pointer.id)?.trail else return false
+  if trail.is_at_rest(now) {
+    identical(camera.locate(trail.pointing.at), some(pointer.at))
+  }
+}
+
+// Says that no pointer that's at rest in the camera's view is left out, unless it has faded.
+pub spec fn has_all_in_view(
+  pointers: [Pointer],
+  roster: Roster,
+  camera: Camera,
+  now: Duration,
+  options: Options,
+) -> Bool {
+  every id, peer in roster.present {
+    if peer.trail is some(trail)
+        and trail.is_at_rest(now)
+        and camera.view.has(trail.pointing.at)
+        and trail.opacity(now, options) > 0.0 {
+      any pointer in pointers { pointer.id == id }
+    }
+  }
 }
 
 // Says that each label is inside the window, and apart from the others.
@@ -55,6 +85,9 @@ pub fn add_labels(
   measure: fn(Str) -> LabelSize,
 ) {
   claim are_labels_clear(pointers, window)
+  claim every i, pointer in pointers {
+    identical(pointer, Pointer { ..(old pointers)[i], label: pointer.label })
+  }
 
   previous = replace(edit offsets, Map())
   var layout = Layout.new(window)

@@ -8,6 +8,11 @@ import ./updates { Id, State, Update }
 
 pub data Peer { state: State, sequence: Int, timing: Timing, trail: Trail? }
 
+// An update is held for at most one interval, and its step takes two.
+pub spec fn Peer.rests_by(self, options: Options) -> Duration {
+  @timing.heard + options.send_interval + options.send_interval * 2
+}
+
 pub type Roster {
   pub readonly present: Map<Id, Peer> = Map(),
 
@@ -15,8 +20,17 @@ pub type Roster {
   pub readonly newest: Map<Id, Int> = Map(),
 }
   claim every id, peer in @present { @newest.get(id) == peer.sequence }
+  claim every _, peer in @present { peer.trail?.pointing == peer.state.pointer }
 
 pub fn Roster.new() -> Roster { Roster {} }
+
+// Says that nobody was heard after `now`, and that each pointer will come to rest in time.
+pub spec fn Roster.is_on_time(self, now: Duration, options: Options) -> Bool {
+  every _, peer in @present {
+    peer.timing.heard <= now
+      and if peer.trail is some(trail) { trail.is_at_rest(peer.rests_by(options)) }
+  }
+}
 
 pub fn Roster.is_late(self, update: Update) -> Bool {
   claim result == (@newest.get(update.from) is some(newest) and update.sequence <= newest)
@@ -40,6 +54,8 @@ pub fn Roster.accept(edit self, update: Update, now: Duration, options: Options)
       or (@newest.get(other) == (old @newest).get(other)
         and identical(@present.get(other), (old @present).get(other)))
   }
+
+  claim if (old self).is_on_time(now, options) { @is_on_time(now, options) }
 
   if @is_late(update) { return false }
 

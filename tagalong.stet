@@ -94,6 +94,7 @@ pub type Room {
   clock: Duration = Duration.from_ms(Int.min_value()),
 }
   claim @camera.is_filled()
+  claim @roster.is_on_time(@clock, @options)
   claim not @roster.present.has(@id)
   claim if @stance is :following(ride, _) { ride.leader != @id }
   claim if @stance is :following(_, true) { @options.obeys_summons }
@@ -177,6 +178,7 @@ pub fn Room.next_update(edit self, now: Duration) -> Update? {
       and update.state() is some(sent)
       and identical(sent.view, @camera.view)
       and sent.window == @camera.window
+      and identical(sent.pointer, old @pointer)
       and sent.role == @role()
   }
 
@@ -203,6 +205,8 @@ pub fn Room.leave(take self, now: Duration) -> Update {
 
 // Puts our pointer on the canvas at this pixel. It stays at that point if the view then moves.
 pub fn Room.point_at(edit self, x: Coordinate, y: Coordinate, now: Duration) {
+  claim @pointer?.at == @camera.to_canvas(x, y)
+
   at = @camera.to_canvas(x, y)
   if @pointer?.at != at { @pointer = Pointing { at, moved_ms: now.ms() } }
 }
@@ -306,6 +310,8 @@ pub fn Room.frame(
   claim if result.presenter is some(id) { @has_standing_summons(id) }
   claim @is_rightful_presenter(result.presenter) and @has_heeded(old self, result.presenter)
   claim @obeys_only_standing_summons()
+  claim pointers.has_all_in_view(result.pointers, @roster, @camera, @clock, @options)
+  claim every pointer in result.pointers { @rests_where_it_was_left(pointer) }
   claim pointers.are_labels_clear(result.pointers, @camera.window)
 
   (links, leaders) = @advance(now)

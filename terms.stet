@@ -123,3 +123,14 @@ pub spec fn Room.is_up_to_date_with(self, leader: Room, above: [Id]) -> Bool {
         and @heard_from(id)?.window == leader.heard_from(id)?.window
     }
 }
+
+// Says that this pointer's owner is here, and hasn't hidden it. From three send intervals after
+// their newest update, it's at just the point that the update gave.
+pub spec fn Room.rests_where_it_was_left(self, pointer: Pointer) -> Bool {
+  peer = @roster.present.get(pointer.id) else return false
+  trail = peer.trail else return false
+  peer.state.pointer == trail.pointing
+    and if @clock >= peer.rests_by(@options) {
+      identical(@camera.locate(trail.pointing.at), some(pointer.at))
+    }
+}

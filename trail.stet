@@ -6,7 +6,10 @@ import ./options { Options }
 import ./timing { Timing }
 import ./updates { Pointing }
 
-pub type Trail { path: Glide<Point>, pointing: Pointing, moved: Duration }
+pub type Trail { path: Glide<Point>, pub readonly pointing: Pointing, moved: Duration }
+  claim identical(@path.target(), @pointing.at)
+
+pub spec fn Trail.is_at_rest(self, now: Duration) -> Bool { @path.is_settled(now) }
 
 // Continues a trail with the pointer in a new update. With no trail, the pointer appears in place.
 pub fn Trail.after(
@@ -15,6 +18,15 @@ pub fn Trail.after(
   timing: Timing,
   options: Options,
 ) -> Trail {
+  claim result.pointing == pointing
+  claim if previous is some(before) and before.pointing == pointing { identical(result, before) }
+  claim every now: Duration {
+    if now >= timing.plays + options.step_time()
+        and (previous.map(before => before.is_at_rest(now)) else true) {
+      result.is_at_rest(now)
+    }
+  }
+
   moved = timing.plays - max(timing.sent - Duration.from_ms(pointing.moved_ms), 0s)
   trail = previous else return Trail { path: Glide.resting_at(pointing.at), pointing, moved }
 
@@ -27,7 +39,11 @@ pub fn Trail.after(
   Trail { path, pointing, moved }
 }
 
-pub fn Trail.at(self, now: Duration) -> Point { @path.at(now) }
+pub fn Trail.at(self, now: Duration) -> Point {
+  claim if @is_at_rest(now) { identical(result, @pointing.at) }
+
+  @path.at(now)
+}
 
 pub fn Trail.opacity(self, now: Duration, options: Options) -> F64 {
   fading_for = now - @moved - options.idle_after
