@@ -7,6 +7,23 @@ fn is_near(a: F64, b: F64) -> Bool { (a - b).abs() <= 1e-9 * max(1.0, b.abs()) }
 expect Window.of(1600, 900) == laptop
 expect Window.of(0, 900) is none and Window.of(1600, -1) is none
 
+// Other tests compare views by their edges.
+expect (slide.left(), slide.right(), slide.top(), slide.bottom()) == (-700.0, 900.0, -400.0, 500.0)
+
+expect slide.toward(View { center: Point { x: 0.0, y: 10.0 }, width: 400.0, height: 100.0 }, 0.25)
+  == View { center: Point { x: 75.0, y: 40.0 }, width: 1300.0, height: 700.0 }
+
+test "only a point within a thousandth of a pixel of the window is moved onto its edge" {
+  camera = Camera.showing(
+    View { center: Point { x: 200.0, y: 400.0 }, width: 400.0, height: 800.0 },
+    phone,
+  )
+  expect camera.locate(Point { x: -0.0009, y: 800.0009 }) == Pixel { x: 0.0, y: 800.0 }
+  expect camera.locate(Point { x: 400.0009, y: -0.0009 }) == Pixel { x: 400.0, y: 0.0 }
+  (x, y) = each((-0.0011, 0.0), (400.0011, 0.0), (0.0, -0.0011), (0.0, 800.0011))
+  expect camera.locate(Point { x, y }) is none
+}
+
 test "a view that has the window's shape is shown as it is" {
   camera = Camera.showing(slide, laptop)
   expect camera.view == slide and camera.zoom() == 1.0

@@ -1,5 +1,5 @@
 import tagalong { Coordinate, Factor, Pixel, Point, View, Window }
-import ./helpers { join, phone, slide }
+import ./helpers { join, laptop, phone, slide }
 
 type Input =
   | pan(Coordinate, Coordinate)
@@ -24,6 +24,28 @@ test "a resize keeps the center and the zoom" {
   var ann = join("ann")
   ann.resize(phone)
   expect ann.camera.view == View { ..slide(800.0, 450.0), width: 400.0, height: 800.0 }
+}
+
+test "a zoom or a resize treats a tall window as it does a wide one" {
+  (window, turned) = each((laptop, phone), (phone, laptop))
+  var ann = join("ann", window)
+  zoom = ann.camera.zoom()
+  ann.zoom(2.0, 0.0, 0.0)
+  expect ann.camera.zoom() == 2.0 * zoom
+  ann.resize(turned)
+  expect ann.camera.zoom() == 2.0 * zoom
+}
+
+test "a zoom stops when either side of the view reaches its limit" {
+  var ann = join("ann", each(laptop, phone))
+  ann.zoom(1e-300, 0.0, 0.0)
+  widest = ann.camera.view
+  expect (max(widest.width, widest.height) / 4e15 - 1.0).abs() < 1e-9
+  expect min(widest.width, widest.height) < 3e15
+
+  ann.zoom(1e300, 0.0, 0.0)
+  closest = ann.camera.view
+  expect (min(closest.width, closest.height) / 1e-15 - 1.0).abs() < 1e-9
 }
 
 test "zooming to a limit and back keeps the view's shape" {
