@@ -52,6 +52,13 @@ test "it's the sum of its steps, which never jumps or overshoots" (moves: List<M
   }
 }
 
+test "a step that's asked to start before the last one waits for it" {
+  var glide = Glide.resting_at(at_x(0.0))
+  glide.head_for(at_x(80.0), 100ms, 200ms)
+  glide.head_for(at_x(160.0), 0s, 500ms)
+  expect [100ms, 200ms, 300ms, 500ms].map(now => glide.at(now).x) == [0.0, 50.0, 120.0, 160.0]
+}
+
 test "steps that have ended don't pile up" {
   var glide = Glide.resting_at(at_x(0.0))
   for n in 0..1000 {

@@ -86,6 +86,14 @@ test "an idle pointer fades in spite of heartbeats, and comes back when it moves
   expect opacity(edit bo, 7s) == 1.0
 }
 
+test "a heartbeat that's slow to arrive doesn't bring back a pointer that has faded" {
+  var ann = join("ann"), bo = join("bo")
+  ann.point_at(100.0, 100.0, 0s)
+  tell(edit ann, edit bo, 0s)
+  expect bo.receive(due(edit ann, 1s), 6s)
+  expect opacity(edit bo, 6s) is none
+}
+
 test "a newcomer with another clock sees how long a pointer has been idle" {
   var ann = join("ann"), bo = join("bo")
   ann.point_at(100.0, 100.0, 1h)

@@ -45,3 +45,13 @@ test "an unchanged state is sent once for each heartbeat" {
 
   expect sent == [0, 1000, 2000, 3000]
 }
+
+test "an earlier time than the room has reached counts as that time" {
+  var ann = join("ann"), bo = join("bo"), cy = join("cy")
+  tell(edit ann, edit bo, 0s)
+  _ = due(edit bo, 0s)
+  tell(edit cy, edit bo, 30s)
+  expect due(edit bo, 0s).sent_ms == 30_000
+  expect names(edit bo, 0s) == ["BO", "CY"]
+  expect bo.leave(0s).sent_ms == 30_000
+}

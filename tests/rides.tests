@@ -68,3 +68,11 @@ test "a change of leader in mid-travel sets off from what was on screen" {
   rooms[2].follow("bo")
   expect path(edit rooms[2], [1200, 1400, 1600]) == [1200.0, 1000.0, 800.0]
 }
+
+test "a frame with an earlier time neither moves the view back nor makes it jump" {
+  var ann = join("ann"), bo = join("bo")
+  ann.pan(800.0, 0.0)
+  tell(edit ann, edit bo, 1s)
+  bo.follow("ann")
+  expect path(edit bo, [800, 1200, 1100]) == [800.0, 1200.0, 1200.0]
+}
