@@ -42,6 +42,10 @@ pub fn Layout.new(window: Window) -> Layout { Layout { window } }
 // Returns none if both are full, or the label is larger than the window.
 pub fn Layout.place(edit self, request: Request) -> Label? {
   claim @window == old @window
+  claim if result is some(label) {
+    label.width == request.size.width and label.height == request.size.height
+  }
+
   claim @placed == if result is some(label) { old @placed + [label] } else { old @placed }
 
   LabelSize { width, height } = request.size

@@ -28,6 +28,30 @@ test "a label that's larger than the window is left out" {
   expect layout.place(Request { tip_x: 0, tip_y: 0, size: large }) is none
 }
 
+test "a label may be as large as the window" {
+  (width, height) = each((u32(250), u32(200)), (u32(200), u32(250)))
+  var layout = Layout.new(Window { width, height })
+  expect layout.place(Request { tip_x: 0, tip_y: 0, size: LabelSize { width, height } })
+    == Label { left: 0, top: 0, width, height }
+}
+
+test "a label is placed if there's just room for it above or below another" {
+  var layout = Layout.new(Window { width: 60, height: 64 })
+  expect List.filled_by(3, _ => place_at(edit layout, 0, 6)?.1 else -1) == [22, 44, 0]
+}
+
+test "a label is placed if there's just room for it beside another" {
+  var layout = Layout.new(Window { width: 184, height: 20 })
+  expect [u32(50), 112, 72].map(x => place_at(edit layout, x, 0)?.0 else -1) == [62, 124, 0]
+}
+
+test "a label that was pushed aside goes back once its usual place is free" {
+  var layout = Layout.new(window)
+  request = Request { tip_x: 100, tip_y: 74, size, previous: Offset { x: -72, y: 16 } }
+  label = layout.place(request) else panic("there's room")
+  expect request.offset_of(label) == Offset { x: 12, y: 16 }
+}
+
 test "labels are in the window, and no pixel is under two" (wanted: [(Tip, Tip, Side, Side)]) {
   var layout = Layout.new(window), is_covered = List.filled(250 * 200, false)
   for (tip_x, tip_y, width, height) in wanted {

@@ -1,6 +1,6 @@
 import random
 import tagalong { Label, LabelSize, Pixel, Pointer, Room, Update, Window }
-import ./helpers { due, exchange, join, meet, phone, tell }
+import ./helpers { due, exchange, join, laptop, meet, phone, tell }
 
 fn pointers(edit room: Room, now: Duration) -> List<Pointer> { room.frame(now).pointers }
 fn opacity(edit room: Room, now: Duration) -> F64? { pointers(edit room, now).first()?.opacity }
@@ -160,6 +160,15 @@ test "pointers at one spot get separate labels, of the size that the app measure
     Label { left: 112, top: 116, width: 30, height: 30 },
     Label { left: 112, top: 148, width: 20, height: 30 },
   ]
+}
+
+test "a label is beside its pointer, far along a wide or a tall window" {
+  (window, x, y) = each((laptop, 1400, 100), (phone, 100, 700))
+  var ann = join("ann", window), bo = join("bo", window)
+  ann.point_at(F64(x), F64(y), 0s)
+  tell(edit ann, edit bo, 0s)
+  expect pointers(edit bo, 0s)[0].label
+    == Label { left: x + 12, top: y + 16, width: 36, height: 20 }
 }
 
 test "a label doesn't flicker while its pointer trembles beside another" {
