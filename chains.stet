@@ -86,12 +86,9 @@ pub fn leaders_of(links: Links, id: Id) -> List<Id> {
       leaders.first() == links.get(id) and leaders.last() == current
     }
 
-    invariant is_path(links, leaders)
-
     current = links.get(current) else return leaders
     leaders.push(current)
   }
 
-  prove reached(links, id, links.size + 1) == links.get(current)
   leaders
 }

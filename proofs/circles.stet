@@ -51,7 +51,6 @@ pub proof fn link_to_a_head_is_kept(requests: Links, id: Id) {
   }
 
   if requests.get(id) is some(leader) and not requests.has(leader) {
-    prove reached(requests, id, 1) == leader
     prove reached(requests, id, 2) is none
   }
 }
@@ -100,6 +99,7 @@ proof fn circle_stays(requests: Links, fewer: Links, dropped: Id, id: Id, steps:
     }
   }
 
+  // So the walk around this circle never uses the link that was dropped.
   prove every step in 0..=steps { reached(fewer, id, step) == reached(requests, id, step) }
 }
 
@@ -133,7 +133,6 @@ proof fn chain_ends(requests: Links, id: Id) {
     path = walk(links, id, links.size)
     path_never_repeats(requests, path)
     prove every i in 0..path.size - 1 { links.get(path[i]) == path[i + 1] }
-    prove every i in 0..path.size { links.has(path[i]) }
     pigeonhole(path, each => each, links.keys())
   }
 }
@@ -147,6 +146,7 @@ proof fn path_never_repeats(requests: Links, path: [Id]) {
     before = path[..path.size - 1]
     path_never_repeats(requests, before)
     if before.find(path[path.size - 1]) is some(start) {
+      // Coming back to someone would close a circle.
       prove is_circle(without_circles(requests), before[start..])
       no_circle_is_left(requests, before[start..])
     }

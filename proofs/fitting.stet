@@ -7,8 +7,6 @@ pub proof fn equal_views_fit_alike(one: View, other: View, window: Window) {
   require one == other
 
   claim one.fitted_to(window) == other.fitted_to(window)
-
-  prove identical(one.width, other.width) and identical(one.height, other.height)
 }
 
 // Along one axis, `offset` is from the view's center, and `side` is the window's.

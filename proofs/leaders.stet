@@ -11,7 +11,6 @@ pub proof fn Room.sees_leader(self, leaders: [Id], place: Size, leader: Room) {
 
   above = leaders[place + 1..]
   settles_alike(above, @roster, leader.roster)
-  prove leaders[place..][1..] == above
   prove settled_view(leaders[place..], @roster) == leader.camera.view
 }
 
