@@ -122,6 +122,12 @@ pub fn Camera.to_window(self, point: Point) -> Pixel {
       and -0.001 <= result.y <= F64(@window.height) + 0.001
   }
 
+  // A point only lands in the window if, at this zoom, it's within half a window of the center.
+  claim if @window.has(result) {
+    ((point.x - @view.center.x) * @zoom()).abs() <= F64(@window.width) / 2.0 + 0.001
+      and ((point.y - @view.center.y) * @zoom()).abs() <= F64(@window.height) / 2.0 + 0.001
+  }
+
   proof if @view.has(point) {
     lands_inside(point.x - @view.center.x, @view.width, F64(@window.width), @zoom())
     lands_inside(point.y - @view.center.y, @view.height, F64(@window.height), @zoom())
