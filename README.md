@@ -85,29 +85,62 @@ who know the same summon at once, the lowest id wins.
   only learns of a takeover by hearing the new presenter while they present.
 
 ## What's proved
-- A settled follower's view contains the newest view heard from the person at the head of their
-  chain, whatever the windows. Finding the head is only tested.
-- A pan or a zoom ends following at once. After it, no frame moves the view or follows anyone until
-  another update or input comes.
-- The step that breaks circles leaves none. It drops only the link of the lowest id in each, and its
-  answer doesn't depend on the order of the requests. Gathering the requests from updates, and
-  listing the answer in a frame, are only tested.
+The claims are on the calls in tagalong.stet, in terms that terms.stet defines. Those that compare
+two machines are in proved.stet. They're about calls that return, and none says that updates arrive.
+
+**Seeing what a leader sees**
+- A frame's `leaders` are the whole chain, going by the newest updates: the person we follow, the
+  person they follow, and so on. It only ends at someone who follows nobody who's here, or at whom a
+  circle is broken.
+- A settled follower's view contains the newest view heard from the head of the chain.
+- It also contains the view of any leader in the middle, once that leader has settled too. That
+  needs the follower to have heard the leader's window, and both to have heard the same chain, views
+  and windows above. Until then, the follower may be ahead of the leader or behind.
+- `to_window` puts every point of a view inside the window, and a room's view fills its window at
+  `zoom()`, both to within a thousandth of a pixel. A side of 4 × 10^15 units needn't fill it.
+- An update has its sender's view, window, pointer and role, and a room that accepts it keeps them.
+
+**Panning**
+- A pan or a zoom ends following at once. After it, no frame or `next_update` moves the view or
+  follows anyone, and no update or resize changes that, except an update with a summons other than
+  the last one heard from its sender.
+
+**Circles**
+- A frame lists everyone who's here, and has no circle. Each person has the leader that they asked
+  for, if that leader is here, except the lowest id in a circle. The order of the requests makes no
+  difference.
+
+**Late updates**
+- Each update that a room sends, including a goodbye, is numbered above those before it.
 - An update that's no newer than one already heard from its sender changes nothing, even if they've
   left. A newer one from someone else is always accepted.
+
+**Summonses**
+- Of the people here whose summonses aren't known to be taken over, a frame names the one with the
+  highest rank, and then the lowest id. So rooms that know of the same ones name the same presenter.
+- After a frame, we're only presenting if it names us. If it names someone else, whose summons we
+  haven't answered, we're following them, unless `obeys_summons` is off.
 - Once a room knows that a summons was taken over, it never forgets. No frame names a presenter for
   that summons, and after any frame, `next_update` or `resize`, nobody is following because of it.
-- Summoning marks every summons in the room's history as taken over. `next_update` sends the whole
-  history, and a room that accepts the update learns all of it.
+- Summoning marks every summons in the room's history as taken over, and the new one stands and
+  ranks above them, unless a faulty peer has used up the numbers. Every update has the whole
+  history, and a room that accepts it learns all of it.
+
+**Pointers and labels**
+- From three send intervals after someone's newest update, their pointer is drawn at the pixel for
+  just the point that they sent. It isn't left out if that's in the view, unless it has faded.
 - In each frame, every label is inside the window and apart from the others.
 
 ## What's only tested
-- That a follower does settle, and also sees all that those in the middle of the chain see.
-- That a view is drawn in the window's shape, and at the right pixels.
-- That pointers move smoothly, come to rest in the right place, and fade.
+- That a follower does settle, and that their view moves smoothly on the way.
+- That `to_window` and `to_canvas` give the right place within the window, and how far a pan or a
+  zoom moves the view.
+- That pointers move smoothly, and when they fade.
 - That a label is near its pointer, and is only left out when there's no room.
-- That a summons which stands is obeyed, who wins between two, and that a goodbye carries the
-  history.
-- Summonses from the older version, timeouts, and that machines come to agree over a bad network.
+- That a summons only counts as answered once it's been obeyed or declined, and that it's only taken
+  over when the rules in NOTES.md say so. That includes one that's made before hearing from anyone.
+- Summonses from the older version, timeouts, when updates are sent, and the times in `Options`.
+- That machines come to know the same, and so agree, over a bad network.
 
 Numbers are checked at run time as they come in. JSON with an empty window or a coordinate beyond
 ±10^15 fails to decode. If you pass a call such a number, a NaN or a zoom factor that isn't positive,
