@@ -111,7 +111,7 @@ two machines are in proved.stet. They're about calls that return, and none says 
   difference.
 
 **Late updates**
-- Each update that a room sends, including a goodbye, is numbered above those before it.
+- Each update that a room sends, up to and including its goodbye, is numbered above those before it.
 - An update that's no newer than one already heard from its sender changes nothing, even if they've
   left. A newer one from someone else is always accepted.
 
@@ -127,8 +127,8 @@ two machines are in proved.stet. They're about calls that return, and none says 
   history, and a room that accepts it learns all of it.
 
 **Pointers and labels**
-- From three send intervals after someone's newest update, their pointer is drawn at the pixel for
-  just the point that they sent. It isn't left out if that's in the view, unless it has faded.
+- From three send intervals after someone's newest update arrives, their pointer is drawn at the
+  pixel for just the point that they sent. It isn't left out if that's in view, unless it has faded.
 - In each frame, every label is inside the window and apart from the others.
 
 ## What's only tested
