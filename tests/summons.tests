@@ -115,6 +115,24 @@ test "a delayed summons that has since ended doesn't take anyone from the presen
   expect cy.frame(2s).leaders == ["bo"]
 }
 
+test "a delayed summons that has since ended doesn't hand anyone to a presenter they had left" {
+  var rooms = meet("ann bo cy di")
+  rooms[0].summon()
+  delayed = due(edit rooms[0], 0s)
+  rooms[0].stop_presenting()
+  ended = due(edit rooms[0], 100ms)
+  rooms[1].summon()
+  run(edit rooms[1..], 0s, 1s)
+  if each(true, false) { rooms[2].pan(5000.0, 0.0) } else { rooms[2].follow("di") }
+  for update in [delayed, ended] {
+    rooms[2].receive(update, 1s)
+    _ = rooms[2].frame(1s)
+  }
+
+  run(edit rooms, 1s, 3s)
+  all_agree(edit rooms, 3s, "bo", "ann>bo di>bo")
+}
+
 test "an app can ask before it obeys a summons" {
   var ann = join("ann")
   var bo = Room.new("bo", "Bo", laptop, slide(0.0, 0.0), Options { obeys_summons: false })
