@@ -8,13 +8,15 @@ import ./helpers { due, exchange, join, slide }
 
 // The model names a summons by its place in `World.made`, and keeps whole sets of them.
 type Made { maker: Text, knew: Set<Int> }
-type Sent { json: Text, knew: Set<Int> }
+type Sent { json: Text, knew: Set<Int>, summons: Int? }
 
 type World {
   rng: random.Rng,
   rooms: List<Room> = ["cy", "ann", "ed", "bo"].map(id => join(id)),
   made: List<Made> = [],
   knows: List<Set<Int>> = List.filled(4, Set<Int>()),
+  heard: List<Set<Int>> = List.filled(4, Set<Int>()),  // In their makers' own updates.
+  declined: List<Set<Int>> = List.filled(4, Set<Int>()),
   mail: List<Sent> = [],
   now: Duration = 0s,
 }
@@ -27,22 +29,35 @@ fn World.summon(edit self, who: Int) {
 
 fn World.send(edit self, who: Int) {
   update = @rooms[who].next_update(@now) else return
-  @mail.push(Sent { json: json.encode(update), knew: @knows[who] })
+  is_presenting = update.presence is :here(state) and state.role is :presenting(_)
+  summons = if is_presenting {
+    @made.find_last_where(made => made.maker == update.from)
+  } else {
+    none
+  }
+
+  @mail.push(Sent { json: json.encode(update), knew: @knows[who], summons })
 }
 
 // A recent update is likelier to arrive than an old one.
 fn World.hear(edit self, who: Int) {
   if @mail.is_empty() { return }
   sent = @mail[@mail.size - 1 - @rng.below(1 + @rng.below(@mail.size))]
-  @rooms[who].receive(json.decode<Update>(sent.json), @now)
+  is_newest = @rooms[who].receive(json.decode<Update>(sent.json), @now)
+  if is_newest and sent.summons is some(summons) { @heard[who].add(summons) }
   @knows[who].add_all(sent.knew)
+}
+
+fn World.pan(edit self, who: Int) {
+  @rooms[who].pan(100.0, 0.0)
+  @declined[who].add_all(@heard[who])
 }
 
 fn World.act(edit self, who: Int) {
   match @rng.below(20) {
     0..=1 => @summon(who)
     2 => @rooms[who].stop_presenting()
-    3 => @rooms[who].pan(100.0, 0.0)
+    3 => @pan(who)
     4..=9 => @send(who)
     else => @hear(who)
   }
@@ -57,13 +72,19 @@ fn World.may_stand(self, who: Int, maker: Str) -> Bool {
   )
 }
 
+// Says whether `who` has panned since hearing the last summons that they heard from `maker`.
+fn World.has_declined(self, who: Int, maker: Str) -> Bool {
+  last = @heard[who].keys().filter(summons => @made[summons].maker == maker).max()
+  last is some(summons) and @declined[who].has(summons)
+}
+
 // Nobody here chooses to follow, so only a summons can move a view.
 fn World.expect_no_ghost(edit self, who: Int) {
   before = @rooms[who].camera
   frame = @rooms[who].frame(@now)
   if frame.presenter is some(presenter) { expect @may_stand(who, presenter) }
   if frame.leaders.first() is some(leader) {
-    expect frame.presenter == leader
+    expect frame.presenter == leader and not @has_declined(who, leader)
   } else {
     expect frame.camera == before
   }
