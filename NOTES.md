@@ -49,6 +49,7 @@
 - A summons from an older version, which doesn't say what its maker knew of, takes over from those
   of lower rank that are known when it's first heard.
 - When a presentation ends, those who were summoned are let go, and those who chose to follow aren't.
+  If another summons still stands, the summoned go with that one, unless they had declined it.
 - Resizing the window keeps the center and the zoom of someone who isn't following.
 - A pointer stays at its point on the canvas when its owner's view moves, until they move it.
 - A pointer that's outside the window isn't returned. One that's within a thousandth of a pixel of

@@ -104,6 +104,9 @@ two machines are in proved.stet. They're about calls that return, and none says 
 - A pan or a zoom ends following at once. After it, no frame or `next_update` moves the view or
   follows anyone, and no update or resize changes that, except an update with a summons other than
   the last one heard from its sender.
+- It also declines the last summons heard from each person, as a `follow` does. Nothing else that's
+  heard undoes that, and after any frame, `next_update` or `resize`, nobody is following because of
+  a summons that they've declined.
 
 **Circles**
 - A frame lists everyone who's here, and has no circle. Each person has the leader that they asked

@@ -61,9 +61,14 @@ pub fn take_over_from_absent(edit history: History, ours: Presenter, roster: Ros
   }
 }
 
-// For each presenter, the serial of their last summons that we heard, and that we answered. Both
-// outlive a presenter's stay, since one who times out may come back with the same summons.
-pub type Ledger { pub readonly heard: Map<Id, Int> = Map(), answered: Map<Id, Int> = Map() }
+// For each presenter, the serial of their last summons that we heard, that we answered either way,
+// and that we declined. These outlive a presenter's stay, since one who times out may come back
+// with the same summons.
+pub type Ledger {
+  pub readonly heard: Map<Id, Int> = Map(),
+  answered: Map<Id, Int> = Map(),
+  pub readonly declined: Map<Id, Int> = Map(),
+}
 
 pub fn Ledger.new() -> Ledger { Ledger {} }
 
@@ -87,8 +92,17 @@ pub spec fn Ledger.has_answered_all(self) -> Bool {
   every id, serial in @heard { @answered.get(id) == serial }
 }
 
-pub fn Ledger.decline_all(edit self) {
-  claim @has_answered_all() and identical(@heard, old @heard)
+pub fn Ledger.has_declined(self, id: Id, summons: Summons) -> Bool {
+  @declined.get(id) == summons.serial
+}
 
-  for id, serial in @heard { @answered[id] = serial }
+pub spec fn Ledger.has_declined_all(self) -> Bool {
+  every id, serial in @heard { @declined.get(id) == serial }
+}
+
+pub fn Ledger.decline_all(edit self) {
+  claim @has_answered_all() and @has_declined_all() and identical(@heard, old @heard)
+
+  @answered = @heard
+  @declined = @heard
 }

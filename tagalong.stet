@@ -68,8 +68,8 @@ pub fn monospace_size(name: Str) -> LabelSize {
   LabelSize { width: u32.of(name.char_count() * 8 + 12) else u32.max_value(), height: 20 }
 }
 
-// Someone who was summoned goes with whoever is presenting, and is let go when nobody is. A blind
-// summons is one that was made before hearing from anyone.
+// Someone who was summoned goes with whoever is presenting, and is let go when nobody is, or when
+// it's someone whose summons they declined. A blind summons is one made before hearing from anyone.
 type Stance =
   | free
   | following(ride: Ride, is_summoned: Bool)
@@ -105,6 +105,16 @@ pub type Room {
 
   // Only a presenter's next summons replaces the one that we heard.
   claim every pub method except [leave, receive] { identical(@ledger.heard, old @ledger.heard) }
+
+  // Only our own input changes which summonses we've declined.
+  claim every pub method except [follow, leave, look_at, pan, stop_following, summon, zoom] {
+    identical(@ledger.declined, old @ledger.declined)
+  }
+
+  // When it does, it's to decline all that we've heard.
+  claim every pub method except [leave] {
+    identical(@ledger.declined, old @ledger.declined) or @ledger.has_declined_all()
+  }
 
   // No call forgets how new an update has to be.
   claim every pub method except [leave] {
@@ -217,7 +227,7 @@ pub fn Room.hide_pointer(edit self) { @pointer = none }
 // Moves the view right and down by this many pixels, and stops following. For a drag, negate the
 // pointer's movement.
 pub fn Room.pan(edit self, right: Coordinate, down: Coordinate) {
-  claim @is_left_alone() and identical(@camera, (old @camera).panned(right, down))
+  claim @has_broken_away() and identical(@camera, (old @camera).panned(right, down))
 
   @stop_following()
   @camera = @camera.panned(right, down)
@@ -225,7 +235,7 @@ pub fn Room.pan(edit self, right: Coordinate, down: Coordinate) {
 
 // Magnifies the view, keeping what's at this pixel in place, and stops following.
 pub fn Room.zoom(edit self, factor: Factor, x: Coordinate, y: Coordinate) {
-  claim @is_left_alone()
+  claim @has_broken_away()
 
   @stop_following()
   @camera = @camera.zoomed(factor, x, y)
@@ -233,7 +243,7 @@ pub fn Room.zoom(edit self, factor: Factor, x: Coordinate, y: Coordinate) {
 
 // Jumps to a view that shows all of this one, and stops following.
 pub fn Room.look_at(edit self, view: View) {
-  claim @is_left_alone() and @camera.view.surrounds(view)
+  claim @has_broken_away() and @camera.view.surrounds(view)
 
   @stop_following()
   @camera = Camera.showing(view, @camera.window)
@@ -255,7 +265,7 @@ pub fn Room.resize(edit self, window: Window) {
 // frame.
 pub fn Room.follow(edit self, leader: Str) fails Refusal {
   claim if fails { identical(self, old self) } else { @leader() == leader }
-  claim if succeeds { @ledger.has_answered_all() }
+  claim if succeeds { @ledger.has_answered_all() and @ledger.has_declined_all() }
 
   if leader == @id { fail :would_make_circle }
   if not @roster.present.has(leader) { fail :not_here }
@@ -266,7 +276,7 @@ pub fn Room.follow(edit self, leader: Str) fails Refusal {
 
 // The view stays where it is, and no summons that has been heard so far will move it.
 pub fn Room.stop_following(edit self) {
-  claim @is_left_alone() and identical(@camera, old @camera)
+  claim @has_broken_away() and identical(@camera, old @camera)
 
   @ledger.decline_all()
   if @stance is :following(_, _) { @stance = :free }
@@ -404,7 +414,9 @@ fn Room.heed_presenter(edit self) {
 
   @stop_presenting()
   is_new = @ledger.answer(presenter)
-  if @options.obeys_summons and (is_new or is_summoned) and @leader() != presenter.id {
+  if @ledger.has_declined(presenter.id, presenter.summons) {
+    if is_summoned { @stance = :free }
+  } else if @options.obeys_summons and (is_new or is_summoned) and @leader() != presenter.id {
     @ride_with(presenter.id, is_summoned: true)
   }
 }

@@ -70,15 +70,20 @@ pub spec fn Room.is_rightful_presenter(self, presenter: Id?) -> Bool {
   }
 }
 
-// Says that if we're following someone because we were summoned, their summons is standing.
+// Says that if we're following someone because we were summoned, their summons is standing, and
+// we haven't declined it.
 pub spec fn Room.obeys_only_standing_summons(self) -> Bool {
-  if @stance is :following(ride, true) { @has_standing_summons(ride.leader) }
+  if @stance is :following(ride, true) {
+    @standing_summons(ride.leader) is some(summons)
+      and @ledger.declined.get(ride.leader) != summons.serial
+  }
 }
 
-// Says that we have to go with this presenter, because we haven't yet obeyed or declined their
-// summons, or because we're still away on an earlier one.
+// Says that we have to go with this presenter, because we haven't declined their summons, and
+// either haven't yet obeyed it or are still away on an earlier one.
 pub spec fn Room.is_bound_by(self, id: Id, summons: Summons) -> Bool {
   @options.obeys_summons
+    and @ledger.declined.get(id) != summons.serial
     and (not @ledger.has_answered(id, summons) or @stance is :following(_, true))
 }
 
@@ -96,6 +101,10 @@ pub spec fn Room.has_heard(self, id: Id, summons: Summons) -> Bool {
 
 // Says that we aren't following anyone, and that nothing we've heard so far will make us.
 pub spec fn Room.is_left_alone(self) -> Bool { @leader() is none and @ledger.has_answered_all() }
+
+// Says that we're left alone, and won't go back to a summons that we've heard even by way of
+// another.
+pub spec fn Room.has_broken_away(self) -> Bool { @is_left_alone() and @ledger.has_declined_all() }
 
 // Says whether our view has all of this person's, as of their newest update.
 pub spec fn Room.sees_view_of(self, id: Id) -> Bool {
