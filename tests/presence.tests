@@ -28,6 +28,17 @@ test "a late update doesn't bring back someone who left" {
   expect names(edit bo, 2s) == ["BO"]
 }
 
+test "someone who left doesn't come back because their timer is still running" {
+  var ann = join("ann"), bo = join("bo")
+  tell(edit ann, edit bo, 0s)
+  expect bo.receive(ann.leave(1s), 1s)
+  for now in [2s, 3s, 4s] {
+    if ann.next_update(now) is some(update) { bo.receive(update, now) }
+  }
+
+  expect names(edit bo, 4s) == ["BO"]
+}
+
 test "someone who falls silent is dropped, until they're heard again" {
   var ann = join("ann"), bo = join("bo")
   tell(edit ann, edit bo, 0s)
