@@ -47,6 +47,19 @@ pub fn follower_sees_all_that_a_leader_sees(
   )
 }
 
+// Rule 4, from the sender's side. Only an update from after a goodbye could be newer than it.
+pub fn nothing_is_sent_after_a_goodbye(
+  edit room: Room,
+  left_at: Duration,
+  now: Duration,
+) -> ProofOnly<Bool> {
+  claim result
+
+  _ = room.leave(left_at)
+  update = room.next_update(now)
+  proof_only(update is none)
+}
+
 // Rule 9, between two machines that have come to know of the same standing summonses.
 pub fn rooms_name_the_same_presenter(
   edit one: Room,
