@@ -62,7 +62,7 @@ window's pixels.
 | `resize(window)` | Changes the window's size, and keeps following. `Window.of(width, height)` is none for a minimized window, so skip that. |
 | `follow(id)`, `stop_following()` | `follow` fails with `:not_here` or `:would_make_circle`. |
 | `summon()`, `stop_presenting()` | Has everyone follow us, and lets them go. |
-| `leave(now)` | Returns the last update to send. |
+| `leave(now)` | Returns the last update to send. `next_update` returns none from then on, so coming back takes a new room. |
 
 A camera has `view`, `zoom()`, `to_window(point)` and `to_canvas(x, y)`. `Room.new` also takes
 `Options` (options.stet), for how often to send, when to fade, and whether to obey a summons.
@@ -115,6 +115,7 @@ two machines are in proved.stet. They're about calls that return, and none says 
 
 **Late updates**
 - Each update that a room sends, up to and including its goodbye, is numbered above those before it.
+  After the goodbye, `next_update` never returns another.
 - An update that's no newer than one already heard from its sender changes nothing, even if they've
   left. A newer one from someone else is always accepted.
 

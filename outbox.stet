@@ -5,7 +5,11 @@ import ./updates { History, Id, Presence, State, Update }
 
 type Sent { state: State, history: History, at: Duration }
 
-pub type Outbox { pub readonly count: Int = 0, last: Sent? = none }
+pub type Outbox {
+  pub readonly count: Int = 0,
+  pub readonly has_left: Bool = false,
+  last: Sent? = none,
+}
 
 pub fn Outbox.new() -> Outbox { Outbox {} }
 
@@ -16,6 +20,7 @@ pub fn Outbox.is_due(
   now: Duration,
   options: Options,
 ) -> Bool {
+  if @has_left { return false }
   last = @last else return true
 
   // The sooner the others hear who follows whom, the less likely they are to close a circle.
@@ -34,6 +39,10 @@ pub fn Outbox.send(
   claim result.sequence == @count and @count > old @count
 
   @count += 1
-  if presence is :here(state) { @last = Sent { state, history, at: now } }
+  match presence {
+    :here(state) => @last = Sent { state, history, at: now }
+    :left => @has_left = true
+  }
+
   Update { from, sequence: @count, sent_ms: now.ms(), presence, history }
 }

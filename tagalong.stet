@@ -104,30 +104,33 @@ pub type Room {
   }
 
   // Only a presenter's next summons replaces the one that we heard.
-  claim every pub method except [leave, receive] { identical(@ledger.heard, old @ledger.heard) }
+  claim every pub method except [receive] { identical(@ledger.heard, old @ledger.heard) }
 
   // Only our own input changes which summonses we've declined.
-  claim every pub method except [follow, leave, look_at, pan, stop_following, summon, zoom] {
+  claim every pub method except [follow, look_at, pan, stop_following, summon, zoom] {
     identical(@ledger.declined, old @ledger.declined)
   }
 
   // When it does, it's to decline all that we've heard.
-  claim every pub method except [leave] {
+  claim every pub method {
     identical(@ledger.declined, old @ledger.declined) or @ledger.has_declined_all()
   }
 
   // No call forgets how new an update has to be.
-  claim every pub method except [leave] {
+  claim every pub method {
     every id, before in old @roster.newest {
       @roster.newest.get(id) is some(newest) and newest >= before
     }
   }
 
   // No call lets a sequence number be used again.
-  claim every pub method except [leave] { @outbox.count >= old @outbox.count }
+  claim every pub method { @outbox.count >= old @outbox.count }
+
+  // No call takes back a goodbye, and only `leave` says one.
+  claim every pub method except [leave] { @outbox.has_left == old @outbox.has_left }
 
   // No call forgets a summons, or that one was taken over.
-  claim every pub method except [leave] { history.includes(@history, old @history) }
+  claim every pub method { history.includes(@history, old @history) }
 
 // Starts out showing all of `view`. Give each room a new id, even if its user has been here before.
 pub fn Room.new(
@@ -181,6 +184,7 @@ pub fn Room.receive(edit self, update: Update, now: Duration) -> ignorable Bool 
 pub fn Room.next_update(edit self, now: Duration) -> Update? {
   claim if (old self).is_left_alone() { @is_left_alone() and identical(@camera, old @camera) }
   claim @obeys_only_standing_summons()
+  claim if old @outbox.has_left { result is none }
   claim if result is some(update) { identical(update.history, @history) }
   claim if result is some(update) {
     update.from == @id
@@ -205,9 +209,11 @@ pub fn Room.next_update(edit self, now: Duration) -> Update? {
   @outbox.send(@id, :here(state), @history, @clock)
 }
 
-// Returns the last update to send, which saves the others from waiting for the timeout.
-pub fn Room.leave(take self, now: Duration) -> Update {
-  claim result.from == old @id and result.sequence > old @outbox.count
+// Returns the last update to send, which saves the others from waiting for the timeout. No other is
+// ever due after it, so coming back takes a new room.
+pub fn Room.leave(edit self, now: Duration) -> Update {
+  claim @outbox.has_left
+  claim result.from == @id and old @outbox.count < result.sequence <= @outbox.count
   claim result.presence is :left and identical(result.history, old @history)
 
   @outbox.send(@id, :left, @history, max(@clock, now))
