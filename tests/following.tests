@@ -54,6 +54,32 @@ test "the end of a chain moves without waiting for the middle" {
   expect rooms[2].frame(2200ms).camera.view == slide(900.0, 450.0)
 }
 
+test "a follower isn't settled while their leader is heard to see something that they don't" {
+  var rooms = meet("ann bo cy")
+  rooms[1].follow("ann")
+  rooms[2].follow("bo")
+  run(edit rooms, 0s, 1s)
+
+  // Bo and Cy hear each other, but only one of them hears Ann move.
+  misses_ann = each("bo", "cy")
+  rooms[0].pan(5000.0, 0.0)
+  for ms in 1000..=5000 by 20 {
+    for sender in 0..3 {
+      update = rooms[sender].next_update(ms * 1ms) else continue
+      for edit room in rooms {
+        if update.from != "ann" or room.id != misses_ann { room.receive(update, ms * 1ms) }
+      }
+    }
+  }
+
+  apart = rooms[2].frame(5s)
+  expect not covers(apart.camera.view, rooms[1].camera.view) and not apart.is_settled
+
+  run(edit rooms, 5s, 7s)
+  together = rooms[2].frame(7s)
+  expect together.is_settled and together.camera.view == slide(5800.0, 450.0)
+}
+
 test "a chain ends at a leader who follows someone that we can't hear" {
   var ann = join("ann"), bo = join("bo"), cy = join("cy")
   ann.pan(800.0, 0.0)
