@@ -315,8 +315,8 @@ pub fn Room.frame(
   claim identical(result.camera, @camera)
   claim @is_our_chain(result.leaders)
   claim @lists_everyone(result.people) and has_no_circle(result.people)
-  claim if result.is_settled and result.leaders.last() is some(head) {
-    @sees_view_of(head) and @has_settled_behind(result.leaders)
+  claim if result.is_settled and not result.leaders.is_empty() {
+    @has_settled_behind(result.leaders) and every id in result.leaders { @sees_view_of(id) }
   }
 
   claim if (old self).is_left_alone() {
