@@ -5,9 +5,10 @@
   If their window dies first and the winner then stops, it stands until the timeout.
 - **Does rule 9 cover a dead presenter whom only some have heard?** We take it not to until the
   timeout. Those who heard the window name it, and a newcomer, who can't, doesn't.
-- **Does rule 1 cover a leader in the middle of a chain who has missed an update?** We take it not
-  to. Their follower goes by the newest view heard from the head, and so is ahead of them until they
-  hear it too, or the head times out.
+- **What should a follower see while they or their leader can't hear the head of the chain?** They
+  go by the newest view that they heard from the head, which may be nowhere near their leader's, for
+  up to the timeout. Their view is then at rest, but isn't called settled. They could go by their own
+  leader instead, which adds a delay at each link, or zoom out to show both.
 
 ## Rules that must always hold
 1. Once my view has settled, I see everything that the person I follow sees, whatever our windows.

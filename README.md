@@ -64,6 +64,9 @@ window's pixels.
 | `summon()`, `stop_presenting()` | Has everyone follow us, and lets them go. |
 | `leave(now)` | Returns the last update to send. `next_update` returns none from then on, so coming back takes a new room. |
 
+In a chain, a view goes straight to the head's, and isn't settled until everyone in between has been
+heard to get there too.
+
 A camera has `view`, `zoom()`, `to_window(point)` and `to_canvas(x, y)`. `Room.new` also takes
 `Options` (options.stet), for how often to send, when to fade, and whether to obey a summons.
 
@@ -92,10 +95,9 @@ two machines are in proved.stet. They're about calls that return, and none says 
 - A frame's `leaders` are the whole chain, going by the newest updates: the person we follow, the
   person they follow, and so on. It only ends at someone who follows nobody who's here, or at whom a
   circle is broken.
-- A settled follower's view contains the newest view heard from the head of the chain.
-- It also contains the view of any leader in the middle, once that leader has settled too. That
-  needs the follower to have heard the leader's window, and both to have heard the same chain, views
-  and windows above. Until then, the follower may be ahead of the leader or behind.
+- A settled follower's view contains the newest view heard from each of those leaders.
+- It contains what a settled leader in the middle really sees, if the follower has heard the
+  leader's window, and both have heard the same chain, views and windows above.
 - `to_window` puts every point of a view inside the window, and a room's view fills its window at
   `zoom()`, both to within a thousandth of a pixel. A side of 4 × 10^15 units needn't fill it.
 - An update has its sender's view, window, pointer and role, and a room that accepts it keeps them.

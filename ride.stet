@@ -6,8 +6,9 @@ import ./options { Options }
 import ./roster { Roster }
 import ./updates { Id }
 
-// What the person that we follow sees, or will see once they've settled.
-pub data Destination { view: View, head: Id, plays: Duration }
+// What the person that we follow sees, or will see once they've settled. It's confirmed if
+// everyone in the chain was last heard to see just what we worked out for them.
+pub data Destination { view: View, head: Id, plays: Duration, is_confirmed: Bool }
 
 // The view that the first of a chain of people settles on. The head's is their own, and each of the
 // others fits the next one's to their window.
@@ -29,27 +30,43 @@ pub fn Destination.of(leaders: [Id], roster: Roster) -> Destination {
     settled_view(leaders[i..], roster) is some(theirs) and result.view.surrounds(theirs)
   }
 
+  claim if result.is_confirmed {
+    every id in leaders { result.view.surrounds(roster.present[id].state.view) }
+  }
+
   head = leaders[leaders.size - 1]
-  var view = roster.present[head].state.view
+  var view = roster.present[head].state.view, is_confirmed = true
   for at, id in reverse leaders[..leaders.size - 1] {
     invariant identical(settled_view(leaders[at..], roster), some(view))
     invariant every i in at..leaders.size {
       settled_view(leaders[i..], roster) is some(theirs) and view.surrounds(theirs)
     }
 
-    view = view.fitted_to(roster.present[id].state.window)
+    invariant if is_confirmed {
+      every i in at..leaders.size { view.surrounds(roster.present[leaders[i]].state.view) }
+    }
+
+    state = roster.present[id].state
+    view = view.fitted_to(state.window)
+    if view != state.view { is_confirmed = false }
   }
 
-  Destination { view, head, plays: roster.present[head].timing.plays }
+  Destination { view, head, plays: roster.present[head].timing.plays, is_confirmed }
 }
 
 // The path holds views that aren't yet fitted to our window, so a resize takes effect at once.
-pub type Ride { pub readonly leader: Id, path: Glide<View>, head: Id? = none }
+pub type Ride {
+  pub readonly leader: Id,
+  path: Glide<View>,
+  head: Id? = none,
+  is_confirmed: Bool = false,
+}
 
 pub fn Ride.new(leader: Str, from: View) -> Ride { Ride { leader, path: Glide.resting_at(from) } }
 
 pub fn Ride.steer(edit self, to: Destination, now: Duration, options: Options) {
   claim @leader == old @leader and @target() == to.view
+  claim if @is_settled(now) { to.is_confirmed }
 
   @path.forget_before(now)
   if to.view != @path.target() {
@@ -61,8 +78,9 @@ pub fn Ride.steer(edit self, to: Destination, now: Duration, options: Options) {
   }
 
   @head = to.head
+  @is_confirmed = to.is_confirmed
 }
 
 pub fn Ride.target(self) -> View { @path.target() }
 pub fn Ride.view(self, now: Duration) -> View { @path.at(now) }
-pub fn Ride.is_settled(self, now: Duration) -> Bool { @path.is_settled(now) }
+pub fn Ride.is_settled(self, now: Duration) -> Bool { @is_confirmed and @path.is_settled(now) }

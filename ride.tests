@@ -7,7 +7,13 @@ fn view_at(x: F64) -> View {
 test "a ride keeps nothing of the steps that have ended" {
   var long = Ride.new("ann", view_at(0.0)), short = Ride.new("ann", view_at(9.0))
   for n in 1..=10 {
-    to = Destination { view: view_at(F64(min(n, 9))), head: "ann", plays: n * 1s }
+    to = Destination {
+      view: view_at(F64(min(n, 9))),
+      head: "ann",
+      plays: n * 1s,
+      is_confirmed: true,
+    }
+
     long.steer(to, n * 1s, Options {})
     if n == 10 { short.steer(to, n * 1s, Options {}) }
   }

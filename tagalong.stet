@@ -53,7 +53,10 @@ pub data Person { id: Id, name: Text, leader: Id? }
 // What to draw.
 pub data Frame {
   camera: Camera,
-  is_settled: Bool,         // It's false while our view is still on its way to our leader's.
+
+  // It's false while our view is on its way to our leader's, or anyone in the middle of our chain
+  // hasn't been heard to arrive at theirs.
+  is_settled: Bool,
   pointers: List<Pointer>,  // Those in the window that haven't faded, in order of id.
   people: List<Person>,     // Everyone who's here, including us, in order of id.
 
@@ -316,7 +319,11 @@ pub fn Room.frame(
   claim @is_our_chain(result.leaders)
   claim @lists_everyone(result.people) and has_no_circle(result.people)
   claim if result.is_settled and not result.leaders.is_empty() {
-    @has_settled_behind(result.leaders) and every id in result.leaders { @sees_view_of(id) }
+    @has_settled_behind(result.leaders)
+  }
+
+  claim if result.is_settled {
+    every id in result.leaders { @sees_view_of(id) }
   }
 
   claim if (old self).is_left_alone() {
@@ -350,8 +357,9 @@ fn Room.advance(edit self, now: Duration) -> ignorable (Links, List<Id>) {
   claim @has_heeded(old self, @presenter()?.id)
   claim @is_our_chain(result.1) and chains.every_chain_ends(result.0)
   claim every id: Id { @is_leader_of(id, result.0.get(id)) }
-  claim if @is_settled() and result.1.last() is some(head) {
-    @sees_view_of(head) and @has_settled_behind(result.1)
+  claim if @is_settled() and not result.1.is_empty() { @has_settled_behind(result.1) }
+  claim if @is_settled() {
+    every id in result.1 { @sees_view_of(id) }
   }
 
   claim if (old self).is_left_alone() {
@@ -377,6 +385,7 @@ fn Room.advance(edit self, now: Duration) -> ignorable (Links, List<Id>) {
     ride.steer(destination, @clock, @options)
     proof geometry.equal_views_fit_alike(ride.target(), destination.view, @camera.window)
     @camera = Camera.showing(ride.view(@clock), @camera.window)
+    prove if ride.is_settled(@clock) { @camera.view.surrounds(destination.view) }
   }
 
   (links, leaders)
@@ -399,6 +408,7 @@ fn Room.presenter(self) -> Presenter? {
 
 fn Room.heed_presenter(edit self) {
   claim @has_heeded(old self, @presenter()?.id)
+  claim if (old self).is_left_alone() { @is_left_alone() }
 
   if @stance is :presenting(ours, _) and history.is_taken_over(@history, @id, ours) {
     @stance = :free
