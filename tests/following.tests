@@ -101,6 +101,30 @@ test "a follower who resizes sees all of the leader's view at once" {
   expect rooms[1].camera == rooms[0].camera and rooms[1].frame(1s).leaders == ["ann"]
 }
 
+test "a resize doesn't carry on toward a leader who has been lost since the last frame" {
+  var rooms = meet("ann bo cy")
+  rooms[1].pan(1000.0, 0.0)
+  rooms[0].receive(due(edit rooms[1], 1s), 1s)
+  rooms[0].follow("bo")
+  expect rooms[0].frame(1s).leaders == ["bo"]
+
+  // Bo leaves, or closes a circle that's broken at Ann, or has timed out by the time Cy is heard.
+  (update, now) = match each(0..3) {
+    0 => (rooms[1].leave(2s), 2s)
+    1 => {
+      rooms[1].follow("ann")
+      (due(edit rooms[1], 2s), 2s)
+    }
+    else => (due(edit rooms[2], 31s), 31s)
+  }
+
+  rooms[0].receive(update, now)
+  rooms[0].resize(phone)
+  frame = rooms[0].frame(now)
+  expect frame.leaders.is_empty()
+  expect frame.camera.view == View { ..slide(800.0, 450.0), width: 400.0, height: 800.0 }
+}
+
 test "a pan in mid-travel stops following, and moves from what was on screen" {
   var ann = join("ann"), bo = join("bo")
   ann.pan(800.0, 0.0)
