@@ -262,6 +262,11 @@ pub fn Room.look_at(edit self, view: View) {
 pub fn Room.resize(edit self, window: Window) {
   claim @obeys_only_standing_summons()
   claim if (old self).is_left_alone() { @is_left_alone() }
+  claim if @leader() is some(leader) {
+    @may_follow(leader)
+  } else {
+    identical(@camera, (old @camera).resized(window))
+  }
 
   if @stance is :following(_, true) { @heed_presenter() }
   @camera = match @stance {

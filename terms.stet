@@ -28,6 +28,13 @@ pub spec fn Room.is_our_chain(self, leaders: [Id]) -> Bool {
   leaders.first() == @leader() and every i, id in leaders { @is_leader_of(id, leaders.get(i + 1)) }
 }
 
+// Says that this person is here and hasn't timed out, and that no circle is broken at us.
+pub spec fn Room.may_follow(self, leader: Id) -> Bool {
+  @roster.present.get(leader) is some(peer)
+    and @clock - peer.timing.heard < @options.timeout
+    and chains.without_circles(@requests()).has(@id)
+}
+
 // Says that everyone here is listed, each with their leader, and nobody else is.
 pub spec fn Room.lists_everyone(self, people: [Person]) -> Bool {
   (every person in people {
