@@ -268,7 +268,7 @@ pub fn Room.resize(edit self, window: Window) {
     identical(@camera, (old @camera).resized(window))
   }
 
-  if @stance is :following(_, true) { @heed_presenter() }
+  if @stance is :following(_, _) { @catch_up() }
   @camera = match @stance {
     :following(ride, _) => Camera.showing(ride.view(@clock), window)
     :free | :presenting(_, _) => @camera.resized(window)
@@ -355,7 +355,7 @@ pub fn Room.frame(
   }
 }
 
-// Acts on what has been heard, and moves our view. Returns who follows whom, and our leaders.
+// Acts on what has been heard, and then moves our view. Returns who follows whom, and our leaders.
 fn Room.advance(edit self, now: Duration) -> ignorable (Links, List<Id>) {
   claim if @stance is :presenting(_, _) { @has_standing_summons(@id) }
   claim @obeys_only_standing_summons()
@@ -372,6 +372,28 @@ fn Room.advance(edit self, now: Duration) -> ignorable (Links, List<Id>) {
   }
 
   @clock = max(@clock, now)
+  (links, leaders) = @catch_up()
+  if edit @stance is :following(ride, _) {
+    destination = Destination.of(leaders, @roster)
+    ride.steer(destination, @clock, @options)
+    proof geometry.equal_views_fit_alike(ride.target(), destination.view, @camera.window)
+    @camera = Camera.showing(ride.view(@clock), @camera.window)
+    prove if ride.is_settled(@clock) { @camera.view.surrounds(destination.view) }
+  }
+
+  (links, leaders)
+}
+
+// Acts on what has been heard, without moving our view. Returns who follows whom, and our leaders.
+fn Room.catch_up(edit self) -> ignorable (Links, List<Id>) {
+  claim if @stance is :presenting(_, _) { @has_standing_summons(@id) }
+  claim @obeys_only_standing_summons()
+  claim @has_heeded(old self, @presenter()?.id)
+  claim @is_our_chain(result.1) and chains.every_chain_ends(result.0)
+  claim every id: Id { @is_leader_of(id, result.0.get(id)) }
+  claim if @leader() is some(leader) { @may_follow(leader) }
+  claim if (old self).is_left_alone() { @is_left_alone() }
+
   @roster.drop_silent(@clock, @options.timeout)
   @heed_presenter()
   links = @links()
@@ -383,14 +405,6 @@ fn Room.advance(edit self, now: Duration) -> ignorable (Links, List<Id>) {
   if @leader() is not none and leaders.is_empty() {
     @stance = :free
     proof chains.other_circles_stay(asked, @requests(), @id)
-  }
-
-  if edit @stance is :following(ride, _) {
-    destination = Destination.of(leaders, @roster)
-    ride.steer(destination, @clock, @options)
-    proof geometry.equal_views_fit_alike(ride.target(), destination.view, @camera.window)
-    @camera = Camera.showing(ride.view(@clock), @camera.window)
-    prove if ride.is_settled(@clock) { @camera.view.surrounds(destination.view) }
   }
 
   (links, leaders)
