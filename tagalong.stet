@@ -119,6 +119,14 @@ pub type Room {
     identical(@ledger.declined, old @ledger.declined) or @ledger.has_declined_all()
   }
 
+  // Only an update changes what we know of someone, and only the timeout drops them.
+  claim every pub method except [receive] {
+    every id: Id {
+      identical(@roster.present.get(id), (old @roster).present.get(id))
+        or (not @roster.present.has(id) and (old self).has_timed_out(id, @clock))
+    }
+  }
+
   // No call forgets how new an update has to be.
   claim every pub method {
     every id, before in old @roster.newest {
@@ -161,6 +169,11 @@ pub fn Room.receive(edit self, update: Update, now: Duration) -> ignorable Bool 
       @heard_from(id),
       if result and id == update.from { update.state() } else { (old self).heard_from(id) },
     )
+  }
+
+  claim if result {
+    @clock == max(old @clock, now)
+      and if @roster.present.get(update.from) is some(peer) { peer.timing.heard == @clock }
   }
 
   // Only a summons that we haven't heard can pull back someone who has panned away.
@@ -320,7 +333,7 @@ pub fn Room.frame(
   now: Duration,
   measure: fn(Str) -> LabelSize = monospace_size,
 ) -> Frame {
-  claim identical(result.camera, @camera)
+  claim identical(result.camera, @camera) and @clock == max(old @clock, now)
   claim @is_our_chain(result.leaders)
   claim @lists_everyone(result.people) and has_no_circle(result.people)
   claim if result.is_settled and not result.leaders.is_empty() {

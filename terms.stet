@@ -7,6 +7,10 @@ pub spec fn Room.heard_from(self, id: Id) -> State? { @roster.present.get(id)?.s
 
 pub spec fn Room.is_here(self, id: Id) -> Bool { id == @id or @roster.present.has(id) }
 
+pub spec fn Room.has_timed_out(self, id: Id, now: Duration) -> Bool {
+  @roster.present.get(id) is some(peer) and now - peer.timing.heard >= @options.timeout
+}
+
 // Our own role, or the one in this person's newest update.
 pub spec fn Room.role_of(self, id: Id) -> Role {
   if id == @id { @role() } else { @heard_from(id)?.role else :free }
@@ -30,8 +34,8 @@ pub spec fn Room.is_our_chain(self, leaders: [Id]) -> Bool {
 
 // Says that this person is here and hasn't timed out, and that no circle is broken at us.
 pub spec fn Room.may_follow(self, leader: Id) -> Bool {
-  @roster.present.get(leader) is some(peer)
-    and @clock - peer.timing.heard < @options.timeout
+  @roster.present.has(leader)
+    and not @has_timed_out(leader, @clock)
     and chains.without_circles(@requests()).has(@id)
 }
 
