@@ -95,12 +95,16 @@ two machines are in proved.stet. They're about calls that return, and none says 
 - A frame's `leaders` are the whole chain, going by the newest updates: the person we follow, the
   person they follow, and so on. It only ends at someone who follows nobody who's here, or at whom a
   circle is broken.
+- A frame only takes us from a leader that we chose if they've gone, we're summoned, or a circle is
+  broken at us.
+- After a `resize`, we're only following if our leader is still here and no circle is broken at us.
 - A settled follower's view contains the newest view heard from each of those leaders.
 - It contains what a settled leader in the middle really sees, if the follower has heard the
   leader's window, and both have heard the same chain, views and windows above.
 - `to_window` puts every point of a view inside the window, and a room's view fills its window at
   `zoom()`, both to within a thousandth of a pixel. A side of 4 × 10^15 units needn't fill it.
-- An update has its sender's view, window, pointer and role, and a room that accepts it keeps them.
+- An update has its sender's view, window, pointer and role, and a room that accepts it keeps them
+  until it accepts a newer one or the timeout has passed.
 
 **Panning**
 - A pan or a zoom ends following at once. After it, no frame or `next_update` moves the view or
@@ -145,7 +149,8 @@ two machines are in proved.stet. They're about calls that return, and none says 
 - That a label is near its pointer, and is only left out when there's no room.
 - That a summons only counts as answered once it's been obeyed or declined, and that it's only taken
   over when the rules in NOTES.md say so. That includes one that's made before hearing from anyone.
-- Summonses from the older version, timeouts, when updates are sent, and the times in `Options`.
+- Summonses from the older version, that a silent person is dropped, when updates are sent, and the
+  other times in `Options`.
 - That machines come to know the same, and so agree, over a bad network.
 
 Numbers are checked at run time as they come in. JSON with an empty window or a coordinate beyond

@@ -335,6 +335,7 @@ pub fn Room.frame(
 ) -> Frame {
   claim identical(result.camera, @camera) and @clock == max(old @clock, now)
   claim @is_our_chain(result.leaders)
+  claim @has_kept_leader(old self)
   claim @lists_everyone(result.people) and has_no_circle(result.people)
   claim if result.is_settled and not result.leaders.is_empty() {
     @has_settled_behind(result.leaders)
@@ -373,6 +374,7 @@ fn Room.advance(edit self, now: Duration) -> ignorable (Links, List<Id>) {
   claim if @stance is :presenting(_, _) { @has_standing_summons(@id) }
   claim @obeys_only_standing_summons()
   claim @has_heeded(old self, @presenter()?.id)
+  claim @has_kept_leader(old self)
   claim @is_our_chain(result.1) and chains.every_chain_ends(result.0)
   claim every id: Id { @is_leader_of(id, result.0.get(id)) }
   claim if @is_settled() and not result.1.is_empty() { @has_settled_behind(result.1) }
@@ -402,6 +404,7 @@ fn Room.catch_up(edit self) -> ignorable (Links, List<Id>) {
   claim if @stance is :presenting(_, _) { @has_standing_summons(@id) }
   claim @obeys_only_standing_summons()
   claim @has_heeded(old self, @presenter()?.id)
+  claim @has_kept_leader(old self)
   claim @is_our_chain(result.1) and chains.every_chain_ends(result.0)
   claim every id: Id { @is_leader_of(id, result.0.get(id)) }
   claim if @leader() is some(leader) { @may_follow(leader) }

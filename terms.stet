@@ -39,6 +39,20 @@ pub spec fn Room.may_follow(self, leader: Id) -> Bool {
     and chains.without_circles(@requests()).has(@id)
 }
 
+// Says that we still follow any leader that we had chosen `before`, unless they've gone, we've been
+// summoned, or a circle was broken at us.
+pub spec fn Room.has_kept_leader(self, before: Room) -> Bool {
+  :following(ride, false) = before.stance else return true
+  @leader() == ride.leader
+    or not @is_here(ride.leader)
+    or @stance is :following(_, true)
+    or any asked: Links {
+      asked.get(@id) == ride.leader
+        and (every id: Id { id == @id or asked.get(id) == @request_of(id) })
+        and chains.is_lowest_in_a_circle(asked, @id)
+    }
+}
+
 // Says that everyone here is listed, each with their leader, and nobody else is.
 pub spec fn Room.lists_everyone(self, people: [Person]) -> Bool {
   (every person in people {
