@@ -2,9 +2,14 @@
 
 ## Open questions
 - **Is a summons that lost a tie over for good?** Only once its maker hears the winner, and stops.
-  If their window dies first and the winner then stops, it stands until the timeout.
+  If their window dies first and the winner then stops, it stands until the timeout, and listeners
+  who heard it are taken to the dead window's view. They could be let go instead, but so would those
+  of a live presenter who never heard the winner.
 - **Does rule 9 cover a dead presenter whom only some have heard?** We take it not to until the
-  timeout. Those who heard the window name it, and a newcomer, who can't, doesn't.
+  timeout. Those who heard the window name it, and a newcomer, who can't, doesn't. If she summons
+  after hearing only from another newcomer, she names herself while the room may stay with the dead
+  window, until she summons again. She could take over after a heartbeat, but then the lowest id
+  would lose a tie whenever it was slow to be heard.
 - **What should a follower see while they or their leader can't hear the head of the chain?** They
   go by the newest view that they heard from the head, which may be nowhere near their leader's, for
   up to the timeout. Their view is then at rest, but isn't called settled. They could go by their own
@@ -28,7 +33,8 @@
 - Two windows are two people, even if they have the same user.
 - A chain of wide and tall windows zooms out at each link.
 - Following one of your own followers is refused. A circle only forms when the requests cross on the
-  network, and then the person that it's broken at has to ask again to follow.
+  network, and then the person that it's broken at has to ask again to follow. That's so even if one
+  of its links had already ended, in an update that they hadn't yet heard.
 - If your leader leaves or times out, your view stays where it is, and doesn't resume if they return.
 - A summons takes people along without asking, unless the app turns that off.
 - A summons stands until the presenter stops, follows someone, goes or is taken over from, and
