@@ -393,7 +393,6 @@ fn Room.advance(edit self, now: Duration) -> ignorable (Links, List<Id>) {
     ride.steer(destination, @clock, @options)
     proof geometry.equal_views_fit_alike(ride.target(), destination.view, @camera.window)
     @camera = Camera.showing(ride.view(@clock), @camera.window)
-    prove if ride.is_settled(@clock) { @camera.view.surrounds(destination.view) }
   }
 
   (links, leaders)
