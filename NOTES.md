@@ -6,9 +6,9 @@
   who heard it are taken to the dead window's view. They could be let go instead, but so would those
   of a live presenter who never heard the winner.
 - **Does rule 9 cover a dead presenter whom only some have heard?** We take it not to until the
-  timeout. Those who heard the window name it, and a newcomer, who can't, doesn't. If she summons
-  after hearing only from another newcomer, she names herself while the room may stay with the dead
-  window, until she summons again. She could take over after a heartbeat, but then the lowest id
+  timeout. Those who heard the window name it, and a newcomer, who can't, doesn't. A newcomer who
+  summons after hearing only from another names herself, while the room may stay with the dead
+  window until she summons again. She could take over after a heartbeat, but then the lowest id
   would lose a tie whenever it was slow to be heard.
 - **What should a follower see while they or their leader can't hear the head of the chain?** They
   go by the newest view that they heard from the head, which may be nowhere near their leader's, for
