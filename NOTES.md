@@ -1,19 +1,7 @@
 # Notes
 
 ## Open questions
-- **Is a summons that lost a tie over for good?** Only once its maker hears the winner, and stops.
-  If their window dies first and the winner then stops, it stands until the timeout, and listeners
-  who heard it are taken to the dead window's view. They could be let go instead, but so would those
-  of a live presenter who never heard the winner.
-- **Does rule 9 cover a dead presenter whom only some have heard?** We take it not to until the
-  timeout. Those who heard the window name it, and a newcomer, who can't, doesn't. A newcomer who
-  summons after hearing only from another names herself, while the room may stay with the dead
-  window until she summons again. She could take over after a heartbeat, but then the lowest id
-  would lose a tie whenever it was slow to be heard.
-- **What should a follower see while they or their leader can't hear the head of the chain?** They
-  go by the newest view that they heard from the head, which may be nowhere near their leader's, for
-  up to the timeout. Their view is then at rest, but isn't called settled. They could go by their own
-  leader instead, which adds a delay at each link, or zoom out to show both.
+None.
 
 ## Rules that must always hold
 1. Once my view has settled, I see everything that the person I follow sees, whatever our windows.
@@ -22,16 +10,22 @@
 3. Nobody follows in a circle, and machines that have heard the same updates break it at the same
    person.
 4. A late or repeated update never replaces a newer one, and never brings back someone who left.
-5. A name label never covers another, and is never cut off by the window.
+5. No label, of a pointer or a marker, covers another or is cut off by the window.
 6. A pointer moves without jumping, and comes to rest exactly where its owner left it.
 7. If I've heard from someone who knows of the current talk, and then I summon, the room comes to
    me.
 8. A summons that has been taken over never moves the view of anyone who knows that it was.
-9. Once updates flow again, everyone agrees on who is presenting.
+9. Once updates flow again, everyone agrees on who is presenting. If a presenter has died whom some
+   never heard, that may take until the timeout, or the next summons.
+10. Nobody is lost or shown twice. Everyone outside my party is in exactly one marker, unless their
+    pointer is drawn or their head's spot is in my window, and then they're in none.
+11. A marker is on my window's edge, in the true direction of its owner's spot.
 
 ## Other rules
 - Two windows are two people, even if they have the same user.
 - A chain of wide and tall windows zooms out at each link.
+- A follower goes by the newest view heard from the head of the chain, even while their own leader
+  is heard to see something else.
 - Following one of your own followers is refused. A circle only forms when the requests cross on the
   network, and then the person that it's broken at has to ask again to follow. That's so even if one
   of its links had already ended, in an update that they hadn't yet heard.
@@ -51,6 +45,7 @@
 - A summons ranks one above the highest that its maker knew of. Between two whose makers didn't know
   of each other's, the higher rank wins, and then the lowest id. So if they knew of the same earlier
   ones, the lowest id wins.
+- A summons that lost a tie stands until the timeout if its window dies before hearing the winner.
 - A summons that's made before hearing from anyone competes in that way with presenters who are then
   heard. From a heartbeat after the first update arrives, it takes over from those who aren't.
 - A summons from an older version, which doesn't say what its maker knew of, takes over from those
@@ -65,6 +60,20 @@
 - A pointer fades after 5 idle seconds, over 1 second, even if it's the presenter's.
 - Lower ids get the better places for labels. A label goes in the column to the right or the left of
   its pointer, and is left out if both are full or it's larger than the window.
+- A person's spot is their pointer, unless it's hidden or has wholly faded. Then it's the center of
+  their view, smoothed as a pointer is, and exact from three send intervals after their newest
+  update arrives. It only jumps when it changes between the two.
+- A spot is in my window just when a pointer there would be drawn.
+- A party is the head of a chain and everyone who follows them, as the frame has it. It gets a
+  marker unless it's my own, or its head's spot is in my window. The marker lists its members, except
+  those whose pointers are drawn.
+- Parties are taken in order: the presenter's, and then by the head's id. One whose place is less than
+  24 pixels from a marker already made joins the first such, which stays at its owner's place.
+- A marker lists its owner first and the rest in order of id. Its text is the owner's name, with
+  " +N" if it lists N others.
+- Markers don't fade, and move no view. Someone who leaves or times out is in none from that frame on.
+- A marker's label is placed as a pointer's is, after all of those and in the markers' order. It never
+  changes where a pointer's goes, and stays put while nothing moves.
 - Panning stops at ±10^15, and zooming at views of 10^-15 and 4 × 10^15 units, to keep the
   arithmetic finite.
 - A room remembers the id and the last sequence number of everyone that it has ever heard.
