@@ -65,7 +65,8 @@ window's pixels.
 | `leave(now)` | Returns the last update to send. `next_update` returns none from then on, so coming back takes a new room. |
 
 In a chain, a view goes straight to the head's, and isn't settled until everyone in between has been
-heard to get there too.
+heard to get there too. A follower goes by the newest view that they heard from the head. So while
+they or their leader can't hear the head, the two may see different places, for up to the timeout.
 
 A camera has `view`, `zoom()`, `to_window(point)` and `to_canvas(x, y)`. `Room.new` also takes
 `Options` (options.stet), for how often to send, when to fade, and whether to obey a summons.
@@ -83,7 +84,10 @@ who know the same summon at once, the lowest id wins.
   presenting, that summons works. Otherwise either may win, and all machines come to agree.
   Summoning again, once the others have been heard, takes over.
 - If a presenter's window dies and nobody takes over, those who heard it go on naming it until the
-  timeout.
+  timeout. Those who never heard it don't, so agreement may take until the timeout, or the next
+  summons.
+- A summons that lost a tie stands until the timeout if its window dies before hearing the winner.
+  If the winner stops before then, listeners are taken to the dead window's view.
 - Updates from the older version, which have no `history`, are still read. But a window that runs it
   only learns of a takeover by hearing the new presenter while they present.
 

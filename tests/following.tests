@@ -75,6 +75,9 @@ test "a follower isn't settled while their leader is heard to see something that
   apart = rooms[2].frame(5s)
   expect not covers(apart.camera.view, rooms[1].camera.view) and not apart.is_settled
 
+  // Cy goes by the newest view that she heard from Ann, wherever Bo is.
+  expect apart.camera.view == slide(if misses_ann == "cy" { 800.0 } else { 5800.0 }, 450.0)
+
   run(edit rooms, 5s, 7s)
   together = rooms[2].frame(7s)
   expect together.is_settled and together.camera.view == slide(5800.0, 450.0)

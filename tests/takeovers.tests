@@ -214,3 +214,38 @@ test "a resize doesn't carry on toward a summons that was taken over since the l
   cy.resize(phone)
   expect cy.frame(1s).camera.view.center == slide(800.0, 450.0).center
 }
+
+test "a summons that lost a tie stands until the timeout, if its window never heard the winner" {
+  var rooms = meet("ann cy bo")
+  rooms[0].summon()
+  rooms[2].summon()
+  last = due(edit rooms[2], 0s)
+  _ = rooms.pop()
+  for edit room in rooms { room.receive(last, 0s) }
+  run(edit rooms, 0s, 1s)
+  all_agree(edit rooms, 1s, "ann", "cy>ann")
+
+  rooms[0].stop_presenting()
+  run(edit rooms, 1s, 29s)
+  all_agree(edit rooms, 29s, "bo", "ann>bo cy>bo")
+  run(edit rooms, 29s, 31s)
+  all_agree(edit rooms, 31s, none, "")
+}
+
+test "over a dead presenter whom some never heard, all agree at the timeout or the next summons" {
+  var rooms = meet("ann bo")
+  rooms[0].summon()
+  run(edit rooms, 0s, 0s)
+  rooms[0] = join("cy")
+  run(edit rooms, 0s, 20s)
+  expect rooms[0].frame(20s).presenter is none and rooms[1].frame(20s).presenter == "ann"
+
+  if each(false, true) {
+    rooms[0].summon()
+    run(edit rooms, 20s, 21s)
+    all_agree(edit rooms, 21s, "cy", "bo>cy")
+  } else {
+    run(edit rooms, 20s, 31s)
+    all_agree(edit rooms, 31s, none, "")
+  }
+}
