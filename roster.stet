@@ -1,12 +1,25 @@
 // Who is here, and the newest that has been heard from each of them.
 
 import ./chains { Links }
+import ./geometry { Point }
+import ./glide { Glide }
 import ./options { Options }
 import ./timing { Timing }
-import ./trail { Trail }
+import ./trail { Trail, center_after }
 import ./updates { Id, State, Update }
 
-pub data Peer { state: State, sequence: Int, timing: Timing, trail: Trail? }
+// `center` is that of their view. It's kept up behind a pointer too, which can fade at any time.
+pub data Peer { state: State, sequence: Int, timing: Timing, trail: Trail?, center: Glide<Point> }
+
+// Where this person is: at their pointer, or if that's hidden or has wholly faded, at the center of
+// their view.
+pub fn Peer.spot(self, now: Duration, options: Options) -> Point {
+  if @trail is some(trail) and trail.opacity(now, options) > 0.0 {
+    trail.at(now)
+  } else {
+    @center.at(now)
+  }
+}
 
 // An update is held for at most one interval, and its step takes two.
 pub spec fn Peer.rests_by(self, options: Options) -> Duration {
@@ -66,7 +79,8 @@ pub fn Roster.accept(edit self, update: Update, now: Duration, options: Options)
       previous: read Peer? = @present.get(update.from)
       timing = Timing.after(previous?.timing, Duration.from_ms(update.sent_ms), now, options)
       trail = state.pointer.map(pointing => Trail.after(previous?.trail, pointing, timing, options))
-      @present[update.from] = Peer { state, sequence: update.sequence, timing, trail }
+      center = center_after(previous?.center, state.view.center, timing, options)
+      @present[update.from] = Peer { state, sequence: update.sequence, timing, trail, center }
     }
   }
 

@@ -1,5 +1,6 @@
 import json
-import ./geometry { Point, View, Window }
+import ./geometry { View, Window }
+import ./updates { Pointing }
 
 type Sender = ann | bo
 type Sequence = Int where 0 <= it <= 6
@@ -54,6 +55,51 @@ test "a sender's wild clock can't hold an update for long" (first: Int, second: 
   expect roster.accept(update("ann", 1, first), 1s, Options {})
   expect roster.accept(update("ann", 2, second), 2s, Options {})
   expect 2s <= roster.present["ann"].timing.plays <= 2100ms
+}
+
+// Ann's view is centered at `center` along the x axis, and she has just moved any pointer.
+fn Roster.hear_ann(edit self, center: F64, pointer: F64?, sent: Duration, heard: Duration) {
+  var next = update("ann", 10 + sent.ms(), sent.ms())
+  if edit next.presence is :here(state) {
+    state.view.center = Point { x: center, y: 0.0 }
+    state.pointer = pointer.map(x => Pointing { at: Point { x, y: 0.0 }, moved_ms: sent.ms() })
+  }
+
+  expect @accept(next, heard, Options {})
+}
+
+fn Roster.spot_of_ann(self, now: Duration) -> F64 { @present["ann"].spot(now, Options {}).x }
+
+test "a spot is the pointer, until that's hidden or has wholly faded" {
+  var roster = Roster.new()
+  roster.hear_ann(500.0, 7.0, 0s, 0s)
+  expect [0s, 5999ms, 6s].map(now => roster.spot_of_ann(now)) == [7.0, 7.0, 500.0]
+  roster.hear_ann(500.0, none, 1s, 1s)
+  expect roster.spot_of_ann(1s) == 500.0
+}
+
+test "a center is smoothed just as a pointer is, and is exact after three intervals" (
+  moves: [(u8, u8)],
+) {
+  var panning = Roster.new(), pointing = Roster.new(), now = 0s
+  for index, (x, wait) in moves {
+    panning.hear_ann(F64(x), none, index * 100ms, now)
+    pointing.hear_ann(0.0, F64(x), index * 100ms, now)
+    for later in [0ms, 30ms, 150ms, 250ms] {
+      expect panning.spot_of_ann(now + later).is_near(pointing.spot_of_ann(now + later), 1e-9)
+    }
+
+    expect panning.spot_of_ann(now + 300ms) == F64(x)
+    now += wait * 1ms
+  }
+}
+
+test "a center keeps moving behind a pointer, and is on its way when that's hidden" {
+  var roster = Roster.new()
+  roster.hear_ann(0.0, 7.0, 0s, 0s)
+  roster.hear_ann(80.0, 7.0, 1s, 1s)
+  roster.hear_ann(80.0, none, 1100ms, 1100ms)
+  expect [1100ms, 1200ms].map(now => roster.spot_of_ann(now)) == [40.0, 80.0]
 }
 
 test "an update reads back from JSON" (sent: Update) {

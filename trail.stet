@@ -1,4 +1,4 @@
-// Where to draw someone's pointer, and how faded it is.
+// Where to draw someone's pointer, and how faded it is. Their view's center is smoothed alike.
 
 import ./geometry { Point }
 import ./glide { Glide }
@@ -33,10 +33,24 @@ pub fn Trail.after(
   // A heartbeat isn't movement, and mustn't disturb the fade.
   if pointing == trail.pointing { return trail }
 
-  var path = trail.path
+  Trail { path: with_step(trail.path, pointing.at, timing, options), pointing, moved }
+}
+
+// Continues the path of a view's center with the one in a new update. The first appears in place.
+pub fn center_after(
+  previous: Glide<Point>?,
+  center: Point,
+  timing: Timing,
+  options: Options,
+) -> Glide<Point> {
+  path = previous else return Glide.resting_at(center)
+  if center == path.target() { path } else { with_step(path, center, timing, options) }
+}
+
+fn with_step(take path: Glide<Point>, to: Point, timing: Timing, options: Options) -> Glide<Point> {
   path.forget_before(timing.heard)
-  path.head_for(pointing.at, timing.plays, options.step_time())
-  Trail { path, pointing, moved }
+  path.head_for(to, timing.plays, options.step_time())
+  path
 }
 
 pub fn Trail.at(self, now: Duration) -> Point {
