@@ -163,6 +163,28 @@ fn nudge_inside(position: F64, side: WindowSide) -> F64 {
   }
 }
 
+// Returns where the line from the window's center to a point outside the view crosses its edge.
+internal fn Camera.edge_toward(self, point: Point) -> Pixel {
+  proved require not @view.has(point)
+
+  right = point.x - @view.center.x
+  down = point.y - @view.center.y
+  width = F64(@window.width)
+  height = F64(@window.height)
+  if right.abs() * height >= down.abs() * width {
+    Pixel { x: if right > 0.0 { width } else { 0.0 }, y: crossing(down, right, height, width) }
+  } else {
+    Pixel { x: crossing(right, down, width, height), y: if down > 0.0 { height } else { 0.0 } }
+  }
+}
+
+// How far along a side of the window a line from the center crosses it. The line goes `along` the
+// side for each `across`. Dividing last keeps round numbers exact, and the clamp is for rounding at
+// a corner.
+fn crossing(along: F64, across: F64, side: F64, other_side: F64) -> F64 {
+  (side / 2.0 + along * (other_side / 2.0) / across.abs()).clamp(0.0, side)
+}
+
 // A pixel that's past the canvas's edge gives the nearest point on that edge.
 pub fn Camera.to_canvas(self, x: Coordinate, y: Coordinate) -> Point {
   nearest_point(

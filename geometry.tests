@@ -71,3 +71,32 @@ test "a view's corners are drawn in any window, and two of its edges are on the 
   expect is_near(last.x - first.x, F64(window.width))
     or is_near(last.y - first.y, F64(window.height))
 }
+
+test "the line to a point outside the window crosses each side and each corner" {
+  size = Window { width: 400, height: 200 }
+  center = Point { x: 10.0, y: 20.0 }
+  camera = Camera.showing(View { center, width: 40.0, height: 20.0 }, size)
+  (right, down, x, y) = each(
+    (100.0, 25.0, 400.0, 150.0),
+    (-100.0, 25.0, 0.0, 150.0),
+    (-11.0, 11.0, 100.0, 200.0),
+    (0.0, -11.0, 200.0, 0.0),
+    (60.0, 30.0, 400.0, 200.0),
+    (-60.0, -30.0, 0.0, 0.0),
+  )
+  expect camera.edge_toward(Point { x: 10.0 + right, y: 20.0 + down }) == Pixel { x, y }
+}
+
+test "the crossing is on the edge, at the point's own angle" (view: View, size: Window, to: Point) {
+  camera = Camera.showing(view, size)
+  if camera.locate(to) is not none { return }
+
+  at = camera.edge_toward(to)
+  (width, height) = (F64(size.width), F64(size.height))
+  expect size.has(at) and (at.x == 0.0 or at.x == width or at.y == 0.0 or at.y == height)
+
+  angle = (to.y - view.center.y).atan2(to.x - view.center.x)
+  reach = (at.x - width / 2.0).hypot(at.y - height / 2.0)
+  expect at.x.is_near(width / 2.0 + reach * angle.cos(), 0.001)
+  expect at.y.is_near(height / 2.0 + reach * angle.sin(), 0.001)
+}
