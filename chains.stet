@@ -92,3 +92,22 @@ pub fn leaders_of(links: Links, id: Id) -> List<Id> {
 
   leaders
 }
+
+// Gives each follower the head of their chain. No link is walked twice, so a long chain is cheap.
+pub fn heads_of(links: Links) -> Map<Id, Id> {
+  proved require every_chain_ends(links)
+
+  var heads = Map<Id, Id>(), walked = List<Str>()
+  for id, _ in links {
+    var current: Str = id
+    while not heads.has(current) and links.get(current) is some(leader) {
+      walked.push(current)
+      current = leader
+    }
+
+    head: Id = heads.get(current) else current
+    while walked.pop() is some(follower) { heads[follower] = head }
+  }
+
+  heads
+}

@@ -12,6 +12,8 @@ expect without_circles(links("ab ba dc cd")) == links("ba dc")
 expect leaders_of(links("cd ab bc"), "a") == ["b", "c", "d"]
 expect leaders_of(links("cd ab bc"), "d").is_empty()
 
+expect heads_of(links("cd ab bc ec xy")) == links("ad bd cd ed xy")
+
 // The plain version finds all that each person reaches, by adding to a set until it can't grow.
 fn reached_from(requests: Links, id: Id) -> Set<Id> {
   var reached = Set<Id>()
@@ -35,11 +37,13 @@ test "among five people, only the lowest id in each circle is let go, in any ord
     kept = without_circles(requests)
     backward = Map.of(requests.entry_list().reversed(), entry => (entry.key, entry.value))
     expect without_circles(backward) == kept
+    heads = heads_of(kept)
     for id in ids {
       is_let_go = reached_from(requests, id).keys().min() == id
       expect kept.get(id) == if is_let_go { none } else { requests.get(id) }
       expect not reached_from(kept, id).has(id)
       expect Set.of(leaders_of(kept, id)) == reached_from(kept, id)
+      expect heads.get(id) == leaders_of(kept, id).last()
     }
   }
 }

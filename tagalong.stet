@@ -11,6 +11,7 @@ import ./chains { Links }
 import ./geometry
 import ./history
 import ./labels { Offset }
+import ./markers { edge_markers }
 import ./options
 import ./outbox { Outbox }
 import ./pointers { add_labels, visible_pointers }
@@ -27,6 +28,7 @@ pub type Id = updates.Id
 pub type Known = updates.Known
 pub type Label = labels.Label
 pub type LabelSize = labels.LabelSize
+pub type Marker = markers.Marker
 pub type Options = options.Options
 pub type Period = options.Period
 pub type Pixel = geometry.Pixel
@@ -58,6 +60,7 @@ pub data Frame {
   // hasn't been heard to arrive at theirs.
   is_settled: Bool,
   pointers: List<Pointer>,  // Those in the window that haven't faded, in order of id.
+  markers: List<Marker>,    // On the window's edge, toward the people who are outside it.
   people: List<Person>,     // Everyone who's here, including us, in order of id.
 
   // The person that we follow, then the person that they follow, and so on.
@@ -358,11 +361,13 @@ pub fn Room.frame(
 
   (links, leaders) = @advance(now)
   var shown = visible_pointers(@roster, @camera, @clock, @options)
+  marked = edge_markers(@id, links, shown, @roster, @camera, @clock, @options)
   add_labels(edit shown, edit @label_offsets, @camera.window, measure)
   Frame {
     camera: @camera,
     is_settled: @is_settled(),
     pointers: shown,
+    markers: marked,
     people: @people(links),
     leaders,
     presenter: @presenter()?.id,

@@ -1,0 +1,186 @@
+// The numbered tests are the cases of the ticket that added markers.
+
+import tagalong { Frame, Marker, Options, Pixel, Point, Room, View, Window }
+import ./helpers { due, exchange, laptop, phone, slide }
+
+// Zed is in the last room.
+type Canvas { rooms: List<Room>, now: Duration = 0s }
+
+// Someone at a zoom of 1, whose id is their name in lower case.
+fn person(
+  name: Str,
+  x: F64,
+  y: F64,
+  window: Window = laptop,
+  options: Options = Options {},
+) -> Room {
+  view = View { center: Point { x, y }, width: F64(window.width), height: F64(window.height) }
+  Room.new(name.lower_ascii(), name, window, view, options)
+}
+
+fn Canvas.new(take others: List<Room>, take zed: Room = person("Zed", 800.0, 450.0)) -> Canvas {
+  others.push(zed)
+  var canvas = Canvas { rooms: others }
+  canvas.wait(1s)
+  canvas
+}
+
+fn Canvas.room(self, id: Str) -> edit Room {
+  @rooms.first_where(room => room.id == id) else panic("nobody has that id")
+}
+
+// Points at a place on the canvas.
+fn Canvas.point(edit self, id: Str, x: F64, y: F64) {
+  now = @now
+  pixel = @room(id).camera.to_window(Point { x, y })
+  @room(id).point_at(pixel.x, pixel.y, now)
+}
+
+fn Canvas.wait(edit self, time: Duration) {
+  for _ in 0..time.ms() / 20 {
+    @now += 20ms
+    exchange(edit @rooms, @now)
+  }
+}
+
+fn Canvas.frame(edit self, id: Str = "zed") -> Frame {
+  now = @now
+  @room(id).frame(now)
+}
+
+// Waits, and then describes the markers in Zed's frame.
+fn Canvas.after(edit self, time: Duration) -> Text {
+  @wait(time)
+  describe(@frame().markers)
+}
+
+fn describe(markers: [Marker]) -> Text {
+  markers
+    .map(marker => "{marker.text} at {marker.at.x},{marker.at.y} [{marker.ids.join(" ")}]")
+    .join("; ")
+}
+
+test "1. a pointer outside the window is a marker on its edge" {
+  var canvas = Canvas([person("Bo", 800.0, 450.0)])
+  (x, y, place) =
+    each((2400.0, 850.0, "1600,650"), (800.0, -1000.0, "800,0"), (2400.0, 1350.0, "1600,900"))
+  canvas.point("bo", x, y)
+  expect canvas.after(1s) == "Bo at {place} [bo]"
+  expect canvas.frame().markers[0].spot == Point { x, y } and canvas.frame().pointers.is_empty()
+
+  canvas.point("bo", 1600.0, 450.0)
+  expect canvas.after(1s) == "" and canvas.frame().pointers[0].at == Pixel { x: 1600.0, y: 450.0 }
+}
+
+test "2. once a pointer has faded or is hidden, the marker points to the center of the view" {
+  var canvas = Canvas([person("Bo", -2400.0, 450.0)])
+  canvas.point("bo", -2400.0, 850.0)
+  expect canvas.after(5500ms) == "Bo at 0,550 [bo]"
+  if each(false, true) {
+    canvas.room("bo").hide_pointer()
+    expect canvas.after(100ms) == "Bo at 0,450 [bo]"
+  }
+
+  expect canvas.after(1500ms) == "Bo at 0,450 [bo]"
+  expect canvas.after(1m) == "Bo at 0,450 [bo]"
+
+  canvas.room("bo").look_at(slide(1500.0, 450.0))
+  expect canvas.after(1s) == ""
+}
+
+fn distance(a: Pixel, b: Pixel) -> F64 { (a.x - b.x).hypot(a.y - b.y) }
+
+test "3. a pointer that slides out becomes a marker where it left" {
+  var canvas = Canvas([person("Bo", 800.0, 450.0)]), last = Pixel { x: 1400.0, y: 450.0 }
+  canvas.point("bo", 1400.0, 450.0)
+  canvas.wait(1s)
+  for tick in 1..=150 {
+    if tick <= 100 {
+      canvas.point("bo", 1400.0 + F64(tick * 4), 450.0 + F64(tick * 2))
+    }
+
+    canvas.wait(20ms)
+    frame = canvas.frame()
+    places = frame.pointers.map(pointer => pointer.at) + frame.markers.map(marker => marker.at)
+    expect places is [at] and distance(at, last) <= 8.0
+    last = places[0]
+  }
+
+  expect canvas.after(0s) == "Bo at 1600,610 [bo]"
+}
+
+test "3. the marker of someone who pans steadily moves steadily" {
+  var canvas = Canvas([person("Bo", 2400.0, 450.0)]), last = Pixel { x: 1600.0, y: 450.0 }
+  expect canvas.after(0s) == "Bo at 1600,450 [bo]"
+  for tick in 1..=150 {
+    if tick <= 100 { canvas.room("bo").pan(0.0, 4.0) }
+    canvas.wait(20ms)
+    markers = canvas.frame().markers
+    expect markers is [marker] and distance(marker.at, last) <= 4.0
+    last = markers[0].at
+  }
+
+  expect last == Pixel { x: 1600.0, y: 650.0 }
+}
+
+test "4. a party has one marker, and our own has none" {
+  var canvas = Canvas([
+    person("Di", 800.0, 450.0),
+    person("Cy", 800.0, 450.0),
+    person("Bo", 800.0, 450.0),
+    person("Ann", 800.0, 3000.0),
+  ])
+  canvas.room("ann").summon()
+  canvas.wait(1s)
+  canvas.room("di").follow("cy")
+  canvas.room("zed").look_at(slide(800.0, 450.0))
+  expect canvas.after(1s) == "Ann +3 at 800,900 [ann bo cy di]"
+  expect describe(canvas.frame("ann").markers) == "Zed at 800,0 [zed]"
+
+  canvas.room("zed").follow("bo")
+  canvas.point("ann", 9000.0, 3000.0)
+  canvas.point("di", -9000.0, 3000.0)
+  expect canvas.after(0s) == "" and canvas.after(1s) == ""
+  expect canvas.frame("ann").markers.is_empty()
+}
+
+test "a party goes by its head's spot, wherever the others are" {
+  var canvas = Canvas([person("Ann", 2400.0, 450.0), person("Bo", 800.0, 450.0)])
+  canvas.room("ann").follow("bo")
+  canvas.point("ann", 9000.0, 450.0)
+  expect canvas.after(1s) == ""
+
+  canvas.point("bo", 800.0, -9000.0)
+  canvas.room("ann").hide_pointer()
+  expect canvas.after(1s) == "Bo +1 at 800,0 [bo ann]"
+}
+
+test "7. a circle is one party, and someone who leaves or times out is in no marker" {
+  var canvas = Canvas([person("Ann", 2400.0, 450.0), person("Bo", 2400.0, 450.0)])
+  canvas.room("ann").follow("bo")
+  canvas.room("bo").follow("ann")
+  expect canvas.after(20ms) == "Ann +1 at 1600,450 [ann bo]"
+  expect canvas.after(1s) == "Ann +1 at 1600,450 [ann bo]"
+
+  var ann = canvas.rooms.remove(0)
+  now = canvas.now
+  late = due(edit ann, now + 1s)
+  canvas.room("zed").receive(ann.leave(now), now)
+  expect canvas.after(0s) == "Bo at 1600,450 [bo]"
+  canvas.room("zed").receive(late, now)
+  expect canvas.after(0s) == "Bo at 1600,450 [bo]"
+
+  var bo = canvas.rooms.remove(0)
+  canvas.room("zed").receive(due(edit bo, now + 1s), now)
+  expect canvas.after(29s) == "Bo at 1600,450 [bo]"
+  expect canvas.after(2s) == ""
+}
+
+test "8. a marker points to the far corner of the canvas, from any window" {
+  var canvas = Canvas([person("Ann", 1e15, 1e15)], person("Zed", 0.0, 0.0, phone))
+  expect canvas.after(0s) == "Ann at 400,600 [ann]"
+  canvas.room("zed").resize(Window { width: 800, height: 400 })
+  expect canvas.after(0s) == "Ann at 600,400 [ann]"
+  canvas.room("zed").resize(Window { width: 30, height: 10 })
+  expect canvas.after(0s) == "Ann at 20,10 [ann]"
+}
