@@ -9,7 +9,10 @@ import ./pointers { Pointer }
 import ./roster { Roster }
 import ./updates { Id }
 
-// Points to a party that's outside the window. Its owner is the party's head.
+// A party whose place is closer than this to a marker joins it. This is in pixels.
+const marker_spacing = 24.0
+
+// Points to one or more parties that are outside the window. Its owner is the head of the first.
 pub data Marker {
   at: Pixel,      // On the window's edge.
   spot: Point,    // Where the owner is on the canvas.
@@ -17,11 +20,12 @@ pub data Marker {
   text: Text,     // The owner's name, and how many others there are, as in "Ann +3".
 }
 
-data Head { id: Id, spot: Point }
+data Head { id: Id, name: Text, spot: Point }
 
-// `pointers` are those that are drawn.
+// Returns the markers in the order that they're made. `pointers` are those that are drawn.
 pub fn edge_markers(
   own_id: Id,
+  presenter: Id?,
   links: Links,
   pointers: [Pointer],
   roster: Roster,
@@ -36,25 +40,17 @@ pub fn edge_markers(
   for id, peer in roster.present {
     if links.has(id) or id == heads.get(own_id) { continue }
     spot = peer.spot(now, options)
-    if camera.locate(spot) is none { outside.push(Head { id, spot }) }
+    if camera.locate(spot) is none { outside.push(Head { id, name: peer.state.name, spot }) }
   }
 
-  outside.sort_with((a, b) => a.id < b.id)
-  var markers = List<Marker>(), marker_of = Map<Id, Size>()
-  for head in outside {
-    marker_of[head.id] = markers.size
-    markers.push(Marker {
-      at: camera.edge_toward(head.spot),
-      spot: head.spot,
-      ids: [head.id],
-      text: roster.present[head.id].state.name,
-    })
-  }
+  // A presenter follows nobody, and so is the head of their party.
+  outside.sort_by(head => (head.id != presenter, head.id[..]))
+  var (markers, marker_of) = gather(outside, camera)
 
   drawn = Set.of(pointers.map(pointer => pointer.id))
   for id in roster.present.keys().sorted() {
-    edit ids = markers[marker_of.get(heads.get(id) else id) else continue].ids
-    if id != ids[0] and not drawn.has(id) { ids.push(id) }
+    index = marker_of.get(heads.get(id) else id) else continue
+    if id != markers[index].ids[0] and not drawn.has(id) { markers[index].ids.push(id) }
   }
 
   for edit marker in markers {
@@ -62,4 +58,27 @@ pub fn edge_markers(
   }
 
   markers
+}
+
+// Has each head join the first marker that's near their place, or else make their own. Returns the
+// markers, which only list their owners so far, and the index of each head's.
+fn gather(heads: [Head], camera: Camera) -> (List<Marker>, Map<Id, Size>) {
+  var markers = List<Marker>(), marker_of = Map<Id, Size>()
+  for head in heads {
+    at = camera.edge_toward(head.spot)
+    if markers.find_where(marker => are_crowded(marker.at, at)) is some(index) {
+      marker_of[head.id] = index
+    } else {
+      marker_of[head.id] = markers.size
+      markers.push(Marker { at, spot: head.spot, ids: [head.id], text: head.name })
+    }
+  }
+
+  (markers, marker_of)
+}
+
+fn are_crowded(one: Pixel, other: Pixel) -> Bool {
+  across = one.x - other.x
+  down = one.y - other.y
+  across * across + down * down < marker_spacing * marker_spacing
 }

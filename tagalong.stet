@@ -361,7 +361,8 @@ pub fn Room.frame(
 
   (links, leaders) = @advance(now)
   var shown = visible_pointers(@roster, @camera, @clock, @options)
-  marked = edge_markers(@id, links, shown, @roster, @camera, @clock, @options)
+  presenter = @presenter()?.id
+  marked = edge_markers(@id, presenter, links, shown, @roster, @camera, @clock, @options)
   add_labels(edit shown, edit @label_offsets, @camera.window, measure)
   Frame {
     camera: @camera,
@@ -370,7 +371,7 @@ pub fn Room.frame(
     markers: marked,
     people: @people(links),
     leaders,
-    presenter: @presenter()?.id,
+    presenter,
   }
 }
 

@@ -155,6 +155,47 @@ test "a party goes by its head's spot, wherever the others are" {
   expect canvas.after(1s) == "Bo +1 at 800,0 [bo ann]"
 }
 
+test "5. a party joins a marker that's less than 24 pixels from its place" {
+  (y, markers) = each(
+    (490.0, "Ann +1 at 1600,450 [ann bo]; Cy at 1600,490 [cy]"),
+    (498.0, "Ann at 1600,450 [ann]; Bo +1 at 1600,474 [bo cy]"),
+  )
+  var canvas =
+    Canvas([person("Cy", 2400.0, 530.0), person("Bo", 2400.0, y), person("Ann", 2400.0, 450.0)])
+  expect canvas.after(0s) == markers
+}
+
+test "5. the presenter's party makes the first marker" {
+  options = Options { obeys_summons: false }
+  var canvas = Canvas(
+    [("Cy", 530.0), ("Bo", 490.0), ("Ann", 450.0)].map(
+      ((name, y)) => person(name, 2400.0, y, options: options)
+    ),
+    person("Zed", 800.0, 450.0, options: options),
+  )
+  canvas.room("bo").summon()
+  expect canvas.after(1s) == "Bo +2 at 1600,470 [bo ann cy]"
+}
+
+test "a party joins the first marker that's near, and not the nearest" {
+  var canvas = Canvas([
+    person("Ann", 2400.0, 450.0),
+    person("Bo", 2400.0, 510.0),
+    person("Cy", 2400.0, 494.0),
+    person("Al", 800.0, 450.0),
+  ])
+  canvas.room("al").follow("cy")
+  expect canvas.after(1s) == "Ann +2 at 1600,450 [ann al cy]; Bo at 1600,480 [bo]"
+}
+
+test "around a corner, a crowd is measured in a straight line" {
+  // Each is this many pixels from the corner, on a side of their own.
+  (gap, count) = each((16.0, 1), (17.0, 2))
+  var canvas =
+    Canvas([person("Ann", 2400.0, 1350.0 - 2.0 * gap), person("Bo", 2400.0 - 2.0 * gap, 1350.0)])
+  expect canvas.frame().markers.size == count
+}
+
 test "7. a circle is one party, and someone who leaves or times out is in no marker" {
   var canvas = Canvas([person("Ann", 2400.0, 450.0), person("Bo", 2400.0, 450.0)])
   canvas.room("ann").follow("bo")
