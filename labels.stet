@@ -1,6 +1,6 @@
-// Places name labels beside pointers, so that none covers another.
+// Places name labels beside pointers and markers, so that none covers another.
 
-import ./geometry { Window }
+import ./geometry { Pixel, Window }
 
 // The usual place for a label is just below and to the right of an ordinary arrow.
 const beside_arrow = 12
@@ -14,7 +14,7 @@ pub data LabelSize { width: u32, height: u32 }
 // In whole pixels, which keeps text sharp.
 pub data Label { left: Int, top: Int, width: u32, height: u32 }
 
-// Where a label is, from the tip of its pointer.
+// Where a label is, from the tip of its pointer or marker.
 pub data Offset { x: Int, y: Int }
 
 pub data Request { tip_x: u32, tip_y: u32, size: LabelSize, previous: Offset? = none }
@@ -75,6 +75,16 @@ pub fn Layout.place(edit self, request: Request) -> Label? {
 
   @placed.push(try best)
   best
+}
+
+// Asks for a label beside a pixel that's in the window.
+pub fn Request.beside(tip: Pixel, window: Window, size: LabelSize, previous: Offset?) -> Request {
+  Request {
+    tip_x: u32(tip.x.round().to_int_clamped(0, window.width)),
+    tip_y: u32(tip.y.round().to_int_clamped(0, window.height)),
+    size,
+    previous,
+  }
 }
 
 pub fn Request.offset_of(self, label: Label) -> Offset {

@@ -4,6 +4,7 @@
 
 import ./chains { Links }
 import ./geometry { Camera, Pixel, Point }
+import ./labels { Label, LabelSize, Layout, Offset, Request }
 import ./options { Options }
 import ./pointers { Pointer }
 import ./roster { Roster }
@@ -14,15 +15,17 @@ const marker_spacing = 24.0
 
 // Points to one or more parties that are outside the window. Its owner is the head of the first.
 pub data Marker {
-  at: Pixel,      // On the window's edge.
-  spot: Point,    // Where the owner is on the canvas.
+  at: Pixel,  // On the window's edge.
+  spot: Point,  // Where the owner is on the canvas.
   ids: List<Id>,  // The owner's, and then the rest in order. Nobody's pointer is drawn as well.
-  text: Text,     // The owner's name, and how many others there are, as in "Ann +3".
+  text: Text,  // The owner's name, and how many others there are, as in "Ann +3".
+  label: Label? = none,  // It's none if there's no room beside the marker.
 }
 
 data Head { id: Id, name: Text, spot: Point }
 
-// Returns the markers in the order that they're made. `pointers` are those that are drawn.
+// Returns the markers in the order that they're made, without labels. `pointers` are those that are
+// drawn.
 pub fn edge_markers(
   own_id: Id,
   presenter: Id?,
@@ -81,4 +84,21 @@ fn are_crowded(one: Pixel, other: Pixel) -> Bool {
   across = one.x - other.x
   down = one.y - other.y
   across * across + down * down < marker_spacing * marker_spacing
+}
+
+// `offsets` has where each owner's label was in the last frame, and is replaced with where they are
+// now.
+pub fn add_labels(
+  edit markers: [Marker],
+  edit offsets: Map<Id, Offset>,
+  edit layout: Layout,
+  measure: fn(Str) -> LabelSize,
+) {
+  previous = replace(edit offsets, Map())
+  for edit marker in markers {
+    owner = marker.ids[0]
+    request = Request.beside(marker.at, layout.window, measure(marker.text), previous.get(owner))
+    marker.label = layout.place(request)
+    if marker.label is some(label) { offsets[owner] = request.offset_of(label) }
+  }
 }

@@ -81,28 +81,22 @@ pub spec fn are_labels_clear(pointers: [Pointer], window: Window) -> Bool {
 pub fn add_labels(
   edit pointers: [Pointer],
   edit offsets: Map<Id, Offset>,
-  window: Window,
+  edit layout: Layout,
   measure: fn(Str) -> LabelSize,
 ) {
-  claim are_labels_clear(pointers, window)
+  claim are_labels_clear(pointers, layout.window)
   claim every i, pointer in pointers {
     identical(pointer, Pointer { ..(old pointers)[i], label: pointer.label })
   }
 
   previous = replace(edit offsets, Map())
-  var layout = Layout.new(window)
   for done, edit pointer in pointers {
     invariant every i in 0..done {
       if pointers[i].label is some(label) { layout.placed.has(label) }
     }
 
-    request = Request {
-      tip_x: u32(pointer.at.x.round().to_int_clamped(0, window.width)),
-      tip_y: u32(pointer.at.y.round().to_int_clamped(0, window.height)),
-      size: measure(pointer.name),
-      previous: previous.get(pointer.id),
-    }
-
+    request =
+      Request.beside(pointer.at, layout.window, measure(pointer.name), previous.get(pointer.id))
     pointer.label = layout.place(request)
     if pointer.label is some(label) { offsets[pointer.id] = request.offset_of(label) }
   }

@@ -10,11 +10,11 @@ part terms, proofs/leaders
 import ./chains { Links }
 import ./geometry
 import ./history
-import ./labels { Offset }
+import ./labels { Layout, Offset }
 import ./markers { edge_markers }
 import ./options
 import ./outbox { Outbox }
-import ./pointers { add_labels, visible_pointers }
+import ./pointers { visible_pointers }
 import ./ride { Destination, Ride, settled_view }
 import ./roster { Roster }
 import ./summons { Ledger, Presenter, take_over_from_absent, top_presenter }
@@ -91,7 +91,8 @@ pub type Room {
   stance: Stance = :free,
   history: History = Map(),
   ledger: Ledger = Ledger.new(),
-  label_offsets: Map<Id, Offset> = Map(),
+  pointer_offsets: Map<Id, Offset> = Map(),
+  marker_offsets: Map<Id, Offset> = Map(),
   roster: Roster = Roster.new(),
   outbox: Outbox = Outbox.new(),
   first_heard: Duration? = none,
@@ -329,8 +330,8 @@ pub fn Room.stop_presenting(edit self) {
   if @stance is :presenting(_, _) { @stance = :free }
 }
 
-// Moves everything on to `now`, and returns what to draw. `measure` gives the size of a name's
-// label.
+// Moves everything on to `now`, and returns what to draw. `measure` gives the size of the label
+// for a pointer's name or a marker's text.
 pub fn Room.frame(
   edit self,
   now: Duration,
@@ -362,8 +363,12 @@ pub fn Room.frame(
   (links, leaders) = @advance(now)
   var shown = visible_pointers(@roster, @camera, @clock, @options)
   presenter = @presenter()?.id
-  marked = edge_markers(@id, presenter, links, shown, @roster, @camera, @clock, @options)
-  add_labels(edit shown, edit @label_offsets, @camera.window, measure)
+  var marked = edge_markers(@id, presenter, links, shown, @roster, @camera, @clock, @options)
+
+  // Pointers' labels have first pick.
+  var layout = Layout.new(@camera.window)
+  pointers.add_labels(edit shown, edit @pointer_offsets, edit layout, measure)
+  markers.add_labels(edit marked, edit @marker_offsets, edit layout, measure)
   Frame {
     camera: @camera,
     is_settled: @is_settled(),

@@ -1,6 +1,6 @@
 // The numbered tests are the cases of the ticket that added markers.
 
-import tagalong { Frame, Marker, Options, Pixel, Point, Room, View, Window }
+import tagalong { Frame, Label, LabelSize, Marker, Options, Pixel, Point, Room, View, Window }
 import ./helpers { due, exchange, laptop, phone, slide }
 
 // Zed is in the last room.
@@ -196,6 +196,56 @@ test "around a corner, a crowd is measured in a straight line" {
   expect canvas.frame().markers.size == count
 }
 
+test "6. a member whose pointer is drawn isn't listed, and their label has first pick" {
+  wide = Window { width: 3200, height: 900 }
+  var canvas = Canvas([person("Ann", 2000.0, 450.0), person("Bo", 800.0, 450.0, wide)])
+  canvas.room("bo").follow("ann")
+  canvas.wait(1s)
+  canvas.point("bo", 1590.0, 450.0)
+  expect canvas.after(1s) == "Ann at 1600,450 [ann]"
+  frame = canvas.frame()
+  expect frame.pointers[0].label == Label { left: 1572, top: 466, width: 28, height: 20 }
+  expect frame.markers[0].label == Label { left: 1552, top: 488, width: 36, height: 20 }
+
+  canvas.room("bo").hide_pointer()
+  expect canvas.after(1s) == "Ann +1 at 1600,450 [ann bo]"
+  expect canvas.frame().markers[0].label == Label { left: 1528, top: 466, width: 60, height: 20 }
+}
+
+test "a marker's label is beside it on each side, at the size that the app measures" {
+  (x, y, left, top) = each(
+    (9000.0, 450.0, 1538, 466),
+    (-9000.0, 450.0, 12, 466),
+    (800.0, -9000.0, 812, 16),
+    (800.0, 9000.0, 812, 870),
+  )
+  var canvas = Canvas([person("Ann", x, y), person("Bo", x, y)])
+  frame = canvas.room("zed")
+    .frame(1s, text => LabelSize { width: if text == "Ann +1" { 50 } else { 1 }, height: 30 })
+  expect frame.markers[0].label == Label { left, top, width: 50, height: 30 }
+}
+
+test "a marker's label doesn't flicker while it trembles beside a pointer's" {
+  var canvas = Canvas([person("Ann", 800.0, 450.0), person("Bo", -800.0, 450.0)])
+  canvas.point("ann", 0.0, 450.0)
+  for y in [454.0, 446.0, 454.0, 446.0] {
+    canvas.room("bo").look_at(slide(-800.0, y))
+    canvas.wait(1s)
+    expect canvas.frame().markers[0].label?.top == 488
+  }
+}
+
+test "where a marker's label was has no say in where its owner's pointer's goes" {
+  var canvas = Canvas([person("Ann", 800.0, 450.0), person("Bo", -800.0, 454.0)])
+  canvas.point("ann", 0.0, 450.0)
+  canvas.wait(1s)
+  expect canvas.frame().markers[0].label?.top == 488
+
+  canvas.point("bo", 0.0, 448.0)
+  canvas.wait(1s)
+  expect canvas.frame().pointers[1].label?.top == 444
+}
+
 test "7. a circle is one party, and someone who leaves or times out is in no marker" {
   var canvas = Canvas([person("Ann", 2400.0, 450.0), person("Bo", 2400.0, 450.0)])
   canvas.room("ann").follow("bo")
@@ -223,5 +273,5 @@ test "8. a marker points to the far corner of the canvas, from any window" {
   canvas.room("zed").resize(Window { width: 800, height: 400 })
   expect canvas.after(0s) == "Ann at 600,400 [ann]"
   canvas.room("zed").resize(Window { width: 30, height: 10 })
-  expect canvas.after(0s) == "Ann at 20,10 [ann]"
+  expect canvas.after(0s) == "Ann at 20,10 [ann]" and canvas.frame().markers[0].label is none
 }
