@@ -153,5 +153,6 @@ test "no update, however wild, makes a circle or a frame that can't be drawn" (e
     frame = room.frame(now)
     expect has_no_circle(frame) and frame.camera.zoom().is_finite() and frame.camera.zoom() > 0.0
     expect frame.pointers.all(pointer => 0.0 < pointer.opacity <= 1.0)
+    expect frame.markers.all(marker => frame.camera.window.has(marker.at))
   }
 }
