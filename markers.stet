@@ -24,10 +24,10 @@ pub data Marker {
 
 data Head { id: Id, name: Text, spot: Point }
 
-// Returns the markers in the order that they're made, without labels. `pointers` are those that are
-// drawn.
+// Returns the markers in the order that they're made, without labels. `own_head` is the head of our
+// own party, and `pointers` are those that are drawn.
 pub fn edge_markers(
-  own_id: Id,
+  own_head: Id,
   presenter: Id?,
   links: Links,
   pointers: [Pointer],
@@ -38,18 +38,20 @@ pub fn edge_markers(
 ) -> List<Marker> {
   proved require chains.every_chain_ends(links)
 
-  heads = chains.heads_of(links)
   var outside = List<Head>()
   for id, peer in roster.present {
-    if links.has(id) or id == heads.get(own_id) { continue }
+    if links.has(id) or id == own_head { continue }
     spot = peer.spot(now, options)
     if camera.locate(spot) is none { outside.push(Head { id, name: peer.state.name, spot }) }
   }
+
+  if outside.is_empty() { return [] }
 
   // A presenter follows nobody, and so is the head of their party.
   outside.sort_by(head => (head.id != presenter, head.id[..]))
   var (markers, marker_of) = gather(outside, camera)
 
+  heads = chains.heads_of(links)
   drawn = Set.of(pointers.map(pointer => pointer.id))
   for id in roster.present.keys().sorted() {
     index = marker_of.get(heads.get(id) else id) else continue

@@ -363,7 +363,8 @@ pub fn Room.frame(
   (links, leaders) = @advance(now)
   var shown = visible_pointers(@roster, @camera, @clock, @options)
   presenter = @presenter()?.id
-  var marked = edge_markers(@id, presenter, links, shown, @roster, @camera, @clock, @options)
+  head: Id = leaders.last() else @id
+  var marked = edge_markers(head, presenter, links, shown, @roster, @camera, @clock, @options)
 
   // Pointers' labels have first pick.
   var layout = Layout.new(@camera.window)

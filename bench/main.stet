@@ -1,6 +1,7 @@
 // Times one room among many people, who all move their pointers in its window and follow someone.
 // One long chain, in order of id, is the worst case for finding circles. Everyone having
-// summoned at some time is the worst case for an update's history.
+// summoned at some time is the worst case for an update's history. Everyone being alone outside the
+// window is the worst case for markers.
 
 import random
 import tagalong { Known, Point, Pointing, Room, State, Summons, Update, View, Window }
@@ -9,7 +10,12 @@ const window = Window { width: 1920, height: 1080 }
 const view = View { center: Point { x: 960.0, y: 540.0 }, width: 1920.0, height: 1080.0 }
 const frames = 120
 
-fn time_per_frame(people: Int, is_chain: Bool, summoners: Int = 0) -> Duration {
+fn time_per_frame(
+  people: Int,
+  is_chain: Bool,
+  summoners: Int = 0,
+  is_scattered: Bool = false,
+) -> Duration {
   ids = List.filled_by(people, n => "person {n.zero_pad(5)}")
   past = Known { summons: Summons { serial: 1, rank: 1 }, is_taken_over: true }
   history = Map.of(ids[..summoners], id => (id, past))
@@ -20,7 +26,13 @@ fn time_per_frame(people: Int, is_chain: Bool, summoners: Int = 0) -> Duration {
     for n in tick % 6..people by 6 {
       at = Point { x: rng.float() * 1920.0, y: rng.float() * 1080.0 }
       var state = State { name: ids[n], window, view, pointer: Pointing { at, moved_ms: now.ms() } }
-      if n + 1 < people {
+      if is_scattered {
+        angle = F64(n)
+        state.pointer = Pointing {
+          at: Point { x: at.x + 1e5 * angle.cos(), y: at.y + 1e5 * angle.sin() },
+          moved_ms: now.ms(),
+        }
+      } else if n + 1 < people {
         state.role = :following(ids[if is_chain { n + 1 } else { people - 1 }])
       }
 
@@ -36,7 +48,7 @@ fn time_per_frame(people: Int, is_chain: Bool, summoners: Int = 0) -> Duration {
       )
     }
 
-    if tick == 6 { room.follow(ids[0]) }
+    if tick == 6 and not is_scattered { room.follow(ids[0]) }
     _ = room.next_update(now)
     _ = room.frame(now)
   }
@@ -53,5 +65,8 @@ fn main() {
       time = time_per_frame(people, is_chain: false, summoners)
       Console.print("  {time} as an audience, of whom {summoners} have summoned")
     }
+
+    scattered = time_per_frame(people, is_chain: false, is_scattered: true)
+    Console.print("  {scattered} with each alone outside the window")
   }
 }
