@@ -2,9 +2,9 @@
 Shows collaborators' pointers on a shared canvas, and lets people follow one another's view.
 
 You pass in other people's updates, local input and the time. You get back what to draw: smoothed
-pointers with separate name labels, the local view, and who is following whom. The package has no
-network, clock or screen of its own. Updates may be late, repeated, out of order or lost, and
-machines' clocks needn't agree.
+pointers with separate name labels, markers that point to the people outside the window, the local
+view, and who is following whom. The package has no network, clock or screen of its own. Updates may
+be late, repeated, out of order or lost, and machines' clocks needn't agree.
 
 Add it to a program with `stet add DIR team/tagalong`, where DIR is this folder.
 
@@ -38,12 +38,19 @@ fn main() {
       Console.print("{pointer.name} points at {pointer.at.x}, {pointer.at.y}")
     }
   }
+
+  // Bo pans away, and a marker on his window's edge shows the way back.
+  bo.pan(0.0, 1000.0)
+  for marker in bo.frame(500ms).markers {
+    Console.print("The marker for {marker.text} is at {marker.at.x}, {marker.at.y}")
+  }
 }
 ```
 It prints:
 
     Bo follows ann-7f3a at a zoom of 0.25
     Ann points at 200, 400
+    The marker for Ann is at 200, 0
 
 demo/ is a longer example, which prints an SVG of three people's windows. To see it, run
 `stet build demo/main.stet -o tmp/demo && tmp/demo > tmp/demo.svg`.
@@ -56,7 +63,7 @@ window's pixels.
 |-|-|
 | `receive(update, now)` | Takes in an update. Returns false if it's late, repeated or our own. |
 | `next_update(now)` | Returns an update to send to everyone, if one is due. Keep calling it from a timer while nothing is drawn, or the others drop us after 30 s. |
-| `frame(now, measure)` | Returns the `camera`, the `pointers`, the `people` with whom each follows, our chain of `leaders`, the `presenter`, and whether the view `is_settled`. `measure` gives the size of a name's label. Leave it out only for a 13-pixel monospace font. |
+| `frame(now, measure)` | Returns the `camera`, the `pointers`, the `markers`, the `people` with whom each follows, our chain of `leaders`, the `presenter`, and whether the view `is_settled`. `measure` gives the size of the label for a name or a marker's text. Leave it out only for a 13-pixel monospace font. |
 | `point_at(x, y, now)`, `hide_pointer()` | Moves or hides our pointer. |
 | `pan(right, down)`, `zoom(factor, x, y)`, `look_at(view)` | Moves our view, and stops following. |
 | `resize(window)` | Changes the window's size, and keeps following. `Window.of(width, height)` is none for a minimized window, so skip that. |
@@ -74,6 +81,25 @@ A camera has `view`, `zoom()`, `to_window(point)` and `to_canvas(x, y)`. `Room.n
 A room believes what it's told. Have your server check that an update's `from` is its sender. If
 only some people may present, check its `role` too, and empty the `history` of everyone else's
 updates, since a false one can end a talk.
+
+## Markers
+A person's *spot* is their pointer, or the center of their view if that pointer is hidden or has
+wholly faded. A *party* is the head of a chain and everyone who follows them, and may be one person.
+Each party but our own gets a marker while its head's spot is outside our window.
+
+Parties share a marker if their places are less than 24 pixels apart. The presenter's party goes
+first, and then the rest by their head's id. Each joins the first marker that's that near, or else
+makes its own, and its head is then the *owner*. Markers are returned in that order, and don't fade.
+
+| Field | What it is |
+|-|-|
+| `at` | The pixel where the line from the window's center to the owner's spot crosses the edge. |
+| `spot` | The owner's spot, on the canvas. |
+| `ids` | The owner, and then the other members in order, except those whose pointers are drawn. |
+| `text` | The owner's name, with how many others are listed, as in "Ann +3". |
+| `label` | Where to draw the text, or none if there's no room. Pointers' labels have first pick. |
+
+Markers need nothing new in an update, so they point to people on older versions too.
 
 ## Summonses
 A summons takes over for good from every one that its maker knew of, even if that presenter's window

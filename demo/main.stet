@@ -37,7 +37,7 @@ table caption(ms: Int) -> Str? {
   900  => "Each looks where they like. Ann and Bo point at the same note."
   1900 => "Ann summons the others, who each see all that she sees."
   3900 => "They ride along as she zooms in."
-  5600 => "Cy pans away, and Bo follows Cy. The idle pointers are fading."
+  5600 => "Cy pans away, and Bo follows Cy. Idle pointers fade, and markers point to the others."
   else => none
 }
 

@@ -3,3 +3,12 @@ test "Bo's window shows what the captions say" {
   expect frames.map(frame => frame.leaders.join(" ")) == ["", "ann", "ann", "cy"]
   expect frames.all(frame => frame.is_settled)
 }
+
+test "at the end, each party has a marker for the other, and the picture shows them" {
+  scenes = play()
+  texts = scenes[3].frames.map(((_, frame)) => frame.markers.map(marker => marker.text).join(", "))
+  expect texts == ["Cy +1", "Ann", "Ann"]
+
+  svg = picture.draw(scenes[3..]).text()
+  expect svg.count("rotate(") == 3 and svg.contains(">Cy +1</text>")
+}

@@ -1,7 +1,7 @@
 // Draws frames as SVG. An app would draw the same things on its own canvas.
 
 import markup
-import tagalong { Camera, Frame, Id, Point, Pointer }
+import tagalong { Camera, Frame, Id, Label, Marker, Point, Pointer, Window }
 
 // Each person's frame at one moment.
 pub data Scene { caption: Text, frames: List<(Id, Frame)> }
@@ -54,6 +54,7 @@ fn draw_window(id: Str, frame: Frame, left: Int, top: Int) -> Html {
     <rect width="100%" height="100%" fill="white"/>
     {draw_canvas(frame.camera)}{frame.pointers.map(draw_pointer)}
     <rect width="100%" height="100%" fill="none" stroke-width="5" stroke="{color_of(frame.leaders.last() else id)}"/>
+    {frame.markers.map(marker => draw_marker(marker, window))}
     </svg><text x="{left}" y="{top + window.height + 18}" font-size="13">{status}</text>
     """
 }
@@ -72,16 +73,25 @@ fn draw_canvas(camera: Camera) -> Html {
 }
 
 fn draw_pointer(pointer: Pointer) -> Html {
-  var label: Html = ""
-  if pointer.label is some(box) {
-    label = """
-      <rect x="{box.left}" y="{box.top}" width="{box.width}" height="{box.height}" rx="5"/>
-      <text x="{box.left + 6}" y="{box.top + 14}" fill="white" font-family="monospace" font-size="13">{pointer.name}</text>
-      """
-  }
-
   """
-    <g fill="{color_of(pointer.id)}" opacity="{pointer.opacity}">{label}
+    <g fill="{color_of(pointer.id)}" opacity="{pointer.opacity}">{draw_label(pointer.label, pointer.name)}
     <path d="M{pointer.at.x} {pointer.at.y} v17 l5 -4 h7 z" stroke="white"/></g>
+    """
+}
+
+// An arrowhead with its tip on the edge, which points away from the window's center.
+fn draw_marker(marker: Marker, window: Window) -> Html {
+  angle = (marker.at.y - F64(window.height) / 2.0).atan2(marker.at.x - F64(window.width) / 2.0)
+  """
+    <g fill="{color_of(marker.ids[0])}">{draw_label(marker.label, marker.text)}
+    <path d="M0 0 l-16 -8 v16 z" stroke="white" transform="translate({marker.at.x} {marker.at.y}) rotate({angle.to_degrees()})"/></g>
+    """
+}
+
+fn draw_label(label: Label?, text: Str) -> Html {
+  box = label else return ""
+  """
+    <rect x="{box.left}" y="{box.top}" width="{box.width}" height="{box.height}" rx="5"/>
+    <text x="{box.left + 6}" y="{box.top + 14}" fill="white" font-family="monospace" font-size="13">{text}</text>
     """
 }
