@@ -169,14 +169,27 @@ two machines are in proved.stet. They're about calls that return, and none says 
 **Pointers and labels**
 - From three send intervals after someone's newest update arrives, their pointer is drawn at the
   pixel for just the point that they sent. It isn't left out if that's in view, unless it has faded.
-- In each frame, every label is inside the window and apart from the others.
+- In each frame, every label, of a pointer or a marker, is inside the window and apart from the
+  others.
+
+**Markers**
+- Everyone outside our party is listed in exactly one marker, once, unless their pointer is drawn or
+  their head's spot is in the window. Then they're in none, and nor is anyone else. Whoever is listed
+  is in the same marker as their head, and each owner is a head.
+- A marker is on the window's edge, on the same side of the center as its owner's spot, and within a
+  thousandth of a pixel of the line between the two.
+- From three send intervals after its owner's newest update arrives, a marker's `spot` is just the
+  pointer that they sent, or their view's center if that pointer is hidden or has faded.
 
 ## What's only tested
 - That a follower does settle, and that their view moves smoothly on the way.
 - That `to_window` and `to_canvas` give the right place within the window, and how far a pan or a
   zoom moves the view.
-- That pointers move smoothly, and when they fade.
-- That a label is near its pointer, and is only left out when there's no room.
+- That pointers and spots move smoothly, and when pointers fade.
+- That a spot which is outside the view isn't taken to be in the window.
+- Which parties share a marker, the order of markers and of their ids, and their text.
+- That a label is near its pointer or marker, is only left out when there's no room, and stays put
+  while nothing moves, and that markers' labels don't displace pointers'.
 - That a summons only counts as answered once it's been obeyed or declined, and that it's only taken
   over when the rules in NOTES.md say so. That includes one that's made before hearing from anyone.
 - Summonses from the older version, that a silent person is dropped, when updates are sent, and the
@@ -189,7 +202,8 @@ it panics.
 
 ## Speed
 With every pointer moving in one window, bench/ measured 0.14 ms a frame for 100 people, and 8 ms for
-1,000. The worst case, a single chain of 1,000 followers, took 28 ms.
+1,000. The worst case, a single chain of 1,000 followers, took 28 ms. With all 1,000 alone outside
+the window, and so in markers, a frame took under 1 ms.
 
 An update grows by about 100 bytes of JSON for each window that has ever summoned in the room, with
 UUIDs as ids. If all 1,000 people have, that's 100 KB, and a frame takes 11 ms, not counting JSON.

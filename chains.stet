@@ -28,6 +28,16 @@ pub spec fn every_chain_ends(links: Links) -> Bool {
   every id: Id { reached(links, id, links.size + 1) is none }
 }
 
+// The head of the chain that `id` is in, which is `id` if they follow nobody.
+pub spec fn head_of(links: Links, id: Id) -> Id { furthest(links, id, links.size) }
+
+// Whom `id` gets to by going along this many links, or as many as there are.
+pub spec fn furthest(links: Links, id: Id, steps: Int) -> Id {
+  if steps <= 0 { return id }
+  before = furthest(links, id, steps - 1)
+  links.get(before) else before
+}
+
 // Says that each of these people follows the next.
 pub spec fn is_path(links: Links, path: [Id]) -> Bool {
   every i in 1..path.size { links.get(path[i - 1]) == path[i] }
@@ -97,16 +107,28 @@ pub fn leaders_of(links: Links, id: Id) -> List<Id> {
 pub fn heads_of(links: Links) -> Map<Id, Id> {
   proved require every_chain_ends(links)
 
+  claim every id: Id { (result.get(id) else id) == head_of(links, id) }
+
+  proof heads_are_shared(links)
   var heads = Map<Id, Id>(), walked = List<Str>()
   for id, _ in links {
+    invariant walked.is_empty()
+    invariant every follower, head in heads { head == head_of(links, follower) }
+    invariant every follower, _ in links { _rest.has(follower) or heads.has(follower) }
+
     var current: Str = id
     while not heads.has(current) and links.get(current) is some(leader) {
+      invariant head_of(links, current) == head_of(links, id)
+      invariant every follower in walked { head_of(links, follower) == head_of(links, id) }
+      invariant current == id or walked.has(id)
+
       walked.push(current)
       current = leader
     }
 
     head: Id = heads.get(current) else current
-    while walked.pop() is some(follower) { heads[follower] = head }
+    for follower in walked { heads[follower] = head }
+    walked.clear()
   }
 
   heads

@@ -41,6 +41,11 @@ pub fn Window.has(self, pixel: Pixel) -> Bool {
   0.0 <= pixel.x <= F64(@width) and 0.0 <= pixel.y <= F64(@height)
 }
 
+pub spec fn Window.has_on_edge(self, pixel: Pixel) -> Bool {
+  @has(pixel)
+    and (pixel.x == 0.0 or pixel.x == F64(@width) or pixel.y == 0.0 or pixel.y == F64(@height))
+}
+
 pub fn View.left(self) -> F64 { @center.x - @width / 2.0 }
 pub fn View.right(self) -> F64 { @center.x + @width / 2.0 }
 pub fn View.top(self) -> F64 { @center.y - @height / 2.0 }
@@ -163,17 +168,32 @@ fn nudge_inside(position: F64, side: WindowSide) -> F64 {
   }
 }
 
+// Says that the pixel is on the point's side of the window's center, and within a thousandth of a
+// pixel of the line through both.
+pub spec fn Camera.is_toward(self, point: Point, pixel: Pixel) -> Bool {
+  right = point.x - @view.center.x
+  down = point.y - @view.center.y
+  x = pixel.x - F64(@window.width) / 2.0
+  y = pixel.y - F64(@window.height) / 2.0
+  x * right + y * down > 0.0
+    and (x * down - y * right).abs() <= 0.001 * max(right.abs(), down.abs())
+}
+
 // Returns where the line from the window's center to a point outside the view crosses its edge.
 internal fn Camera.edge_toward(self, point: Point) -> Pixel {
   proved require not @view.has(point)
+
+  claim @window.has_on_edge(result) and @is_toward(point, result)
 
   right = point.x - @view.center.x
   down = point.y - @view.center.y
   width = F64(@window.width)
   height = F64(@window.height)
   if right.abs() * height >= down.abs() * width {
+    proof crossing_is_on_the_line(down, right, height, width)
     Pixel { x: if right > 0.0 { width } else { 0.0 }, y: crossing(down, right, height, width) }
   } else {
+    proof crossing_is_on_the_line(right, down, width, height)
     Pixel { x: crossing(right, down, width, height), y: if down > 0.0 { height } else { 0.0 } }
   }
 }

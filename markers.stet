@@ -3,10 +3,10 @@
 // A party is the head of a chain and all who follow them. It's wherever its head's spot is.
 
 import ./chains { Links }
-import ./geometry { Camera, Pixel, Point }
+import ./geometry { Camera, Pixel, Point, Window }
 import ./labels { Label, LabelSize, Layout, Offset, Request }
 import ./options { Options }
-import ./pointers { Pointer }
+import ./pointers { Pointer, are_at_their_spots }
 import ./roster { Roster }
 import ./updates { Id }
 
@@ -24,6 +24,55 @@ pub data Marker {
 
 data Head { id: Id, name: Text, spot: Point }
 
+pub spec fn is_listed(markers: [Marker], id: Id) -> Bool {
+  any marker in markers { marker.ids.has(id) }
+}
+
+pub spec fn list_nobody_twice(markers: [Marker]) -> Bool {
+  every i, marker in markers {
+    marker.ids.all_distinct(id => id) and every j in 0..i {
+      every id in marker.ids { not markers[j].ids.has(id) }
+    }
+  }
+}
+
+// Says that each marker lists the head of everyone that it lists.
+pub spec fn keep_parties_together(markers: [Marker], links: Links) -> Bool {
+  every marker in markers {
+    every id in marker.ids { marker.ids.has(chains.head_of(links, id)) }
+  }
+}
+
+pub spec fn is_drawn(pointers: [Pointer], id: Id) -> Bool {
+  any pointer in pointers { pointer.id == id }
+}
+
+// Says that this person is here, and that their spot is outside the window.
+pub spec fn is_outside(
+  id: Id,
+  roster: Roster,
+  camera: Camera,
+  now: Duration,
+  options: Options,
+) -> Bool {
+  roster.present.get(id) is some(peer) and camera.locate(peer.spot(now, options)) is none
+}
+
+// Says that the marker has its owner's spot, and is on the window's edge in that direction.
+pub spec fn points_to_owner(
+  marker: Marker,
+  roster: Roster,
+  camera: Camera,
+  now: Duration,
+  options: Options,
+) -> Bool {
+  owner = marker.ids.first() else return false
+  peer = roster.present.get(owner) else return false
+  peer.is_at(marker.spot, now, options)
+    and camera.window.has_on_edge(marker.at)
+    and camera.is_toward(marker.spot, marker.at)
+}
+
 // Returns the markers in the order that they're made, without labels. `own_head` is the head of our
 // own party, and `pointers` are those that are drawn.
 pub fn edge_markers(
@@ -36,40 +85,132 @@ pub fn edge_markers(
   now: Duration,
   options: Options,
 ) -> List<Marker> {
-  proved require chains.every_chain_ends(links)
+  proved require chains.every_chain_ends(links) and roster.is_on_time(now, options)
+  proved require are_at_their_spots(pointers, roster, camera, now, options)
 
-  var outside = List<Head>()
-  for id, peer in roster.present {
-    if links.has(id) or id == own_head { continue }
-    spot = peer.spot(now, options)
-    if camera.locate(spot) is none { outside.push(Head { id, name: peer.state.name, spot }) }
+  claim list_nobody_twice(result) and keep_parties_together(result, links)
+  claim every id: Id {
+    is_listed(result, id)
+      == (roster.present.has(id)
+        and not is_drawn(pointers, id)
+        and chains.head_of(links, id) != own_head
+        and is_outside(chains.head_of(links, id), roster, camera, now, options))
   }
 
+  claim every marker in result {
+    points_to_owner(marker, roster, camera, now, options) and not links.has(marker.ids[0])
+  }
+
+  proof chains.heads_are_shared(links)
+  outside = heads_outside(own_head, presenter, links, roster, camera, now, options)
   if outside.is_empty() { return [] }
 
-  // A presenter follows nobody, and so is the head of their party.
-  outside.sort_by(head => (head.id != presenter, head.id[..]))
   var (markers, marker_of) = gather(outside, camera)
-
-  heads = chains.heads_of(links)
-  drawn = Set.of(pointers.map(pointer => pointer.id))
-  for id in roster.present.keys().sorted() {
-    index = marker_of.get(heads.get(id) else id) else continue
-    if id != markers[index].ids[0] and not drawn.has(id) { markers[index].ids.push(id) }
+  add_members(edit markers, marker_of, links, pointers, roster)
+  prove every id: Id {
+    marker_of.has(id)
+      == (id != own_head and not links.has(id) and is_outside(id, roster, camera, now, options))
   }
 
-  for edit marker in markers {
-    if marker.ids.size > 1 { marker.text += " +{marker.ids.size - 1}" }
+  prove every id: Id {
+    if marker_of.get(chains.head_of(links, id)) is some(index)
+        and roster.present.has(id)
+        and not is_drawn(pointers, id) {
+      markers[index].ids.has(id) and is_listed(markers, id)
+    }
   }
 
   markers
 }
 
+// Lists the heads of the parties that get a marker: the presenter, and then the rest by id.
+fn heads_outside(
+  own_head: Id,
+  presenter: Id?,
+  links: Links,
+  roster: Roster,
+  camera: Camera,
+  now: Duration,
+  options: Options,
+) -> List<Head> {
+  proved require roster.is_on_time(now, options)
+
+  claim result.all_distinct(head => head.id)
+  claim every id: Id {
+    (any head in result { head.id == id })
+      == (id != own_head and not links.has(id) and is_outside(id, roster, camera, now, options))
+  }
+
+  claim every head in result {
+    roster.present.get(head.id) is some(peer)
+      and peer.is_at(head.spot, now, options)
+      and not camera.view.has(head.spot)
+  }
+
+  var outside = List<Head>()
+  for id, peer in roster.present {
+    invariant outside.all_distinct(head => head.id)
+    invariant every head in outside { not _rest.has(head.id) }
+    invariant every head in outside {
+      roster.present.get(head.id) is some(theirs)
+        and theirs.is_at(head.spot, now, options)
+        and not camera.view.has(head.spot)
+    }
+
+    invariant every head in outside { is_outside(head.id, roster, camera, now, options) }
+    invariant every other, _ in roster.present {
+      if not _rest.has(other)
+          and other != own_head
+          and not links.has(other)
+          and is_outside(other, roster, camera, now, options) {
+        any head in outside { head.id == other }
+      }
+    }
+
+    if links.has(id) or id == own_head { continue }
+    spot = peer.spot(now, options)
+    if camera.locate(spot) is none { outside.push(Head { id, name: peer.state.name, spot }) }
+  }
+
+  // A presenter follows nobody, and so is the head of their party.
+  outside.sort_by(head => (head.id != presenter, head.id[..]))
+  outside
+}
+
+// Says that `marker_of` only has indexes of these markers, and gives each owner their own.
+spec fn is_index_of(marker_of: Map<Id, Size>, markers: [Marker]) -> Bool {
+  (every _, index in marker_of { index < markers.size }) and every index, marker in markers {
+    marker.ids.size > 0 and marker_of.get(marker.ids[0]) == index
+  }
+}
+
 // Has each head join the first marker that's near their place, or else make their own. Returns the
 // markers, which only list their owners so far, and the index of each head's.
 fn gather(heads: [Head], camera: Camera) -> (List<Marker>, Map<Id, Size>) {
+  proved require heads.all_distinct(head => head.id)
+  proved require every head in heads { not camera.view.has(head.spot) }
+
+  claim is_index_of(result.1, result.0)
+  claim every id: Id {
+    result.1.has(id) == any head in heads { head.id == id }
+  }
+
+  claim every marker in result.0 {
+    marker.ids.size == 1
+      and (any head in heads {
+        head.id == marker.ids[0] and identical(head.spot, marker.spot)
+      })
+      and camera.window.has_on_edge(marker.at)
+      and camera.is_toward(marker.spot, marker.at)
+  }
+
   var markers = List<Marker>(), marker_of = Map<Id, Size>()
-  for head in heads {
+  for done, head in heads {
+    invariant is_index_of(marker_of, markers)
+    invariant every id: Id {
+      marker_of.has(id) == any i in 0..done { heads[i].id == id }
+    }
+
     at = camera.edge_toward(head.spot)
     if markers.find_where(marker => are_crowded(marker.at, at)) is some(index) {
       marker_of[head.id] = index
@@ -82,10 +223,86 @@ fn gather(heads: [Head], camera: Camera) -> (List<Marker>, Map<Id, Size>) {
   (markers, marker_of)
 }
 
+// Lists everyone whose pointer isn't drawn in their head's marker, and counts them in its text.
+fn add_members(
+  edit markers: [Marker],
+  marker_of: Map<Id, Size>,
+  links: Links,
+  pointers: [Pointer],
+  roster: Roster,
+) {
+  proved require chains.every_chain_ends(links) and is_index_of(marker_of, markers)
+  proved require every marker in markers { marker.ids.size == 1 }
+
+  claim every index, marker in markers {
+    marker.ids.size > 0
+      and marker.ids[0] == (old markers)[index].ids[0]
+      and identical(marker.at, (old markers)[index].at)
+      and identical(marker.spot, (old markers)[index].spot)
+  }
+
+  claim every marker in markers { marker.ids.all_distinct(id => id) }
+  claim every index, marker in markers {
+    every id: Id {
+      marker.ids.has(id)
+        == (id == marker.ids[0]
+          or (roster.present.has(id)
+            and not is_drawn(pointers, id)
+            and marker_of.get(chains.head_of(links, id)) == index))
+    }
+  }
+
+  heads = chains.heads_of(links)
+  drawn = Set.of(pointers.map(pointer => pointer.id))
+  prove every id: Id { drawn.has(id) == is_drawn(pointers, id) }
+  ids = roster.present.keys().sorted()
+  prove ids.all_distinct(id => id)
+  prove every id: Id { ids.has(id) == roster.present.has(id) }
+  for done, id in ids {
+    invariant every index, marker in markers {
+      marker.ids.size > 0
+        and marker.ids[0] == (old markers)[index].ids[0]
+        and identical(marker.at, (old markers)[index].at)
+        and identical(marker.spot, (old markers)[index].spot)
+    }
+
+    invariant every marker in markers { marker.ids.all_distinct(each => each) }
+    invariant every index, marker in markers {
+      every other: Id {
+        marker.ids.has(other)
+          == (other == marker.ids[0]
+            or (ids[..done].has(other)
+              and not drawn.has(other)
+              and marker_of.get(chains.head_of(links, other)) == index))
+      }
+    }
+
+    index = marker_of.get(heads.get(id) else id) else continue
+    if id != markers[index].ids[0] and not drawn.has(id) { markers[index].ids.push(id) }
+  }
+
+  for edit marker in markers {
+    if marker.ids.size > 1 { marker.text += " +{marker.ids.size - 1}" }
+  }
+}
+
 fn are_crowded(one: Pixel, other: Pixel) -> Bool {
   across = one.x - other.x
   down = one.y - other.y
   across * across + down * down < marker_spacing * marker_spacing
+}
+
+// Says that each label is inside the window, and apart from the others and from those `before`.
+pub spec fn are_labels_clear(markers: [Marker], before: [Label], window: Window) -> Bool {
+  every i in 0..markers.size {
+    if markers[i].label is some(label) {
+      label.is_inside(window)
+        and (every other in before { label.is_apart_from(other) })
+        and every j in 0..i {
+          if markers[j].label is some(other) { label.is_apart_from(other) }
+        }
+    }
+  }
 }
 
 // `offsets` has where each owner's label was in the last frame, and is replaced with where they are
@@ -96,8 +313,18 @@ pub fn add_labels(
   edit layout: Layout,
   measure: fn(Str) -> LabelSize,
 ) {
+  claim are_labels_clear(markers, old layout.placed, old layout.window)
+  claim every i, marker in markers {
+    identical(marker, Marker { ..(old markers)[i], label: marker.label })
+  }
+
   previous = replace(edit offsets, Map())
-  for edit marker in markers {
+  for done, edit marker in markers {
+    invariant every label in old layout.placed { layout.placed.has(label) }
+    invariant every i in 0..done {
+      if markers[i].label is some(label) { layout.placed.has(label) }
+    }
+
     owner = marker.ids[0]
     request = Request.beside(marker.at, layout.window, measure(marker.text), previous.get(owner))
     marker.label = layout.place(request)

@@ -24,6 +24,7 @@ pub fn visible_pointers(
 ) -> List<Pointer> {
   claim every pointer in result { is_in_place(pointer, roster, camera, now) }
   claim has_all_in_view(result, roster, camera, now, options)
+  claim are_at_their_spots(result, roster, camera, now, options)
 
   var pointers = List<Pointer>()
   for id, peer in roster.present {
@@ -45,6 +46,20 @@ pub spec fn is_in_place(pointer: Pointer, roster: Roster, camera: Camera, now: D
   trail = roster.present.get(pointer.id)?.trail else return false
   if trail.is_at_rest(now) {
     identical(camera.locate(trail.pointing.at), some(pointer.at))
+  }
+}
+
+// Says that each pointer is drawn at its owner's spot, which is then in the window.
+pub spec fn are_at_their_spots(
+  pointers: [Pointer],
+  roster: Roster,
+  camera: Camera,
+  now: Duration,
+  options: Options,
+) -> Bool {
+  every pointer in pointers {
+    roster.present.get(pointer.id) is some(peer)
+      and identical(camera.locate(peer.spot(now, options)), some(pointer.at))
   }
 }
 
@@ -84,7 +99,11 @@ pub fn add_labels(
   edit layout: Layout,
   measure: fn(Str) -> LabelSize,
 ) {
-  claim are_labels_clear(pointers, layout.window)
+  claim layout.window == old layout.window and are_labels_clear(pointers, layout.window)
+  claim every pointer in pointers {
+    if pointer.label is some(label) { layout.placed.has(label) }
+  }
+
   claim every i, pointer in pointers {
     identical(pointer, Pointer { ..(old pointers)[i], label: pointer.label })
   }

@@ -26,6 +26,19 @@ pub spec fn Peer.rests_by(self, options: Options) -> Duration {
   @timing.heard + options.send_interval + options.send_interval * 2
 }
 
+// Says that this is their spot. From three send intervals after their newest update, it's just the
+// point that the update gave.
+pub spec fn Peer.is_at(self, spot: Point, now: Duration, options: Options) -> Bool {
+  identical(spot, @spot(now, options))
+    and if now >= @rests_by(options) {
+      if @trail is some(trail) and trail.opacity(now, options) > 0.0 {
+        @state.pointer?.at == spot
+      } else {
+        @state.view.center == spot
+      }
+    }
+}
+
 pub type Roster {
   pub readonly present: Map<Id, Peer> = Map(),
 
@@ -34,13 +47,16 @@ pub type Roster {
 }
   claim every id, peer in @present { @newest.get(id) == peer.sequence }
   claim every _, peer in @present { peer.trail?.pointing == peer.state.pointer }
+  claim every _, peer in @present { peer.center.target() == peer.state.view.center }
 
 pub fn Roster.new() -> Roster { Roster {} }
 
-// Says that nobody was heard after `now`, and that each pointer will come to rest in time.
+// Says that nobody was heard after `now`, and that each pointer and center will come to rest in
+// time.
 pub spec fn Roster.is_on_time(self, now: Duration, options: Options) -> Bool {
   every _, peer in @present {
     peer.timing.heard <= now
+      and peer.center.is_settled(peer.rests_by(options))
       and if peer.trail is some(trail) { trail.is_at_rest(peer.rests_by(options)) }
   }
 }

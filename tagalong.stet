@@ -124,12 +124,7 @@ pub type Room {
   }
 
   // Only an update changes what we know of someone, and only the timeout drops them.
-  claim every pub method except [receive] {
-    every id: Id {
-      identical(@roster.present.get(id), (old @roster).present.get(id))
-        or (not @roster.present.has(id) and (old self).has_timed_out(id, @clock))
-    }
-  }
+  claim every pub method except [receive] { @has_only_dropped_the_silent(old self) }
 
   // No call forgets how new an update has to be.
   claim every pub method {
@@ -359,17 +354,19 @@ pub fn Room.frame(
   claim pointers.has_all_in_view(result.pointers, @roster, @camera, @clock, @options)
   claim every pointer in result.pointers { @rests_where_it_was_left(pointer) }
   claim pointers.are_labels_clear(result.pointers, @camera.window)
+  claim any links: Links {
+    are_linked_by(result.people, links)
+      and chains.every_chain_ends(links)
+      and @marks_everyone_once(result.markers, links, result.pointers)
+  }
+
+  claim @points_to_owners(result.markers)
+  claim are_marker_labels_clear(result.markers, result.pointers, @camera.window)
 
   (links, leaders) = @advance(now)
-  var shown = visible_pointers(@roster, @camera, @clock, @options)
   presenter = @presenter()?.id
-  head: Id = leaders.last() else @id
-  var marked = edge_markers(head, presenter, links, shown, @roster, @camera, @clock, @options)
-
-  // Pointers' labels have first pick.
-  var layout = Layout.new(@camera.window)
-  pointers.add_labels(edit shown, edit @pointer_offsets, edit layout, measure)
-  markers.add_labels(edit marked, edit @marker_offsets, edit layout, measure)
+  proof chains.path_ends_at_head(links, @id, leaders)
+  (shown, marked) = @show_others(links, leaders.last() else @id, presenter, measure)
   Frame {
     camera: @camera,
     is_settled: @is_settled(),
@@ -381,11 +378,43 @@ pub fn Room.frame(
   }
 }
 
+// Returns the pointers and the markers, with their labels. `own_head` is the head of our own party.
+fn Room.show_others(
+  edit self,
+  links: Links,
+  own_head: Id,
+  presenter: Id?,
+  measure: fn(Str) -> LabelSize,
+) -> (List<Pointer>, List<Marker>) {
+  proved require chains.every_chain_ends(links) and own_head == chains.head_of(links, @id)
+
+  claim identical(self, Room {
+    ..old self,
+    pointer_offsets: @pointer_offsets,
+    marker_offsets: @marker_offsets,
+  })
+
+  claim pointers.has_all_in_view(result.0, @roster, @camera, @clock, @options)
+  claim every pointer in result.0 { @rests_where_it_was_left(pointer) }
+  claim pointers.are_labels_clear(result.0, @camera.window)
+  claim @marks_everyone_once(result.1, links, result.0) and @points_to_owners(result.1)
+  claim are_marker_labels_clear(result.1, result.0, @camera.window)
+
+  // Pointers' labels have first pick.
+  var layout = Layout.new(@camera.window)
+  var shown = visible_pointers(@roster, @camera, @clock, @options)
+  pointers.add_labels(edit shown, edit @pointer_offsets, edit layout, measure)
+  var marked = edge_markers(own_head, presenter, links, shown, @roster, @camera, @clock, @options)
+  markers.add_labels(edit marked, edit @marker_offsets, edit layout, measure)
+  (shown, marked)
+}
+
 // Acts on what has been heard, and then moves our view. Returns who follows whom, and our leaders.
 fn Room.advance(edit self, now: Duration) -> ignorable (Links, List<Id>) {
   claim if @stance is :presenting(_, _) { @has_standing_summons(@id) }
   claim @obeys_only_standing_summons()
   claim @has_heeded(old self, @presenter()?.id)
+  claim @has_only_dropped_the_silent(old self)
   claim @has_kept_leader(old self)
   claim @is_our_chain(result.1) and chains.every_chain_ends(result.0)
   claim every id: Id { @is_leader_of(id, result.0.get(id)) }
@@ -415,6 +444,7 @@ fn Room.catch_up(edit self) -> ignorable (Links, List<Id>) {
   claim if @stance is :presenting(_, _) { @has_standing_summons(@id) }
   claim @obeys_only_standing_summons()
   claim @has_heeded(old self, @presenter()?.id)
+  claim @has_only_dropped_the_silent(old self)
   claim @has_kept_leader(old self)
   claim @is_our_chain(result.1) and chains.every_chain_ends(result.0)
   claim every id: Id { @is_leader_of(id, result.0.get(id)) }

@@ -11,6 +11,14 @@ pub spec fn Room.has_timed_out(self, id: Id, now: Duration) -> Bool {
   @roster.present.get(id) is some(peer) and now - peer.timing.heard >= @options.timeout
 }
 
+// Says that we know the same of each person as `before`, unless they timed out and were dropped.
+pub spec fn Room.has_only_dropped_the_silent(self, before: Room) -> Bool {
+  every id: Id {
+    identical(@roster.present.get(id), before.roster.present.get(id))
+      or (not @roster.present.has(id) and before.has_timed_out(id, @clock))
+  }
+}
+
 // Our own role, or the one in this person's newest update.
 pub spec fn Room.role_of(self, id: Id) -> Role {
   if id == @id { @role() } else { @heard_from(id)?.role else :free }
@@ -167,4 +175,51 @@ pub spec fn Room.rests_where_it_was_left(self, pointer: Pointer) -> Bool {
     and if @clock >= peer.rests_by(@options) {
       identical(@camera.locate(trail.pointing.at), some(pointer.at))
     }
+}
+
+// Says that this person is outside our party, their pointer isn't drawn, and their head's spot is
+// outside our window.
+pub spec fn Room.is_owed_a_marker(self, id: Id, links: Links, shown: [Pointer]) -> Bool {
+  head = chains.head_of(links, id)
+  @roster.present.has(id)
+    and not markers.is_drawn(shown, id)
+    and head != chains.head_of(links, @id)
+    and markers.is_outside(head, @roster, @camera, @clock, @options)
+}
+
+// Says that the markers list just those who are owed one, once each and with their head, and that
+// each owner is a head.
+pub spec fn Room.marks_everyone_once(
+  self,
+  marked: [Marker],
+  links: Links,
+  shown: [Pointer],
+) -> Bool {
+  markers.list_nobody_twice(marked)
+    and markers.keep_parties_together(marked, links)
+    and (every marker in marked { marker.ids.first() is some(owner) and not links.has(owner) })
+    and every id: Id {
+      markers.is_listed(marked, id) == @is_owed_a_marker(id, links, shown)
+    }
+}
+
+pub spec fn Room.points_to_owners(self, marked: [Marker]) -> Bool {
+  every marker in marked {
+    markers.points_to_owner(marker, @roster, @camera, @clock, @options)
+  }
+}
+
+// Says that each marker's label is inside the window, and apart from every other label.
+pub spec fn are_marker_labels_clear(marked: [Marker], shown: [Pointer], window: Window) -> Bool {
+  every i in 0..marked.size {
+    if marked[i].label is some(label) {
+      label.is_inside(window)
+        and (every pointer in shown {
+          if pointer.label is some(other) { label.is_apart_from(other) }
+        })
+        and every j in 0..i {
+          if marked[j].label is some(other) { label.is_apart_from(other) }
+        }
+    }
+  }
 }

@@ -43,6 +43,14 @@ pub fn center_after(
   timing: Timing,
   options: Options,
 ) -> Glide<Point> {
+  claim result.target() == center
+  claim every now: Duration {
+    if now >= timing.plays + options.step_time()
+        and (previous.map(before => before.is_settled(now)) else true) {
+      result.is_settled(now)
+    }
+  }
+
   path = previous else return Glide.resting_at(center)
   if center == path.target() { path } else { with_step(path, center, timing, options) }
 }

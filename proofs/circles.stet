@@ -182,3 +182,62 @@ spec fn position_of_lowest(ids: [Id]) -> Int {
   before = position_of_lowest(ids[..last])
   if ids[last] < ids[before] { last } else { before }
 }
+
+// A follower has their leader's head, and anyone else is their own. A head follows nobody.
+pub proof fn heads_are_shared(links: Links) {
+  require every_chain_ends(links)
+
+  claim every id: Id { not links.has(head_of(links, id)) } by {
+    stops_at_a_head(links, id, links.size)
+  }
+
+  claim every id: Id {
+    head_of(links, id) == if links.get(id) is some(leader) { head_of(links, leader) } else { id }
+  } by {
+    head_is_shared(links, id)
+  }
+}
+
+proof fn head_is_shared(links: Links, id: Id) {
+  require every_chain_ends(links)
+
+  claim head_of(links, id)
+    == if links.get(id) is some(leader) { head_of(links, leader) } else { id }
+
+  stops_at_a_head(links, id, links.size)
+  first_step(links, id, links.size)
+  prove reached(links, id, links.size + 1) is none
+  prove furthest(links, id, links.size + 1) == furthest(links, id, links.size)
+}
+
+proof fn stops_at_a_head(links: Links, id: Id, steps: Int) {
+  require steps >= 0
+
+  claim if reached(links, id, steps) is some(other) {
+    furthest(links, id, steps) == other
+  } else {
+    not links.has(furthest(links, id, steps))
+  }
+
+  if steps > 0 { stops_at_a_head(links, id, steps - 1) }
+}
+
+proof fn first_step(links: Links, id: Id, steps: Int) {
+  require steps >= 0
+
+  claim furthest(links, id, steps + 1)
+    == if links.get(id) is some(leader) { furthest(links, leader, steps) } else { id }
+
+  if steps > 0 { first_step(links, id, steps - 1) }
+}
+
+// The last of someone's leaders is the head of their chain.
+pub proof fn path_ends_at_head(links: Links, id: Id, leaders: [Id]) {
+  require every_chain_ends(links), leaders.first() == links.get(id), is_path(links, leaders)
+  require if leaders.last() is some(last) { not links.has(last) }
+
+  claim head_of(links, id) == (leaders.last() else id)
+
+  head_is_shared(links, id)
+  if leaders.size > 0 { path_ends_at_head(links, leaders[0], leaders[1..]) }
+}

@@ -50,3 +50,27 @@ proof fn fitted_side_is_filled(span: Span, other_span: Span, side: F64, other_si
     }
   }
 }
+
+// A line leaves the window through the side that's `across` from the center, at `offset` from that
+// side's middle.
+proof fn crossing_is_on_the_line(along: F64, across: F64, side: F64, other_side: F64) {
+  require 1.0 <= side <= 4294967295.0, 1.0 <= other_side <= 4294967295.0
+  require along.abs() <= 2e15, across.abs() <= 2e15, max(along.abs(), across.abs()) >= 1e-16
+  require along.abs() * other_side <= across.abs() * side
+
+  spec offset = crossing(along, across, side, other_side) - side / 2.0
+  spec reach = if across > 0.0 { other_side - other_side / 2.0 } else { 0.0 - other_side / 2.0 }
+  claim 0.0 <= crossing(along, across, side, other_side) <= side
+  claim reach * across > 0.0 and offset * along >= 0.0
+  claim (reach * along - offset * across).abs() <= 0.001 * max(across.abs(), along.abs())
+  claim (offset * across - reach * along).abs() <= 0.001 * max(along.abs(), across.abs())
+
+  prove across.abs() >= 1e-27
+  exact = along * (other_side / 2.0) / across.abs()
+  prove exact.abs() <= side / 2.0 + 0.00001
+  prove (offset - exact).abs() <= 0.0001
+  prove if along >= 0.0 { exact >= 0.0 } else { exact <= 0.0 }
+  prove if along >= 0.0 { offset >= 0.0 } else { offset <= 0.0 }
+  prove (exact * across.abs() - along * (other_side / 2.0)).abs() <= 0.0001 * across.abs()
+  prove (offset * across.abs() - along * (other_side / 2.0)).abs() <= 0.0005 * across.abs()
+}
