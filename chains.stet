@@ -112,7 +112,6 @@ pub fn heads_of(links: Links) -> Map<Id, Id> {
   proof heads_are_shared(links)
   var heads = Map<Id, Id>(), walked = List<Str>()
   for id, _ in links {
-    invariant walked.is_empty()
     invariant every follower, head in heads { head == head_of(links, follower) }
     invariant every follower, _ in links { _rest.has(follower) or heads.has(follower) }
 

@@ -320,7 +320,6 @@ pub fn add_labels(
 
   previous = replace(edit offsets, Map())
   for done, edit marker in markers {
-    invariant every label in old layout.placed { layout.placed.has(label) }
     invariant every i in 0..done {
       if markers[i].label is some(label) { layout.placed.has(label) }
     }

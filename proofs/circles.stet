@@ -206,8 +206,6 @@ proof fn head_is_shared(links: Links, id: Id) {
 
   stops_at_a_head(links, id, links.size)
   first_step(links, id, links.size)
-  prove reached(links, id, links.size + 1) is none
-  prove furthest(links, id, links.size + 1) == furthest(links, id, links.size)
 }
 
 proof fn stops_at_a_head(links: Links, id: Id, steps: Int) {
