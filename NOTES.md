@@ -60,20 +60,12 @@ None.
 - A pointer fades after 5 idle seconds, over 1 second, even if it's the presenter's.
 - Lower ids get the better places for labels. A label goes in the column to the right or the left of
   its pointer, and is left out if both are full or it's larger than the window.
-- A person's spot is their pointer, unless it's hidden or has wholly faded. Then it's the center of
-  their view, smoothed as a pointer is, and exact from three send intervals after their newest
-  update arrives. It only jumps when it changes between the two.
+- A spot at a view's center is smoothed as a pointer is. A spot only jumps when it changes between
+  a pointer and a center.
 - A spot is in my window just when a pointer there would be drawn.
-- A party is the head of a chain and everyone who follows them, as the frame has it. It gets a
-  marker unless it's my own, or its head's spot is in my window. The marker lists its members, except
-  those whose pointers are drawn.
-- Parties are taken in order: the presenter's, and then by the head's id. One whose place is less than
-  24 pixels from a marker already made joins the first such, which stays at its owner's place.
-- A marker lists its owner first and the rest in order of id. Its text is the owner's name, with
-  " +N" if it lists N others.
-- Markers don't fade, and move no view. Someone who leaves or times out is in none from that frame on.
-- A marker's label is placed as a pointer's is, after all of those and in the markers' order. It never
-  changes where a pointer's goes, and stays put while nothing moves.
+- Markers move no view. Someone who leaves or times out is in none from that frame on.
+- A marker's label is placed as a pointer's is, after all of those and in the markers' order. It
+  never changes where a pointer's goes, and stays put while nothing moves.
 - Panning stops at ±10^15, and zooming at views of 10^-15 and 4 × 10^15 units, to keep the
   arithmetic finite.
 - A room remembers the id and the last sequence number of everyone that it has ever heard.

@@ -87,9 +87,9 @@ A person's *spot* is their pointer, or the center of their view if that pointer 
 wholly faded. A *party* is the head of a chain and everyone who follows them, and may be one person.
 Each party but our own gets a marker while its head's spot is outside our window.
 
-Parties share a marker if their places are less than 24 pixels apart. The presenter's party goes
-first, and then the rest by their head's id. Each joins the first marker that's that near, or else
-makes its own, and its head is then the *owner*. Markers are returned in that order, and don't fade.
+The presenter's party goes first, and then the rest by their head's id. Each joins the first marker
+that's less than 24 pixels from its place, or else makes its own, and its head is then the *owner*.
+Markers are returned in the order that they're made, and don't fade.
 
 | Field | What it is |
 |-|-|
