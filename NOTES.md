@@ -1,7 +1,15 @@
 # Notes
 
 ## Open questions
-None.
+- Should a pan end a wait? The ticket doesn't list it. It does here, as do a zoom, `look_at` and
+  `stop_following`, since otherwise rule 2 would break. So someone who looks around while their
+  connection is down has to follow again by hand.
+- What if the person that I wait for comes back following me? Rule 3 decides: the circle is broken
+  at its lowest id, and that person has to ask again. The newer choice could win instead, but then
+  a wait would always be lost.
+- If the presenter times out while a summons that lost to theirs still stands, should it take their
+  audience? It does, as before, but only once its maker is heard again, or rule 12 would break. That
+  ends the wait. The audience could instead go on waiting, and miss the talk that's still going.
 
 ## Rules that must always hold
 1. Once my view has settled, I see everything that the person I follow sees, whatever our windows.
@@ -20,6 +28,8 @@ None.
 10. Nobody is lost or shown twice. Everyone outside my party is in exactly one marker, unless their
     pointer is drawn or their head's spot is in my window, and then they're in none.
 11. A marker is on my window's edge, in the true direction of its owner's spot.
+12. A lost connection alone never ends my following for good.
+13. I'm never taken back to someone whose goodbye I've heard, or by a summons that I know is over.
 
 ## Other rules
 - Two windows are two people, even if they have the same user.
@@ -27,12 +37,15 @@ None.
 - A follower goes by the newest view heard from the head of the chain, even while their own leader
   is heard to see something else.
 - Following one of your own followers is refused. A circle only forms when the requests cross on the
-  network, and then the person that it's broken at has to ask again to follow. That's so even if one
-  of its links had already ended, in an update that they hadn't yet heard.
-- If your leader leaves or times out, your view stays where it is, and doesn't resume if they return.
+  network or a wait ends, and then the person that it's broken at has to ask again to follow. That's
+  so even if one of its links had already ended, in an update that they hadn't yet heard.
+- If your leader leaves or times out, your view stays where it is. If they timed out, you wait for
+  them, and follow them as before once they're heard again.
+- A wait is ended for good by their goodbye, by the end or takeover of the summons that took you, by
+  following someone else, by presenting and by panning.
 - A summons takes people along without asking, unless the app turns that off.
-- A summons stands until the presenter stops, follows someone, goes or is taken over from, and
-  latecomers obey it too.
+- A summons stands until the presenter stops, follows someone, leaves or is taken over from, and
+  latecomers obey it too. While its maker has timed out, it's set aside.
 - Each summons pulls a person once. Summoning again brings back those who panned away.
 - A pan, or a choice of leader, declines every summons that has been heard from its maker, even if
   they've since timed out. It doesn't decline one that's only known of through someone else.
