@@ -21,6 +21,10 @@ pub fn Peer.spot(self, now: Duration, options: Options) -> Point {
   }
 }
 
+pub fn Peer.is_silent(self, now: Duration, timeout: Duration) -> Bool {
+  now - @timing.heard >= timeout
+}
+
 // An update is held for at most one interval, and its step takes two.
 pub spec fn Peer.rests_by(self, options: Options) -> Duration {
   @timing.heard + options.send_interval + options.send_interval * 2
@@ -129,5 +133,5 @@ pub fn Roster.drop_silent(edit self, now: Duration, timeout: Duration) {
   claim identical(@newest, old @newest)
   claim every id, peer in @present { identical((old @present).get(id), peer) }
 
-  @present.retain((_, peer) => now - peer.timing.heard < timeout)
+  @present.retain((_, peer) => not peer.is_silent(now, timeout))
 }

@@ -66,6 +66,9 @@ pub data Frame {
   // The person that we follow, then the person that they follow, and so on.
   leaders: List<Id>,
   presenter: Id?,  // The person whose summons is standing, who may be us.
+
+  // The person that we followed until they timed out, and will follow when they're heard again.
+  waiting_for: Id?,
 }
 
 // The size of a name in a 13-pixel monospace font, with some padding. Wide characters, as in
@@ -79,6 +82,7 @@ pub fn monospace_size(name: Str) -> LabelSize {
 type Stance =
   | free
   | following(ride: Ride, is_summoned: Bool)
+  | waiting(leader: Id)
   | presenting(summons: Summons, is_blind: Bool)
 
 // One person's side of a shared canvas.
@@ -104,6 +108,7 @@ pub type Room {
   claim @roster.is_on_time(@clock, @options)
   claim not @roster.present.has(@id)
   claim if @stance is :following(ride, _) { ride.leader != @id }
+  claim if @stance is :waiting(leader) { leader != @id }
   claim if @stance is :following(_, true) { @options.obeys_summons }
 
   claim every id, peer in @roster.present {
@@ -189,6 +194,7 @@ pub fn Room.receive(edit self, update: Update, now: Duration) -> ignorable Bool 
   if not @roster.accept(update, heard, @options) { return false }
   history.hear(edit @history, update)
   @ledger.hear(update)
+  if update.presence is :left and @awaited() == update.from { @stance = :free }
   if @first_heard is none { @first_heard = heard }
   @clock = heard
   true
@@ -283,7 +289,7 @@ pub fn Room.resize(edit self, window: Window) {
   if @stance is :following(_, _) { @catch_up() }
   @camera = match @stance {
     :following(ride, _) => Camera.showing(ride.view(@clock), window)
-    :free | :presenting(_, _) => @camera.resized(window)
+    :free | :waiting(_) | :presenting(_, _) => @camera.resized(window)
   }
 }
 
@@ -300,12 +306,13 @@ pub fn Room.follow(edit self, leader: Str) fails Refusal {
   @ride_with(leader, is_summoned: false)
 }
 
-// The view stays where it is, and no summons that has been heard so far will move it.
+// The view stays where it is, and no summons that has been heard so far will move it. This ends a
+// wait too.
 pub fn Room.stop_following(edit self) {
   claim @has_broken_away() and identical(@camera, old @camera)
 
   @ledger.decline_all()
-  if @stance is :following(_, _) { @stance = :free }
+  if @stance is :following(_, _) | :waiting(_) { @stance = :free }
 }
 
 // Starts presenting, which has everyone follow us, including those who arrive later. They can still
@@ -375,6 +382,7 @@ pub fn Room.frame(
     people: @people(links),
     leaders,
     presenter,
+    waiting_for: @awaited(),
   }
 }
 
@@ -451,13 +459,15 @@ fn Room.catch_up(edit self) -> ignorable (Links, List<Id>) {
   claim if @leader() is some(leader) { @may_follow(leader) }
   claim if (old self).is_left_alone() { @is_left_alone() }
 
+  @resume_if_heard()
+  @wait_if_silent()
   @roster.drop_silent(@clock, @options.timeout)
   @heed_presenter()
   links = @links()
   leaders = chains.leaders_of(links, @id)
 
-  // If our leader has gone, or a circle was broken at us, the request is dropped for good.
-  // Otherwise it would take hold of our view whenever they came back or the circle opened.
+  // If our leader has left, or a circle was broken at us, the request is dropped for good.
+  // Otherwise it would take hold of our view whenever the circle opened.
   spec asked = @requests()
   if @leader() is not none and leaders.is_empty() {
     @stance = :free
@@ -465,6 +475,19 @@ fn Room.catch_up(edit self) -> ignorable (Links, List<Id>) {
   }
 
   (links, leaders)
+}
+
+fn Room.resume_if_heard(edit self) {
+  if @stance is :waiting(leader) and @roster.present.has(leader) {
+    @ride_with(leader, is_summoned: false)
+  }
+}
+
+// This comes before the silent are dropped, so a leader who isn't in the roster has said goodbye.
+fn Room.wait_if_silent(edit self) {
+  :following(ride, false) = @stance else return
+  peer = @roster.present.get(ride.leader) else return
+  if peer.is_silent(@clock, @options.timeout) { @stance = :waiting(ride.leader) }
 }
 
 fn Room.is_settled(self) -> Bool {
@@ -535,9 +558,14 @@ fn Room.leader(self) -> Str? {
   if @stance is :following(ride, _) { ride.leader } else { none }
 }
 
+// The person that we're waiting for.
+fn Room.awaited(self) -> Str? {
+  if @stance is :waiting(leader) { leader } else { none }
+}
+
 fn Room.role(self) -> Role {
   match @stance {
-    :free => :free
+    :free | :waiting(_) => :free
     :following(ride, _) => :following(ride.leader)
     :presenting(summons, _) => :presenting(summons)
   }

@@ -132,8 +132,11 @@ pub spec fn Room.has_heard(self, id: Id, summons: Summons) -> Bool {
   @ledger.heard.get(id) == summons.serial
 }
 
-// Says that we aren't following anyone, and that nothing we've heard so far will make us.
-pub spec fn Room.is_left_alone(self) -> Bool { @leader() is none and @ledger.has_answered_all() }
+// Says that we aren't following or waiting for anyone, and that nothing we've heard so far will
+// make us.
+pub spec fn Room.is_left_alone(self) -> Bool {
+  @leader() is none and @awaited() is none and @ledger.has_answered_all()
+}
 
 // Says that we're left alone, and won't go back to a summons that we've heard even by way of
 // another.

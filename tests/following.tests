@@ -186,7 +186,8 @@ test "when the leader goes, the follower stays put, and leads their own follower
   rooms[0].follow("ann")
   rooms[1].follow("bo")
   run(edit rooms, 0s, 1s)
-  if each(true, false) {
+  has_left = each(true, false)
+  if has_left {
     goodbye = rooms[2].leave(1s)
     for edit room in rooms[..2] { room.receive(goodbye, 1s) }
   }
@@ -197,5 +198,5 @@ test "when the leader goes, the follower stays put, and leads their own follower
   }
 
   run(edit rooms, 32s, 34s)
-  expect rooms[0].frame(34s).leaders.is_empty()
+  expect follows(rooms[0].frame(34s)) == if has_left { "cy>bo" } else { "bo>ann cy>bo" }
 }

@@ -1,0 +1,194 @@
+// Following carries on after a lost connection.
+
+import tagalong { Frame, Room, Update }
+import ./helpers { due, follows, join, meet, phone, slide, tell }
+
+const ann = 0
+const bo = 1
+const cy = 2
+
+// One person is cut off from 2 s, and Ann pans 1000 to the right at 10 s.
+type Talk {
+  rooms: List<Room> = meet("ann bo cy"),
+  cut_off: Int,
+  cut_ends: Duration = 40s,
+  now: Duration = 0s,
+}
+
+fn Talk.step(edit self) {
+  @now += 20ms
+  if @now == 10s { @rooms[ann].pan(1000.0, 0.0) }
+  for from in 0..3 {
+    update = @rooms[from].next_update(@now) else continue
+    for to in 0..3 {
+      is_lost = 2s <= @now < @cut_ends and (from == @cut_off or to == @cut_off)
+      if not is_lost { @rooms[to].receive(update, @now) }
+    }
+  }
+
+  for edit room in @rooms { _ = room.frame(@now) }
+}
+
+fn Talk.run_to(edit self, time: Duration) {
+  while @now < time { @step() }
+}
+
+fn Talk.frame(edit self, who: Int, time: Duration) -> Frame {
+  @run_to(time)
+  @rooms[who].frame(time)
+}
+
+fn bo_chooses_ann(cut_off: Int, cut_ends: Duration = 40s) -> Talk {
+  var talk = Talk { cut_off, cut_ends }
+  talk.run_to(1s)
+  talk.rooms[bo].follow("ann")
+  talk
+}
+
+fn expect_waiting(frame: Frame, id: Str) {
+  expect frame.waiting_for == id and frame.leaders.is_empty()
+  expect frame.camera.view.center == slide(800.0, 450.0).center
+}
+
+fn expect_following(frame: Frame, leaders: Str, x: F64, y: F64 = 450.0) {
+  expect frame.waiting_for is none and frame.leaders.join(" ") == leaders
+  expect frame.is_settled and frame.camera.view.center == slide(x, y).center
+}
+
+fn expect_alone(frame: Frame, x: F64, y: F64 = 450.0) { expect_following(frame, "", x, y) }
+
+test "a follower who is cut off waits, and then travels to their leader" {
+  set_time_limit(120s)
+  cut_ends = each(40s, 1h + 2s)
+  var talk = bo_chooses_ann(cut_off: bo, cut_ends)
+  expect_following(talk.frame(bo, 20s), "ann", 800.0)
+  var frame = talk.frame(bo, 35s)
+  while not frame.people.any(person => person.id == "ann") {
+    expect_waiting(frame, "ann")
+    frame = talk.frame(bo, talk.now + 20ms)
+  }
+
+  expect talk.now >= cut_ends
+  expect frame.leaders == ["ann"] and frame.waiting_for is none and not frame.is_settled
+  expect frame.camera.view == slide(800.0, 450.0)
+  expect talk.frame(bo, talk.now + 200ms).camera.view == slide(1300.0, 450.0)
+  expect_following(talk.frame(bo, cut_ends + 2s), "ann", 1800.0)
+  expect follows(talk.frame(ann, cut_ends + 2s)) == "bo>ann"
+}
+
+test "a goodbye ends a wait, even if an earlier update then arrives" {
+  var talk = bo_chooses_ann(cut_off: bo)
+  talk.run_to(35s)
+  talk.rooms[ann].pan(1.0, 0.0)
+  earlier = due(edit talk.rooms[ann], 35500ms)
+  expect_waiting(talk.frame(bo, 36s), "ann")
+  goodbye = talk.rooms[ann].leave(36s)
+  talk.run_to(40s)
+
+  // It makes no difference if the earlier one comes just ahead of the goodbye too.
+  if each(false, true) { talk.rooms[bo].receive(earlier, 40s) }
+  talk.rooms[bo].receive(goodbye, 40s)
+  expect_alone(talk.frame(bo, 40s), 800.0)
+  talk.rooms[bo].receive(earlier, 40s)
+  expect_alone(talk.frame(bo, 42s), 800.0)
+}
+
+test "a goodbye starts no wait" {
+  var talk = bo_chooses_ann(cut_off: cy)
+  talk.run_to(36s)
+  goodbye = talk.rooms[ann].leave(36s)
+  talk.rooms[bo].receive(goodbye, 36s)
+  while talk.now < 70s { expect_alone(talk.frame(bo, talk.now + 20ms), 1800.0) }
+}
+
+test "someone else's goodbye, or a choice that's refused, doesn't end a wait" {
+  var talk = bo_chooses_ann(cut_off: ann)
+  talk.run_to(35s)
+  goodbye = talk.rooms[cy].leave(35s)
+  talk.rooms[bo].receive(goodbye, 35s)
+  expect talk.rooms[bo].follow(each("ann", "cy")) fails :not_here
+  expect_waiting(talk.frame(bo, 36s), "ann")
+  expect_following(talk.frame(bo, 42s), "ann", 1800.0)
+}
+
+// Bo is waiting for Ann at 35 s, and Cy is far below them.
+fn with_cy_elsewhere() -> Talk {
+  var talk = bo_chooses_ann(cut_off: ann)
+  talk.rooms[cy].look_at(slide(800.0, 3000.0))
+  expect_waiting(talk.frame(bo, 35s), "ann")
+  talk
+}
+
+test "choosing someone else ends a wait" {
+  var talk = with_cy_elsewhere()
+  talk.rooms[bo].follow("cy")
+  expect talk.frame(bo, 36s).waiting_for is none
+  expect_following(talk.frame(bo, 42s), "cy", 800.0, 3000.0)
+}
+
+test "someone else's summons ends a wait for good" {
+  var talk = with_cy_elsewhere()
+  talk.rooms[cy].summon()
+  expect talk.frame(bo, 36s).waiting_for is none
+  talk.run_to(38s)
+  talk.rooms[cy].stop_presenting()
+  expect_alone(talk.frame(bo, 42s), 800.0, 3000.0)
+}
+
+test "presenting ends a wait" {
+  var talk = with_cy_elsewhere()
+  talk.rooms[bo].summon()
+  expect talk.frame(bo, 36s).waiting_for is none
+  frame = talk.frame(bo, 42s)
+  expect_alone(frame, 800.0)
+  expect frame.presenter == "bo" and follows(frame) == "ann>bo cy>bo"
+}
+
+test "a pan ends a wait, even if the leader was heard earlier in the same frame" {
+  var talk = bo_chooses_ann(cut_off: bo)
+  expect_waiting(talk.frame(bo, 35s), "ann")
+  if each(false, true) { tell(edit talk.rooms[ann], edit talk.rooms[bo], 36s) }
+  match each(0..4) {
+    0 => talk.rooms[bo].pan(0.0, 0.0)
+    1 => talk.rooms[bo].zoom(2.0, 800.0, 450.0)
+    2 => talk.rooms[bo].look_at(slide(800.0, 450.0))
+    else => talk.rooms[bo].stop_following()
+  }
+
+  for time in [36s, 42s] { expect_alone(talk.frame(bo, time), 800.0) }
+}
+
+test "in a chain, only the person just behind waits" {
+  var talk = bo_chooses_ann(cut_off: ann)
+  talk.rooms[cy].follow("bo")
+  expect_waiting(talk.frame(bo, 35s), "ann")
+  expect_following(talk.frame(cy, 35s), "bo", 800.0)
+  expect_following(talk.frame(bo, 42s), "ann", 1800.0)
+  expect_following(talk.frame(cy, 42s), "bo ann", 1800.0)
+}
+
+test "pointing and resizing don't end a wait" {
+  var talk = bo_chooses_ann(cut_off: bo)
+  talk.run_to(34s)
+  talk.rooms[bo].point_at(10.0, 10.0, 34s)
+  talk.rooms[bo].resize(phone)
+  waiting = talk.frame(bo, 35s)
+  expect_waiting(waiting, "ann")
+  back = talk.frame(bo, 42s)
+  expect_following(back, "ann", 1800.0)
+  expect waiting.camera.zoom() == 1.0 and back.camera.zoom() == 0.25
+}
+
+test "a circle that the end of a wait closes is broken at its lowest id" {
+  var rooms = meet(each("ann bo", "bo ann"))
+  rooms[1].follow(rooms[0].id)
+  expect_waiting(rooms[1].frame(30s), rooms[0].id)
+  tell(edit rooms[1], edit rooms[0], 30s)
+  rooms[0].follow(rooms[1].id)
+  tell(edit rooms[0], edit rooms[1], 30s)
+  tell(edit rooms[1], edit rooms[0], 31s)
+  for edit room in rooms {
+    frame = room.frame(31s)
+    expect follows(frame) == "bo>ann" and frame.waiting_for is none
+  }
+}
