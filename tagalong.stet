@@ -78,11 +78,12 @@ pub fn monospace_size(name: Str) -> LabelSize {
 }
 
 // Someone who was summoned goes with whoever is presenting, and is let go when nobody is, or when
-// it's someone whose summons they declined. A blind summons is one made before hearing from anyone.
+// it's someone whose summons they declined. A wait has the summons that took us, unless we chose
+// the leader. A blind summons is one made before hearing from anyone.
 type Stance =
   | free
   | following(ride: Ride, is_summoned: Bool)
-  | waiting(leader: Id)
+  | waiting(leader: Id, summons: Summons?)
   | presenting(summons: Summons, is_blind: Bool)
 
 // One person's side of a shared canvas.
@@ -108,8 +109,8 @@ pub type Room {
   claim @roster.is_on_time(@clock, @options)
   claim not @roster.present.has(@id)
   claim if @stance is :following(ride, _) { ride.leader != @id }
-  claim if @stance is :waiting(leader) { leader != @id }
-  claim if @stance is :following(_, true) { @options.obeys_summons }
+  claim if @stance is :waiting(leader, _) { leader != @id }
+  claim if @stance is :following(_, true) | :waiting(_, some(_)) { @options.obeys_summons }
 
   claim every id, peer in @roster.present {
     if peer.state.role is :presenting(summons) { @has_heard(id, summons) }
@@ -289,7 +290,7 @@ pub fn Room.resize(edit self, window: Window) {
   if @stance is :following(_, _) { @catch_up() }
   @camera = match @stance {
     :following(ride, _) => Camera.showing(ride.view(@clock), window)
-    :free | :waiting(_) | :presenting(_, _) => @camera.resized(window)
+    :free | :waiting(_, _) | :presenting(_, _) => @camera.resized(window)
   }
 }
 
@@ -312,7 +313,7 @@ pub fn Room.stop_following(edit self) {
   claim @has_broken_away() and identical(@camera, old @camera)
 
   @ledger.decline_all()
-  if @stance is :following(_, _) | :waiting(_) { @stance = :free }
+  if @stance is :following(_, _) | :waiting(_, _) { @stance = :free }
 }
 
 // Starts presenting, which has everyone follow us, including those who arrive later. They can still
@@ -477,17 +478,23 @@ fn Room.catch_up(edit self) -> ignorable (Links, List<Id>) {
   (links, leaders)
 }
 
+// If a summons took us and has since ended, `heed_presenter` lets us go before our view moves.
 fn Room.resume_if_heard(edit self) {
-  if @stance is :waiting(leader) and @roster.present.has(leader) {
-    @ride_with(leader, is_summoned: false)
+  if @stance is :waiting(leader, summons) and @roster.present.has(leader) {
+    @ride_with(leader, is_summoned: summons is not none)
   }
 }
 
 // This comes before the silent are dropped, so a leader who isn't in the roster has said goodbye.
 fn Room.wait_if_silent(edit self) {
-  :following(ride, false) = @stance else return
+  :following(ride, is_summoned) = @stance else return
   peer = @roster.present.get(ride.leader) else return
-  if peer.is_silent(@clock, @options.timeout) { @stance = :waiting(ride.leader) }
+  if not peer.is_silent(@clock, @options.timeout) { return }
+  if not is_summoned {
+    @stance = :waiting(ride.leader, none)
+  } else if peer.state.role is :presenting(summons) {
+    @stance = :waiting(ride.leader, summons)
+  }
 }
 
 fn Room.is_settled(self) -> Bool {
@@ -513,9 +520,13 @@ fn Room.heed_presenter(edit self) {
     @stance = :free
   }
 
-  is_summoned = @stance is :following(_, true)
+  is_summoned = @stance is :following(_, true) | :waiting(_, some(_))
+  if @stance is :waiting(leader, some(theirs)) and history.is_taken_over(@history, leader, theirs) {
+    @stance = :free
+  }
+
   presenter = @presenter() else {
-    if is_summoned { @stance = :free }
+    if @stance is :following(_, true) { @stance = :free }
     return
   }
 
@@ -530,7 +541,7 @@ fn Room.heed_presenter(edit self) {
   @stop_presenting()
   is_new = @ledger.answer(presenter)
   if @ledger.has_declined(presenter.id, presenter.summons) {
-    if is_summoned { @stance = :free }
+    if @stance is :following(_, true) { @stance = :free }
   } else if @options.obeys_summons and (is_new or is_summoned) and @leader() != presenter.id {
     @ride_with(presenter.id, is_summoned: true)
   }
@@ -560,12 +571,12 @@ fn Room.leader(self) -> Str? {
 
 // The person that we're waiting for.
 fn Room.awaited(self) -> Str? {
-  if @stance is :waiting(leader) { leader } else { none }
+  if @stance is :waiting(leader, _) { leader } else { none }
 }
 
 fn Room.role(self) -> Role {
   match @stance {
-    :free | :waiting(_) => :free
+    :free | :waiting(_, _) => :free
     :following(ride, _) => :following(ride.leader)
     :presenting(summons, _) => :presenting(summons)
   }

@@ -45,6 +45,13 @@ fn bo_chooses_ann(cut_off: Int, cut_ends: Duration = 40s) -> Talk {
   talk
 }
 
+fn ann_summons(cut_off: Int) -> Talk {
+  var talk = Talk { cut_off }
+  talk.run_to(1s)
+  talk.rooms[ann].summon()
+  talk
+}
+
 fn expect_waiting(frame: Frame, id: Str) {
   expect frame.waiting_for == id and frame.leaders.is_empty()
   expect frame.camera.view.center == slide(800.0, 450.0).center
@@ -191,4 +198,87 @@ test "a circle that the end of a wait closes is broken at its lowest id" {
     frame = room.frame(31s)
     expect follows(frame) == "bo>ann" and frame.waiting_for is none
   }
+}
+
+test "an audience waits for its presenter, and then each follows as they did before" {
+  var talk = ann_summons(cut_off: ann)
+  talk.run_to(1500ms)
+  talk.rooms[cy].follow("ann")
+  for who in [bo, cy] {
+    frame = talk.frame(who, 35s)
+    expect_waiting(frame, "ann")
+    expect frame.people.size == 2 and follows(frame) == "" and frame.presenter is none
+  }
+
+  for who in [bo, cy] { expect_following(talk.frame(who, 42s), "ann", 1800.0) }
+  talk.run_to(43s)
+  talk.rooms[ann].stop_presenting()
+  talk.run_to(44s)
+  talk.rooms[ann].pan(1000.0, 0.0)
+  expect_alone(talk.frame(bo, 46s), 1800.0)
+  expect_following(talk.frame(cy, 46s), "ann", 2800.0)
+}
+
+test "a talk that ended during the cut never moves someone who was summoned to it" {
+  var talk = ann_summons(cut_off: bo)
+  expect_waiting(talk.frame(bo, 35s), "ann")
+  talk.run_to(36s)
+  talk.rooms[ann].stop_presenting()
+  while talk.now < 42s {
+    frame = talk.frame(bo, talk.now + 20ms)
+    expect frame.leaders.is_empty() and frame.camera.view == slide(800.0, 450.0)
+  }
+
+  expect_alone(talk.frame(bo, 42s), 800.0)
+}
+
+test "hearing of a takeover ends the wait of the summoned, but not of those who chose" {
+  // Zed's talk is over before anyone hears of it.
+  var talk = ann_summons(cut_off: ann), zed = join("zed")
+  talk.run_to(1500ms)
+  talk.rooms[cy].follow("ann")
+  talk.run_to(each(20s, 35s))
+  tell(edit talk.rooms[cy], edit zed, talk.now + 1s)
+  zed.summon()
+  zed.stop_presenting()
+  tell(edit zed, edit talk.rooms[cy], talk.now)
+  expect_alone(talk.frame(bo, 38s), 800.0)
+  expect_waiting(talk.frame(cy, 38s), "ann")
+  expect_alone(talk.frame(bo, 42s), 800.0)
+  expect_following(talk.frame(cy, 42s), "ann", 1800.0)
+}
+
+test "a presenter who summons again during the cut gets everyone back, each as they were" {
+  var talk = ann_summons(cut_off: ann)
+  talk.run_to(1500ms)
+  talk.rooms[cy].follow("ann")
+  talk.run_to(35s)
+  talk.rooms[ann].summon()
+  expect follows(talk.frame(ann, 42s)) == "bo>ann cy>ann"
+  talk.rooms[ann].stop_presenting()
+  expect follows(talk.frame(ann, 43s)) == "cy>ann"
+}
+
+test "a pan or a goodbye ends the wait of someone who was summoned" {
+  var talk = ann_summons(cut_off: bo)
+  expect_waiting(talk.frame(bo, 35s), "ann")
+  if each(false, true) {
+    talk.rooms[bo].pan(0.0, 0.0)
+  } else {
+    goodbye = talk.rooms[ann].leave(35s)
+    talk.rooms[bo].receive(goodbye, 35s)
+  }
+
+  for time in [35s, 42s] { expect_alone(talk.frame(bo, time), 800.0) }
+}
+
+test "the end of a talk counts, even if the presenter times out before the next frame" {
+  var rooms = meet("ann bo")
+  rooms[ann].summon()
+  tell(edit rooms[ann], edit rooms[bo], 0s)
+  expect rooms[bo].frame(0s).leaders == ["ann"]
+  if each(false, true) { expect_waiting(rooms[bo].frame(30s), "ann") }
+  rooms[ann].stop_presenting()
+  tell(edit rooms[ann], edit rooms[bo], 31s)
+  expect_alone(rooms[bo].frame(70s), 800.0)
 }
