@@ -101,6 +101,7 @@ pub type Room {
   roster: Roster = Roster.new(),
   outbox: Outbox = Outbox.new(),
   first_heard: Duration? = none,
+  presenter_lost: Duration? = none,  // When we last dropped someone whom we had as the presenter.
 
   // The latest `now` so far. A frame's time is often a little before that of the last event.
   clock: Duration = Duration.from_ms(Int.min_value()),
@@ -462,6 +463,7 @@ fn Room.catch_up(edit self) -> ignorable (Links, List<Id>) {
 
   @resume_if_heard()
   @wait_if_silent()
+  if @presenter() is some(presenter) and @is_silent(presenter.id) { @presenter_lost = @clock }
   @roster.drop_silent(@clock, @options.timeout)
   @heed_presenter()
   links = @links()
@@ -488,13 +490,16 @@ fn Room.resume_if_heard(edit self) {
 // This comes before the silent are dropped, so a leader who isn't in the roster has said goodbye.
 fn Room.wait_if_silent(edit self) {
   :following(ride, is_summoned) = @stance else return
-  peer = @roster.present.get(ride.leader) else return
-  if not peer.is_silent(@clock, @options.timeout) { return }
+  if not @is_silent(ride.leader) { return }
   if not is_summoned {
     @stance = :waiting(ride.leader, none)
-  } else if peer.state.role is :presenting(summons) {
+  } else if @roster.present[ride.leader].state.role is :presenting(summons) {
     @stance = :waiting(ride.leader, summons)
   }
+}
+
+fn Room.is_silent(self, id: Id) -> Bool {
+  @roster.present.get(id) is some(peer) and peer.is_silent(@clock, @options.timeout)
 }
 
 fn Room.is_settled(self) -> Bool {
@@ -538,6 +543,11 @@ fn Room.heed_presenter(edit self) {
     return
   }
 
+  // When our own connection is lost, the others time out one by one. A summons that only comes to
+  // the top in that way mustn't take us from our leader.
+  has_leader = @stance is :following(_, false) | :waiting(_, _)
+  if has_leader and @is_unheard_since_presenter_was_lost(presenter.id) { return }
+
   @stop_presenting()
   is_new = @ledger.answer(presenter)
   if @ledger.has_declined(presenter.id, presenter.summons) {
@@ -545,6 +555,10 @@ fn Room.heed_presenter(edit self) {
   } else if @options.obeys_summons and (is_new or is_summoned) and @leader() != presenter.id {
     @ride_with(presenter.id, is_summoned: true)
   }
+}
+
+fn Room.is_unheard_since_presenter_was_lost(self, id: Id) -> Bool {
+  @presenter_lost is some(lost) and @roster.present[id].timing.heard < lost
 }
 
 fn Room.has_had_time_to_hear_all(self) -> Bool {

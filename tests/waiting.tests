@@ -282,3 +282,67 @@ test "the end of a talk counts, even if the presenter times out before the next 
   tell(edit rooms[ann], edit rooms[bo], 31s)
   expect_alone(rooms[bo].frame(70s), 800.0)
 }
+
+// Cy follows Ann. He last hears her at 0 s, and at 500 ms hears a summons of Bo's that loses to
+// hers.
+fn with_a_losing_summons(has_chosen: Bool) -> List<Room> {
+  var rooms = meet("ann bo cy")
+  rooms[ann].summon()
+  tell(edit rooms[ann], edit rooms[cy], 0s)
+  if has_chosen { rooms[cy].follow("ann") }
+  expect rooms[cy].frame(0s).leaders == ["ann"]
+  rooms[bo].look_at(slide(800.0, 3000.0))
+  rooms[bo].summon()
+  tell(edit rooms[bo], edit rooms[cy], 500ms)
+  rooms
+}
+
+test "a summons that had lost doesn't take a follower just because the winner times out first" {
+  var rooms = with_a_losing_summons(has_chosen: each(false, true))
+  for time in [30s, 30200ms, 31s] { expect_waiting(rooms[cy].frame(time), "ann") }
+  tell(edit rooms[ann], edit rooms[bo], 40s)
+  for who in [bo, ann] {
+    rooms[cy].receive(due(edit rooms[who], 41s), 41s)
+    _ = rooms[cy].frame(41s)
+  }
+
+  expect_following(rooms[cy].frame(42s), "ann", 800.0)
+}
+
+test "nor does it take them from someone else, who times out later" {
+  var rooms = meet("ann bo cy"), di = join("di")
+  for who in [ann, bo] { rooms[who].summon() }
+  tell(edit rooms[ann], edit rooms[cy], 0s)
+  tell(edit di, edit rooms[cy], 500ms)
+  rooms[cy].follow("di")
+  tell(edit rooms[bo], edit rooms[cy], 500ms)
+  expect rooms[cy].frame(30s).leaders == ["di"]
+  expect_waiting(rooms[cy].frame(31s), "di")
+}
+
+test "it does take them once its maker is heard again" {
+  var rooms = with_a_losing_summons(has_chosen: each(false, true))
+  expect_waiting(rooms[cy].frame(30s), "ann")
+  tell(edit rooms[bo], edit rooms[cy], 30200ms)
+  expect rooms[cy].frame(30200ms).leaders == ["bo"]
+  expect_following(rooms[cy].frame(31s), "bo", 800.0, 3000.0)
+}
+
+test "a summons that was declined doesn't end a wait" {
+  var rooms = meet("ann bo cy")
+  for who in [bo, ann] {
+    rooms[cy].stop_following()
+    rooms[who].summon()
+    rooms[cy].receive(due(edit rooms[who], 0s), 0s)
+  }
+
+  expect rooms[cy].frame(0s).leaders == ["ann"]
+  for time in [20s, 30s, 40s] {
+    tell(edit rooms[bo], edit rooms[cy], time)
+    _ = rooms[cy].frame(time)
+  }
+
+  expect_waiting(rooms[cy].frame(40s), "ann")
+  tell(edit rooms[ann], edit rooms[cy], 41s)
+  expect_following(rooms[cy].frame(41s), "ann", 800.0)
+}
