@@ -133,6 +133,18 @@ pub type Room {
   // Only an update changes what we know of someone, and only the timeout drops them.
   claim every pub method except [receive] { @has_only_dropped_the_silent(old self) }
 
+  // Only our own input, or a goodbye, ends a wait or our following without one of these reasons.
+  claim every pub method except [follow, look_at, pan, receive, stop_following, summon, zoom] {
+    @has_kept_leader(old self) and @has_kept_summoner(old self)
+  }
+
+  // Nothing but a new choice brings back a leader whom we had chosen and lost.
+  claim every pub method except [follow] {
+    @chosen_leader() is none or @chosen_leader() == (old self).chosen_leader()
+  }
+
+  claim every pub method { @waits_only_after_a_timeout(old self) }
+
   // No call forgets how new an update has to be.
   claim every pub method {
     every id, before in old @roster.newest {
@@ -180,6 +192,13 @@ pub fn Room.receive(edit self, update: Update, now: Duration) -> ignorable Bool 
   claim if result {
     @clock == max(old @clock, now)
       and if @roster.present.get(update.from) is some(peer) { peer.timing.heard == @clock }
+  }
+
+  // The goodbye of the person that we wait for ends the wait, and no other update does so here.
+  claim if result and update.presence is :left and (old self).awaited() == update.from {
+    @stance is :free
+  } else {
+    identical(@stance, old @stance)
   }
 
   // Only a summons that we haven't heard can pull back someone who has panned away.
@@ -320,6 +339,7 @@ pub fn Room.stop_following(edit self) {
 // Starts presenting, which has everyone follow us, including those who arrive later. They can still
 // pan away, and calling this again brings them back.
 pub fn Room.summon(edit self) {
+  claim @role() is :presenting(_)
   claim every id, known in old @history { history.is_taken_over(@history, id, known.summons) }
 
   // Only a faulty peer can use up our serial numbers.
@@ -343,7 +363,11 @@ pub fn Room.frame(
 ) -> Frame {
   claim identical(result.camera, @camera) and @clock == max(old @clock, now)
   claim @is_our_chain(result.leaders)
-  claim @has_kept_leader(old self)
+  claim result.waiting_for == @awaited() and @waits_rightly(old self)
+  claim if result.waiting_for is not none {
+    result.leaders.is_empty() and identical(@camera, old @camera)
+  }
+
   claim @lists_everyone(result.people) and has_no_circle(result.people)
   claim if result.is_settled and not result.leaders.is_empty() {
     @has_settled_behind(result.leaders)
@@ -425,9 +449,12 @@ fn Room.advance(edit self, now: Duration) -> ignorable (Links, List<Id>) {
   claim @obeys_only_standing_summons()
   claim @has_heeded(old self, @presenter()?.id)
   claim @has_only_dropped_the_silent(old self)
-  claim @has_kept_leader(old self)
+  claim @has_kept_leader(old self) and @has_kept_summoner(old self)
+  claim @waits_rightly(old self) and @waits_only_after_a_timeout(old self)
+  claim @chosen_leader() is none or @chosen_leader() == (old self).chosen_leader()
   claim @is_our_chain(result.1) and chains.every_chain_ends(result.0)
   claim every id: Id { @is_leader_of(id, result.0.get(id)) }
+  claim if @awaited() is not none { identical(@camera, old @camera) }
   claim if @is_settled() and not result.1.is_empty() { @has_settled_behind(result.1) }
   claim if @is_settled() {
     every id in result.1 { @sees_view_of(id) }
@@ -455,7 +482,9 @@ fn Room.catch_up(edit self) -> ignorable (Links, List<Id>) {
   claim @obeys_only_standing_summons()
   claim @has_heeded(old self, @presenter()?.id)
   claim @has_only_dropped_the_silent(old self)
-  claim @has_kept_leader(old self)
+  claim @has_kept_leader(old self) and @has_kept_summoner(old self)
+  claim @waits_rightly(old self) and @waits_only_after_a_timeout(old self)
+  claim @chosen_leader() is none or @chosen_leader() == (old self).chosen_leader()
   claim @is_our_chain(result.1) and chains.every_chain_ends(result.0)
   claim every id: Id { @is_leader_of(id, result.0.get(id)) }
   claim if @leader() is some(leader) { @may_follow(leader) }

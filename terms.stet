@@ -47,18 +47,78 @@ pub spec fn Room.may_follow(self, leader: Id) -> Bool {
     and chains.without_circles(@requests()).has(@id)
 }
 
-// Says that we still follow any leader that we had chosen `before`, unless they've gone, we've been
-// summoned, or a circle was broken at us.
+// The person that we follow or wait for, if we chose them.
+pub spec fn Room.chosen_leader(self) -> Id? {
+  match @stance {
+    :following(ride, false) => ride.leader
+    :waiting(leader, none) => leader
+    else => none
+  }
+}
+
+// The person that we follow or wait for, if their summons took us.
+pub spec fn Room.summoner(self) -> Id? {
+  match @stance {
+    :following(ride, true) => ride.leader
+    :waiting(leader, some(_)) => leader
+    else => none
+  }
+}
+
+// Says that we still follow or wait for any leader that we had chosen `before`, unless they've said
+// goodbye, we've been summoned, or a circle was broken at us.
 pub spec fn Room.has_kept_leader(self, before: Room) -> Bool {
-  :following(ride, false) = before.stance else return true
-  @leader() == ride.leader
-    or not @is_here(ride.leader)
+  leader = before.chosen_leader() else return true
+  @chosen_leader() == leader
+    or (before.leader() == leader and not before.is_here(leader))
     or @stance is :following(_, true)
     or any asked: Links {
-      asked.get(@id) == ride.leader
+      asked.get(@id) == leader
         and (every id: Id { id == @id or asked.get(id) == @request_of(id) })
         and chains.is_lowest_in_a_circle(asked, @id)
     }
+}
+
+// The summons that took us, or its maker's next, unless we know it to be over or have declined it.
+pub spec fn Room.summons_to_keep(self) -> Summons? {
+  leader = try @summoner()
+  summons = try if @stance is :waiting(_, awaited) and not @is_here(leader) {
+    awaited
+  } else {
+    @standing_summons(leader)
+  }
+
+  is_over = history.is_taken_over(@history, leader, summons)
+  if is_over or @ledger.declined.get(leader) == summons.serial { none } else { summons }
+}
+
+// Says that we still follow or wait for whoever had summoned us `before`, unless that's over,
+// another summons has taken us, or they're here and someone else's wins.
+pub spec fn Room.has_kept_summoner(self, before: Room) -> Bool {
+  leader = before.summoner() else return true
+  before.summons_to_keep() is none
+    or @summoner() == leader
+    or @stance is :following(_, true)
+    or (@is_here(leader) and not @is_rightful_presenter(leader))
+}
+
+// Says that anyone we wait for isn't here, and that we have no reason to think that a summons of
+// theirs which took us is over.
+pub spec fn Room.waits_rightly(self, before: Room) -> Bool {
+  :waiting(leader, awaited) = @stance else return true
+  not @is_here(leader)
+    and if awaited is some(summons) {
+      not history.is_taken_over(@history, leader, summons)
+        and if before.is_here(leader) { before.role_of(leader) == :presenting(summons) }
+    }
+}
+
+// Says that we only wait for someone if we already did `before`, or followed them and they timed
+// out.
+pub spec fn Room.waits_only_after_a_timeout(self, before: Room) -> Bool {
+  if @awaited() is some(id) {
+    before.awaited() == id or (before.leader() == id and before.has_timed_out(id, @clock))
+  }
 }
 
 // Says that everyone here is listed, each with their leader, and nobody else is.
@@ -120,11 +180,22 @@ pub spec fn Room.is_bound_by(self, id: Id, summons: Summons) -> Bool {
     and (not @ledger.has_answered(id, summons) or @stance is :following(_, true))
 }
 
+// Says that we had a leader `before`, and that this person hasn't been heard since the presenter
+// timed out. Their summons may only be on top because our own connection is lost.
+pub spec fn Room.may_put_off(self, before: Room, id: Id) -> Bool {
+  (before.chosen_leader() is not none or before.summoner() is not none)
+    and @presenter_lost is some(lost)
+    and @roster.present.get(id) is some(peer)
+    and peer.timing.heard < lost
+}
+
 // Says that the presenter is the only one presenting here, and that we follow them if we had to.
 pub spec fn Room.has_heeded(self, before: Room, presenter: Id?) -> Bool {
   if @stance is :presenting(_, _) { return presenter == @id }
   id = presenter else return true
-  if @standing_summons(id) is some(summons) and before.is_bound_by(id, summons) { @leader() == id }
+  if @standing_summons(id) is some(summons) and before.is_bound_by(id, summons) {
+    @leader() == id or @may_put_off(before, id)
+  }
 }
 
 // Says that this is the last summons that we heard in this person's own updates.
