@@ -60,6 +60,30 @@ pub fn nothing_is_sent_after_a_goodbye(
   proof_only(update is none)
 }
 
+// Rule 12. However long we hear nothing, we follow or wait for the same person. The last frame
+// is as caught up as the first, so this goes for any number of them.
+pub fn silence_never_ends_following(
+  edit room: Room,
+  now: Duration,
+  later: Duration,
+) -> ProofOnly<Bool> {
+  claim result
+
+  first = leader_in_frame(edit room, now)
+  last = leader_in_frame(edit room, later)
+  proof_only(first is none or last == first)
+}
+
+// The person that a frame has us follow or wait for.
+fn leader_in_frame(edit room: Room, now: Duration) -> Id? {
+  claim result == (room.chosen_leader() else room.summoner())
+  claim room.is_caught_up()
+  claim if (old room).is_caught_up() { room.has_same_leader(old room) }
+
+  frame = room.frame(now)
+  frame.leaders.first() else frame.waiting_for
+}
+
 // Rule 9, between two machines that have come to know of the same standing summonses.
 pub fn rooms_name_the_same_presenter(
   edit one: Room,

@@ -363,6 +363,8 @@ pub fn Room.frame(
 ) -> Frame {
   claim identical(result.camera, @camera) and @clock == max(old @clock, now)
   claim @is_our_chain(result.leaders)
+  claim @is_caught_up()
+  claim if (old self).is_caught_up() { @has_same_leader(old self) }
   claim result.waiting_for == @awaited() and @waits_rightly(old self)
   claim if result.waiting_for is not none {
     result.leaders.is_empty() and identical(@camera, old @camera)
@@ -448,8 +450,11 @@ fn Room.advance(edit self, now: Duration) -> ignorable (Links, List<Id>) {
   claim if @stance is :presenting(_, _) { @has_standing_summons(@id) }
   claim @obeys_only_standing_summons()
   claim @has_heeded(old self, @presenter()?.id)
+  claim history.includes(@history, old @history)
   claim @has_only_dropped_the_silent(old self)
   claim @has_kept_leader(old self) and @has_kept_summoner(old self)
+  claim @is_caught_up()
+  claim if (old self).is_caught_up() { @has_same_leader(old self) }
   claim @waits_rightly(old self) and @waits_only_after_a_timeout(old self)
   claim @chosen_leader() is none or @chosen_leader() == (old self).chosen_leader()
   claim @is_our_chain(result.1) and chains.every_chain_ends(result.0)
@@ -481,8 +486,11 @@ fn Room.catch_up(edit self) -> ignorable (Links, List<Id>) {
   claim if @stance is :presenting(_, _) { @has_standing_summons(@id) }
   claim @obeys_only_standing_summons()
   claim @has_heeded(old self, @presenter()?.id)
+  claim history.includes(@history, old @history)
   claim @has_only_dropped_the_silent(old self)
   claim @has_kept_leader(old self) and @has_kept_summoner(old self)
+  claim @is_caught_up()
+  claim if (old self).is_caught_up() { @has_same_leader(old self) }
   claim @waits_rightly(old self) and @waits_only_after_a_timeout(old self)
   claim @chosen_leader() is none or @chosen_leader() == (old self).chosen_leader()
   claim @is_our_chain(result.1) and chains.every_chain_ends(result.0)
@@ -490,23 +498,63 @@ fn Room.catch_up(edit self) -> ignorable (Links, List<Id>) {
   claim if @leader() is some(leader) { @may_follow(leader) }
   claim if (old self).is_left_alone() { @is_left_alone() }
 
-  @resume_if_heard()
-  @wait_if_silent()
-  if @presenter() is some(presenter) and @is_silent(presenter.id) { @presenter_lost = @clock }
-  @roster.drop_silent(@clock, @options.timeout)
-  @heed_presenter()
+  @heed_timeouts_and_summonses()
   links = @links()
   leaders = chains.leaders_of(links, @id)
 
   // If our leader has left, or a circle was broken at us, the request is dropped for good.
   // Otherwise it would take hold of our view whenever the circle opened.
   spec asked = @requests()
+  prove if links.has(@id) { @is_linked_by(asked) }
+  prove every earlier: Links {
+    if (old self).is_linked_by(earlier) and @leader() == (old self).leader() { links.has(@id) }
+  } by {
+    if (old self).is_linked_by(earlier) and @leader() == (old self).leader() {
+      prove every id: Id {
+        @request_of(id) is none or @request_of(id) == (old self).request_of(id)
+      }
+
+      prove asked.has(@id)
+      chains.fewer_requests_close_no_circle(earlier, asked, @id)
+    }
+  }
+
   if @leader() is not none and leaders.is_empty() {
     @stance = :free
     proof chains.other_circles_stay(asked, @requests(), @id)
   }
 
   (links, leaders)
+}
+
+fn Room.heed_timeouts_and_summonses(edit self) {
+  claim if @stance is :presenting(_, _) { @has_standing_summons(@id) }
+  claim @obeys_only_standing_summons()
+  claim @has_heeded(old self, @presenter()?.id)
+  claim history.includes(@history, old @history)
+  claim @has_only_dropped_the_silent(old self)
+  claim every id, _ in @roster.present { not @has_timed_out(id, @clock) }
+  claim if (old self).chosen_leader() is some(leader) {
+    @chosen_leader() == leader or @stance is :following(_, true)
+  }
+
+  claim @has_kept_summoner(old self)
+  claim if @stance is :following(_, _) | :waiting(_, _) { @has_acted_on_summonses() }
+  claim if (old self).is_caught_up() { @has_same_leader(old self) }
+  claim @waits_rightly(old self) and @waits_only_after_a_timeout(old self)
+  claim @chosen_leader() is none or @chosen_leader() == (old self).chosen_leader()
+  claim if (old self).is_left_alone() { @is_left_alone() }
+
+  // If the person that we follow isn't here now, they had said goodbye.
+  claim if @leader() is some(leader) and not @is_here(leader) {
+    (old self).leader() == leader and not (old self).is_here(leader)
+  }
+
+  @resume_if_heard()
+  @wait_if_silent()
+  if @presenter() is some(presenter) and @is_silent(presenter.id) { @presenter_lost = @clock }
+  @roster.drop_silent(@clock, @options.timeout)
+  @heed_presenter()
 }
 
 // If a summons took us and has since ended, `heed_presenter` lets us go before our view moves.
@@ -627,6 +675,7 @@ fn Room.role(self) -> Role {
 
 fn Room.links(self) -> Links {
   claim if result.has(@id) { @leader() is not none }
+  claim result.has(@id) == chains.without_circles(@requests()).has(@id)
   claim every id: Id { @is_leader_of(id, result.get(id)) }
   claim if @request_of(@id) is some(leader) and @request_of(leader) is none { result.has(@id) }
   claim chains.every_chain_ends(result)

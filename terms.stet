@@ -198,6 +198,43 @@ pub spec fn Room.has_heeded(self, before: Room, presenter: Id?) -> Bool {
   }
 }
 
+// Says that we've acted on all that we've heard about whom to follow or wait for.
+pub spec fn Room.is_caught_up(self) -> Bool {
+  match @stance {
+    :following(_, _) => @has_acted_on_summonses() and any asked: Links { @is_linked_by(asked) }
+    :waiting(leader, awaited) => not @is_here(leader)
+      and (if awaited is some(summons) { not history.is_taken_over(@history, leader, summons) })
+      and @has_acted_on_summonses()
+    else => true
+  }
+}
+
+// Says that these are everyone's requests, and that ours is kept.
+pub spec fn Room.is_linked_by(self, asked: Links) -> Bool {
+  (every id: Id { asked.get(id) == @request_of(id) }) and chains.without_circles(asked).has(@id)
+}
+
+// Says that the top summons has no more to do to us, and that its maker can't time out until after
+// the last update that we've heard from anyone.
+pub spec fn Room.has_acted_on_summonses(self) -> Bool {
+  top = @presenter() else return @stance is not :following(_, true)
+  is_declined = @ledger.declined.get(top.id) == top.summons.serial
+  is_put_off = @may_put_off(self, top.id)
+  is_spent = match @stance {
+    :following(ride, true) => ride.leader == top.id and not is_declined
+    :waiting(_, some(_)) => is_put_off or is_declined
+    else => is_put_off or @ledger.has_answered(top.id, top.summons)
+  }
+
+  is_spent and every _, peer in @roster.present { not @has_timed_out(top.id, peer.timing.heard) }
+}
+
+// Says that we follow or wait for the same person as `before`, and for the same reason.
+pub spec fn Room.has_same_leader(self, before: Room) -> Bool {
+  (if before.chosen_leader() is some(id) { @chosen_leader() == id })
+    and if before.summoner() is some(id) { @summoner() == id }
+}
+
 // Says that this is the last summons that we heard in this person's own updates.
 pub spec fn Room.has_heard(self, id: Id, summons: Summons) -> Bool {
   @ledger.heard.get(id) == summons.serial

@@ -55,6 +55,23 @@ pub proof fn link_to_a_head_is_kept(requests: Links, id: Id) {
   }
 }
 
+// Taking requests away breaks no circle at someone whose request was kept before.
+pub proof fn fewer_requests_close_no_circle(requests: Links, fewer: Links, id: Id) {
+  require every follower, leader in fewer { requests.get(follower) == leader }
+  require without_circles(requests).has(id), fewer.has(id)
+
+  claim without_circles(fewer).has(id)
+
+  pigeonhole(fewer.keys(), each => each, requests.keys())
+  prove every steps in 0..=fewer.size {
+    if reached(fewer, id, steps) is some(other) { reached(requests, id, steps) == other }
+  }
+
+  prove every steps in 1..=fewer.size {
+    if circles_as_lowest(fewer, id, steps) { circles_as_lowest(requests, id, steps) }
+  }
+}
+
 // When the person that a circle was broken at drops their request, no other circle changes.
 pub proof fn other_circles_stay(requests: Links, fewer: Links, dropped: Id) {
   require not requests.has(dropped) or is_lowest_in_a_circle(requests, dropped)
