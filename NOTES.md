@@ -39,10 +39,9 @@
 - Following one of your own followers is refused. A circle only forms when the requests cross on the
   network or a wait ends, and then the person that it's broken at has to ask again to follow. That's
   so even if one of its links had already ended, in an update that they hadn't yet heard.
-- If your leader leaves or times out, your view stays where it is. If they timed out, you wait for
-  them, and follow them as before once they're heard again.
-- A wait is ended for good by their goodbye, by the end or takeover of the summons that took you, by
-  following someone else, by presenting and by panning.
+- If your leader leaves, your view stays where it is.
+- Someone who was summoned and is waiting goes with another summons that stands, unless they had
+  declined it. One that they had declined doesn't end their wait.
 - A summons takes people along without asking, unless the app turns that off.
 - A summons stands until the presenter stops, follows someone, leaves or is taken over from, and
   latecomers obey it too. While its maker has timed out, it's set aside.

@@ -63,11 +63,11 @@ window's pixels.
 |-|-|
 | `receive(update, now)` | Takes in an update. Returns false if it's late, repeated or our own. |
 | `next_update(now)` | Returns an update to send to everyone, if one is due. Keep calling it from a timer while nothing is drawn, or the others drop us after 30 s. |
-| `frame(now, measure)` | Returns the `camera`, the `pointers`, the `markers`, the `people` with whom each follows, our chain of `leaders`, the `presenter`, and whether the view `is_settled`. `measure` gives the size of the label for a name or a marker's text. Leave it out only for a 13-pixel monospace font. |
+| `frame(now, measure)` | Returns the `camera`, the `pointers`, the `markers`, the `people` with whom each follows, our chain of `leaders`, the `presenter`, whom we're `waiting_for`, and whether the view `is_settled`. `measure` gives the size of the label for a name or a marker's text. Leave it out only for a 13-pixel monospace font. |
 | `point_at(x, y, now)`, `hide_pointer()` | Moves or hides our pointer. |
-| `pan(right, down)`, `zoom(factor, x, y)`, `look_at(view)` | Moves our view, and stops following. |
-| `resize(window)` | Changes the window's size, and keeps following. `Window.of(width, height)` is none for a minimized window, so skip that. |
-| `follow(id)`, `stop_following()` | `follow` fails with `:not_here` or `:would_make_circle`. |
+| `pan(right, down)`, `zoom(factor, x, y)`, `look_at(view)` | Moves our view, and stops following or waiting. |
+| `resize(window)` | Changes the window's size, and keeps following or waiting. `Window.of(width, height)` is none for a minimized window, so skip that. |
+| `follow(id)`, `stop_following()` | `follow` fails with `:not_here` or `:would_make_circle`. `stop_following` ends a wait too. |
 | `summon()`, `stop_presenting()` | Has everyone follow us, and lets them go. |
 | `leave(now)` | Returns the last update to send. `next_update` returns none from then on, so coming back takes a new room. |
 
@@ -81,6 +81,25 @@ A camera has `view`, `zoom()`, `to_window(point)` and `to_canvas(x, y)`. `Room.n
 A room believes what it's told. Have your server check that an update's `from` is its sender. If
 only some people may present, check its `role` too, and empty the `history` of everyone else's
 updates, since a false one can end a talk.
+
+## Lost connections
+When the person that we follow times out, we wait for them, however long it takes. Our view stays
+where it is, and we follow nobody, which is what the others see too. Each frame's `waiting_for` has
+their id. They aren't in `people` by then, so to say "Waiting for Ann", keep the name from an earlier
+frame. In a chain, we only wait for the person that we follow directly.
+
+From the first frame after they're heard again, we follow them, and our view travels to theirs. If we
+had chosen them, we carry on after their talk ends. If their summons took us, we're let go then.
+
+A wait is over for good when:
+- Their goodbye arrives. A goodbye never starts one.
+- Their summons took us, and we learn that it has ended or been taken over.
+- We follow someone else, by choice or by a summons, or start to present.
+- We pan, zoom, `look_at` or `stop_following`. Pointing and resizing don't end it.
+
+If they come back following us, that circle is broken at its lowest id, like any other. When a
+presenter times out, a summons that had lost to theirs doesn't take anyone who's following or waiting
+until its maker is heard again, since it may be our own connection that's lost.
 
 ## Markers
 A person's *spot* is their pointer, or the center of their view if that pointer is hidden or has
@@ -125,8 +144,6 @@ two machines are in proved.stet. They're about calls that return, and none says 
 - A frame's `leaders` are the whole chain, going by the newest updates: the person we follow, the
   person they follow, and so on. It only ends at someone who follows nobody who's here, or at whom a
   circle is broken.
-- A frame only takes us from a leader that we chose if they've gone, we're summoned, or a circle is
-  broken at us.
 - After a `resize`, we're only following if our leader is still here and no circle is broken at us.
 - A settled follower's view contains the newest view heard from each of those leaders.
 - It contains what a settled leader in the middle really sees, if the follower has heard the
@@ -136,10 +153,22 @@ two machines are in proved.stet. They're about calls that return, and none says 
 - An update has its sender's view, window, pointer and role, and a room that accepts it keeps them
   until it accepts a newer one or the timeout has passed.
 
+**Lost connections**
+- While nothing arrives and there's no input, each frame has us follow or wait for the same person
+  as the last, and for the same reason, however much time passes.
+- A frame only ends our following of, or wait for, a leader that we chose if they've said goodbye,
+  we're summoned, or a circle is broken at us. If we were summoned, it only does so if we know that
+  summons to be over, or another one takes us or wins. Otherwise we follow them just when they're
+  here, and wait for them when they aren't.
+- A wait only starts when the person that we follow times out, and their goodbye ends it. No frame
+  has us wait on a summons that we know was taken over, or that we've just heard has ended.
+- Once we neither follow nor wait for someone, only `follow` or a standing summons takes us to them.
+- A frame that's waiting has no leaders, and doesn't move the view.
+
 **Panning**
-- A pan or a zoom ends following at once. After it, no frame or `next_update` moves the view or
-  follows anyone, and no update or resize changes that, except an update with a summons other than
-  the last one heard from its sender.
+- A pan or a zoom ends following or waiting at once. After it, no frame or `next_update` moves the
+  view or follows anyone, and no update or resize changes that, except an update with a summons other
+  than the last one heard from its sender.
 - It also declines the last summons heard from each person, as a `follow` does. Nothing else that's
   heard undoes that, and after any frame, `next_update` or `resize`, nobody is following because of
   a summons that they've declined.
@@ -159,7 +188,9 @@ two machines are in proved.stet. They're about calls that return, and none says 
 - Of the people here whose summonses aren't known to be taken over, a frame names the one with the
   highest rank, and then the lowest id. So rooms that know of the same ones name the same presenter.
 - After a frame, we're only presenting if it names us. If it names someone else, whose summons we
-  haven't answered, we're following them, unless `obeys_summons` is off.
+  haven't answered, we're following them, unless `obeys_summons` is off, or we were following or
+  waiting and they haven't been heard since a time that the room notes. That this is when a presenter
+  timed out is only tested.
 - Once a room knows that a summons was taken over, it never forgets. No frame names a presenter for
   that summons, and after any frame, `next_update` or `resize`, nobody is following because of it.
 - Summoning marks every summons in the room's history as taken over, and the new one stands and
@@ -194,6 +225,8 @@ two machines are in proved.stet. They're about calls that return, and none says 
   over when the rules in NOTES.md say so. That includes one that's made before hearing from anyone.
 - Summonses from the older version, that a silent person is dropped, when updates are sent, and the
   other times in `Options`.
+- That others see someone who's waiting as following nobody, and that after any cuts in any
+  direction, everyone follows just as they would have without them.
 - That machines come to know the same, and so agree, over a bad network.
 
 Numbers are checked at run time as they come in. JSON with an empty window or a coordinate beyond
