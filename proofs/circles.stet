@@ -66,10 +66,6 @@ pub proof fn fewer_requests_close_no_circle(requests: Links, fewer: Links, id: I
   prove every steps in 0..=fewer.size {
     if reached(fewer, id, steps) is some(other) { reached(requests, id, steps) == other }
   }
-
-  prove every steps in 1..=fewer.size {
-    if circles_as_lowest(fewer, id, steps) { circles_as_lowest(requests, id, steps) }
-  }
 }
 
 // When the person that a circle was broken at drops their request, no other circle changes.
