@@ -189,8 +189,7 @@ two machines are in proved.stet. They're about calls that return, and none says 
   highest rank, and then the lowest id. So rooms that know of the same ones name the same presenter.
 - After a frame, we're only presenting if it names us. If it names someone else, whose summons we
   haven't answered, we're following them, unless `obeys_summons` is off, or we were following or
-  waiting and they haven't been heard since a time that the room notes. That this is when a presenter
-  timed out is only tested.
+  waiting and they haven't been heard since a presenter timed out.
 - Once a room knows that a summons was taken over, it never forgets. No frame names a presenter for
   that summons, and after any frame, `next_update` or `resize`, nobody is following because of it.
 - Summoning marks every summons in the room's history as taken over, and the new one stands and

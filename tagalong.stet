@@ -144,6 +144,7 @@ pub type Room {
   }
 
   claim every pub method { @waits_only_after_a_timeout(old self) }
+  claim every pub method { @notes_only_a_lost_presenter(old self) }
 
   // No call forgets how new an update has to be.
   claim every pub method {
@@ -451,6 +452,7 @@ fn Room.advance(edit self, now: Duration) -> ignorable (Links, List<Id>) {
   claim @obeys_only_standing_summons()
   claim @has_heeded(old self, @presenter()?.id)
   claim history.includes(@history, old @history)
+  claim @notes_only_a_lost_presenter(old self)
   claim @has_only_dropped_the_silent(old self)
   claim @has_kept_leader(old self) and @has_kept_summoner(old self)
   claim @is_caught_up()
@@ -487,6 +489,7 @@ fn Room.catch_up(edit self) -> ignorable (Links, List<Id>) {
   claim @obeys_only_standing_summons()
   claim @has_heeded(old self, @presenter()?.id)
   claim history.includes(@history, old @history)
+  claim @notes_only_a_lost_presenter(old self)
   claim @has_only_dropped_the_silent(old self)
   claim @has_kept_leader(old self) and @has_kept_summoner(old self)
   claim @is_caught_up()
@@ -532,6 +535,7 @@ fn Room.heed_timeouts_and_summonses(edit self) {
   claim @obeys_only_standing_summons()
   claim @has_heeded(old self, @presenter()?.id)
   claim history.includes(@history, old @history)
+  claim @notes_only_a_lost_presenter(old self)
   claim @has_only_dropped_the_silent(old self)
   claim every id, _ in @roster.present { not @has_timed_out(id, @clock) }
   claim if (old self).chosen_leader() is some(leader) {

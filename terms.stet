@@ -189,6 +189,14 @@ pub spec fn Room.may_put_off(self, before: Room, id: Id) -> Bool {
     and peer.timing.heard < lost
 }
 
+// Says that `presenter_lost` has only changed if someone who was presenting `before` has timed out.
+pub spec fn Room.notes_only_a_lost_presenter(self, before: Room) -> Bool {
+  @presenter_lost == before.presenter_lost
+    or (@presenter_lost == @clock and any id: Id {
+      before.has_standing_summons(id) and before.has_timed_out(id, @clock)
+    })
+}
+
 // Says that the presenter is the only one presenting here, and that we follow them if we had to.
 pub spec fn Room.has_heeded(self, before: Room, presenter: Id?) -> Bool {
   if @stance is :presenting(_, _) { return presenter == @id }
