@@ -140,14 +140,18 @@ who know the same summon at once, the lowest id wins.
 The claims are on the calls in tagalong.stet, in terms that terms.stet defines. Those that compare
 two machines are in proved.stet. They're about calls that return, and none says that updates arrive.
 
+Each rule goes by what a room has heard, which may be out of date or leave someone out. So it isn't
+proved that following outlasts a lost connection, or that there's no circle across machines. Both can
+fail, as REVIEWS.md shows.
+
 **Seeing what a leader sees**
 - A frame's `leaders` are the whole chain, going by the newest updates: the person we follow, the
   person they follow, and so on. It only ends at someone who follows nobody who's here, or at whom a
   circle is broken.
 - After a `resize`, we're only following if our leader is still here and no circle is broken at us.
 - A settled follower's view contains the newest view heard from each of those leaders.
-- It contains what a settled leader in the middle really sees, if the follower has heard the
-  leader's window, and both have heard the same chain, views and windows above.
+- It also contains what a settled leader in the middle of the chain really sees, if the follower has
+  heard that leader's window size, and both have heard the same from everyone further up.
 - `to_window` puts every point of a view inside the window, and a room's view fills its window at
   `zoom()`, both to within a thousandth of a pixel. A side of 4 × 10^15 units needn't fill it.
 - An update has its sender's view, window, pointer and role, and a room that accepts it keeps them
@@ -156,42 +160,42 @@ two machines are in proved.stet. They're about calls that return, and none says 
 **Lost connections**
 - While nothing arrives and there's no input, each frame has us follow or wait for the same person
   as the last, and for the same reason, however much time passes.
-- A frame only ends our following of, or wait for, a leader that we chose if they've said goodbye,
-  we're summoned, or a circle is broken at us. If we were summoned, it only does so if we know that
-  summons to be over, or another one takes us or wins. Otherwise we follow them just when they're
-  here, and wait for them when they aren't.
+- For as long as we keep a leader, we follow them when they're here, and wait when they aren't.
+- A frame only drops a leader that we chose if they've said goodbye, a summons takes us, or a circle
+  is broken at us. That circle may rest on a request that has since ended.
+- A frame only drops a leader who summoned us if we know that their summons is over, or another one
+  takes us or wins.
 - A wait only starts when the person that we follow times out, and their goodbye ends it. No frame
   has us wait on a summons that we know was taken over, or that we've just heard has ended.
 - Once we neither follow nor wait for someone, only `follow` or a standing summons takes us to them.
 - A frame that's waiting has no leaders, and doesn't move the view.
 
 **Panning**
-- A pan or a zoom ends following or waiting at once. After it, no frame or `next_update` moves the
-  view or follows anyone, and no update or resize changes that, except an update with a summons other
-  than the last one heard from its sender.
-- It also declines the last summons heard from each person, as a `follow` does. Nothing else that's
-  heard undoes that, and after any frame, `next_update` or `resize`, nobody is following because of
-  a summons that they've declined.
+- A pan or a zoom ends following or waiting at once. After it, no frame or `next_update` moves our
+  view or has us follow anyone, until we call `follow` or a new summons arrives.
+- A pan, a zoom or a `follow` declines the last summons heard from each person, and no update undoes
+  that. After any frame, `next_update` or `resize`, we aren't following by a declined summons.
 
 **Circles**
-- A frame lists everyone who's here, and has no circle. Each person has the leader that they asked
-  for, if that leader is here, except the lowest id in a circle. The order of the requests makes no
-  difference.
+- A frame lists everyone who's here, with no circle among them. Each person has the leader that they
+  asked for, if that leader is here, except the lowest id in a circle. The order of the requests
+  makes no difference. A room doesn't see a circle that runs through someone who isn't in its list.
 
 **Late updates**
 - Each update that a room sends, up to and including its goodbye, is numbered above those before it.
   After the goodbye, `next_update` never returns another.
 - An update that's no newer than one already heard from its sender changes nothing, even if they've
-  left. A newer one from someone else is always accepted.
+  left. A newer one is always accepted, unless it's our own.
 
 **Summonses**
 - Of the people here whose summonses aren't known to be taken over, a frame names the one with the
   highest rank, and then the lowest id. So rooms that know of the same ones name the same presenter.
-- After a frame, we're only presenting if it names us. If it names someone else, whose summons we
-  haven't answered, we're following them, unless `obeys_summons` is off, or we were following or
-  waiting and they haven't been heard since a presenter timed out.
+- After a frame, we're only presenting if it names us.
+- If it names someone else, whose summons we haven't yet obeyed or declined, we're following them,
+  unless `obeys_summons` is off. If we're following or waiting, and a presenter has timed out, that
+  may be put off until the one who's now named is heard again.
 - Once a room knows that a summons was taken over, it never forgets. No frame names a presenter for
-  that summons, and after any frame, `next_update` or `resize`, nobody is following because of it.
+  that summons, and after any frame, `next_update` or `resize`, that room isn't following by it.
 - Summoning marks every summons in the room's history as taken over, and the new one stands and
   ranks above them, unless a faulty peer has used up the numbers. Every update has the whole
   history, and a room that accepts it learns all of it.
@@ -218,14 +222,17 @@ two machines are in proved.stet. They're about calls that return, and none says 
 - That pointers and spots move smoothly, and when pointers fade.
 - That a spot which is outside the view isn't taken to be in the window.
 - Which parties share a marker, the order of markers and of their ids, and their text.
-- That a label is near its pointer or marker, is only left out when there's no room, and stays put
-  while nothing moves, and that markers' labels don't displace pointers'.
-- That a summons only counts as answered once it's been obeyed or declined, and that it's only taken
-  over when the rules in NOTES.md say so. That includes one that's made before hearing from anyone.
+- That a label has the size that `measure` gave, is near its pointer or marker, is only left out when
+  there's no room, and stays put while nothing moves, and that markers' labels don't displace
+  pointers'. The default `measure` is too narrow for wide characters, as in Chinese.
+- That our own talk goes on until we end it or another summons wins.
+- That a summons isn't counted as obeyed or declined before it is, and that it's only taken over when
+  the rules in NOTES.md say so. That includes one that's made before hearing from anyone.
 - Summonses from the older version, that a silent person is dropped, when updates are sent, and the
   other times in `Options`.
-- That others see someone who's waiting as following nobody, and that after any cuts in any
-  direction, everyone follows just as they would have without them.
+- That others see someone who's waiting as following nobody.
+- That after cuts in any direction, everyone follows just as they would have without them, if all had
+  agreed beforehand and nobody does anything during the cuts.
 - That machines come to know the same, and so agree, over a bad network.
 
 Numbers are checked at run time as they come in. JSON with an empty window or a coordinate beyond
