@@ -54,3 +54,69 @@ These follow from rules that are written down, but could hurt a user. Each was s
 - **The default `measure` is too narrow for wide characters,** as a comment on it says. A name of
   eight Chinese characters gets 76 pixels, and takes 104 at 13 pixels each, so its text can cover
   another label. Should the default allow for them?
+
+## 2027-01-09, second review, at 194e521
+
+The code is as it was, so bugs 1 and 2 are still open. This review looked at windows that open and
+close, at older versions and at the options, through callers that aren't committed:
+- Reloads and newcomers in the middle of a talk, with lower and higher ids, and a server that does as
+  the README advises. These gave bugs 3 and 4.
+- 4,000 random rooms in which people join, leave, die, summon, follow and pan, with delays of up to
+  400 ms, and in half of them a fifth of updates lost. All came to agree and to settle. One person
+  lost a chosen leader, to a summons that they first heard after choosing, as NOTES.md allows.
+- Rooms shared with the real older version (85d3c67), over JSON. Each reads the other's updates, and
+  chains, summonses and a newer window's waits work across the two.
+- A steady pointer and view at 30, 60 and 144 frames a second, with jitter and loss. Neither went
+  backward or above 2.5 times its true speed. Options as short as 1 µs or as long as for ever work.
+
+The windows and the exchanges are as in the review above.
+
+### Bug 3: a summons on opening fails to take over from an absent presenter with a higher id
+**Input.** bo and cy are here. bo summons at 1 s, and is cut off from 2 s to 120 s. At 40 s ann
+opens, pans 1000 to the right, and summons before hearing from anyone. She hears cy, who follows her,
+and she stops presenting at 100 s.
+
+**Right answer.** At 125 s nobody is presenting, and ann is still at (1800, 450). NOTES.md says that
+from a heartbeat after the first update arrives, such a summons takes over from presenters who aren't
+heard, and that one that was taken over is over for good. That's what happens if ann's id is zed.
+
+**What it did.** bo's talk comes back. At 125 s all three name him as presenter, and ann has been
+taken to (800, 450). cy, who was his audience, isn't following him.
+
+**It happens on a reload too.** ann-5, bo and cy are here. ann-5 summons at 1 s, and her window dies
+at 5 s. At 7 s she opens ann-2, pans 1000 to the right and summons at once, and she stops at 20 s. At
+22 s bo and cy have been dragged back to the dead window's (800, 450), and at 10 minutes both are
+still waiting for ann-5. If the new id is ann-8, they're let go at (1800, 450). With random ids, that's
+a coin toss whenever the talk was the room's first. The README's limit on a lost tie would allow the
+drag, but the rule in NOTES.md doesn't, and neither mentions the endless wait.
+
+### Bug 4: with the server that the README advises, a presenter who reloads can't get the room back
+**Input.** Only ann may present, so the server empties the `history` of bo's and cy's updates, as the
+README says to. ann-1 summons at 0.5 s, and her window dies at 2 s. She opens ann-2 at 5 s, and hears
+bo and cy. At 7 s she pans 1000 to the right and summons, and at 20 s she stops.
+
+**Right answer.** At 8 s bo and cy follow ann-2, at (1800, 450), and at 20 s they're let go there.
+Rule 7 says that the room comes to someone who summons after hearing from people who know of the
+talk. This is case 1 of the ticket "A presenter whose window has died keeps hold of the room", and it
+comes out right if the server leaves `history` alone. The README doesn't say that its advice has a
+cost.
+
+**What it did.** At 8 s ann-2's frame says that she's presenting, while bo and cy name ann-1 and follow
+it at (800, 450). They miss her talk, and at 60 s are waiting for ann-1. If her new id is lower, they
+do come, but when she stops they're dragged back to the dead window's view, and then wait for it.
+
+### For the owner to decide
+Each was seen, and is allowed by something that's written down.
+- **An older window can go on presenting for good after it was taken over.** bo and di run the older
+  version. bo is presenting, and is cut off from 43 s to 47 s. ann, on this version, summons at 43 s
+  and stops at 45 s. di is taken back to bo, and at 200 s those two still name him as presenter, while
+  the newer windows name nobody. The README gives the cause. Should it say that they never agree?
+- **Updates only grow, for as long as anyone stays in the room.** After 700 windows have each summoned
+  and said goodbye, every heartbeat is 67 KB, and after 3,000 it's 290 KB, with one person left. A
+  newcomer takes all of it on. The README gives the rate, but a canvas that's never empty would pass
+  a limit of 64 KB on a message. Should old summonses be dropped?
+- **The order of two updates decides whether someone who's waiting joins a talk.** ann and cy can't
+  hear each other. cy summons at 1 s and ann at 1.02 s, so bo goes with cy and then with ann. He's
+  cut off from 2 s to 40 s. If her goodbye then reaches him before cy's heartbeat, he follows nobody
+  while cy presents. In the other order he follows cy. NOTES.md has the summoned go with a summons
+  that still stands, but also has each one pull a person once. Which should win?
