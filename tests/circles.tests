@@ -1,5 +1,6 @@
 // Circles among people who don't all hear one another.
 
+import random
 import ./helpers { join, phone }
 import ./scenes { Cut, Scene }
 
@@ -69,4 +70,84 @@ test "no circle forms when updates are lost in one direction, even before their 
     scene.expect_at("ann", 800.0)
     expect scene.frame("ann").camera.view.width == 1600.0
   }
+}
+
+// Who really follows whom, going by each person's own frame.
+fn real_leaders(edit scene: Scene) -> Map<Text, Text> {
+  var leaders = Map<Text, Text>()
+  for id in scene.rooms.map(room => room.id) {
+    if scene.frame(id).leaders.first() is some(leader) { leaders[id] = leader }
+  }
+
+  leaders
+}
+
+fn expect_no_circle_and_rest(edit scene: Scene) {
+  leaders = real_leaders(edit scene)
+  for id, _ in leaders {
+    var current: Text? = id
+    for _ in scene.rooms { current = leaders.get(current else break) }
+    expect current is none
+  }
+
+  views = scene.rooms.map(room => room.camera.view)
+  scene.run_to(scene.now + 2s)
+  expect scene.rooms.map(room => room.camera.view) == views and real_leaders(edit scene) == leaders
+}
+
+// Three to six people in a random order. Each hears the next, and half of the other directions are
+// lost for good, some from the start.
+fn half_deaf_ring(edit rng: random.Rng) -> Scene {
+  var ids = "ann bo cy di ed flo".words().map(id => copy id)
+  ids.truncate(3 + rng.below(4))
+  rng.shuffle(edit ids)
+  var cuts = List<Cut>()
+  for index, to in ids {
+    for from in ids {
+      if from == ids[(index + 1) % ids.size] or rng.below(2) == 0 { continue }
+      cuts.push(Cut { from, to, starts: rng.below(3) * 1s })
+    }
+  }
+
+  var scene = Scene { ..with_cuts(ids.join(" "), cuts), tick: 100ms }
+  scene.run_to(1s)
+  scene
+}
+
+test "a ring loses just one link: one that was refused, or else its lowest id's" (seed: u32) {
+  var rng = random.new(seed), scene = half_deaf_ring(edit rng)
+  ids = scene.rooms.map(room => room.id)
+  var order = List.filled_by(ids.size, index => index), head: Text = "ann"
+  rng.shuffle(edit order)
+  for index in order {
+    scene.run_to(scene.now + rng.below(3) * 200ms)
+    scene.rooms[index].follow(ids[(index + 1) % ids.size]) catch _ { head = ids[index] }
+  }
+
+  scene.run_to(scene.now + 3s)
+  leaders = real_leaders(edit scene)
+  expect ids.filter(id => not leaders.has(id)) == [head]
+  scene.run_to(scene.now + 2s)
+  expect_no_circle_and_rest(edit scene)
+}
+
+// What was last heard over a lost link may be out of date until the timeout.
+test "whatever people did, and whoever they can't hear, no circle lasts and views rest" (
+  seed: u32,
+) {
+  var rng = random.new(seed), scene = half_deaf_ring(edit rng)
+  ids = scene.rooms.map(room => room.id)
+  for _ in 0..40 {
+    scene.run_to(scene.now + rng.below(2) * 100ms)
+    who = rng.below(ids.size)
+    match rng.below(20) {
+      0 => scene.rooms[who].summon()
+      1..=2 => scene.rooms[who].pan(100.0, 0.0)
+      3..=6 => scene.rooms[who].follow(ids[rng.below(ids.size)]) catch _ {}
+      else => scene.rooms[who].follow(ids[(who + 1) % ids.size]) catch _ {}
+    }
+  }
+
+  scene.run_to(37s)
+  expect_no_circle_and_rest(edit scene)
 }
