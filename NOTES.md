@@ -16,7 +16,8 @@
    In a chain, I see all that everyone above me sees.
 2. When I pan, I stop following at once, and nothing that I've already heard pulls me back.
 3. Nobody follows in a circle, and machines that have heard the same updates break it at the same
-   person.
+   person. If everyone hears the person that they follow, no circle lasts, and views come to rest
+   when nobody does anything.
 4. A late or repeated update never replaces a newer one, and never brings back someone who left.
 5. No label, of a pointer or a marker, covers another or is cut off by the window.
 6. A pointer moves without jumping, and comes to rest exactly where its owner left it.
@@ -39,6 +40,8 @@
 - Following one of your own followers is refused. A circle only forms when the requests cross on the
   network or a wait ends, and then the person that it's broken at has to ask again to follow. That's
   so even if one of its links had already ended, in an update that they hadn't yet heard.
+- Of the chain above us, we go by the newer of each person's own update and what our leader passes on
+  of them. What anyone else passes on doesn't count.
 - If your leader leaves, your view stays where it is.
 - Someone who was summoned and is waiting goes with another summons that stands, unless they had
   declined it. One that they had declined doesn't end their wait.

@@ -101,6 +101,12 @@ If they come back following us, that circle is broken at its lowest id, like any
 presenter times out, a summons that had lost to theirs doesn't take anyone who's following or waiting
 until its maker is heard again, since it may be our own connection that's lost.
 
+## Circles
+Each follower's update has a `chain`, which passes on who follows whom above them. So as long as each
+member of a circle hears the person that they follow, the request that would close it is refused, or
+it's broken at its lowest id, who has to ask again. A frame's `people` and `leaders` still only have
+those whom we hear ourselves.
+
 ## Markers
 A person's *spot* is their pointer, or the center of their view if that pointer is hidden or has
 wholly faded. A *party* is the head of a chain and everyone who follows them, and may be one person.

@@ -1,9 +1,9 @@
 // Decides when to tell the others about our state, and numbers what's sent.
 
 import ./options { Options }
-import ./updates { History, Id, Presence, State, Update }
+import ./updates { Chain, History, Id, Presence, State, Update, have_same_links }
 
-type Sent { state: State, history: History, at: Duration }
+type Sent { state: State, history: History, chain: Chain, at: Duration }
 
 pub type Outbox {
   pub readonly count: Int = 0,
@@ -17,6 +17,7 @@ pub fn Outbox.is_due(
   self,
   state: State,
   history: History,
+  chain: Chain,
   now: Duration,
   options: Options,
 ) -> Bool {
@@ -24,7 +25,7 @@ pub fn Outbox.is_due(
   last = @last else return true
 
   // The sooner the others hear who follows whom, the less likely they are to close a circle.
-  if state.role != last.state.role { return true }
+  if state.role != last.state.role or not have_same_links(chain, last.chain) { return true }
   is_unchanged = state == last.state and history == last.history
   now - last.at >= if is_unchanged { options.heartbeat } else { options.send_interval }
 }
@@ -34,15 +35,16 @@ pub fn Outbox.send(
   from: Id,
   presence: Presence,
   history: History,
+  chain: Chain,
   now: Duration,
 ) -> Update {
   claim result.sequence == @count and @count > old @count
 
   @count += 1
   match presence {
-    :here(state) => @last = Sent { state, history, at: now }
+    :here(state) => @last = Sent { state, history, chain, at: now }
     :left => @has_left = true
   }
 
-  Update { from, sequence: @count, sent_ms: now.ms(), presence, history }
+  Update { from, sequence: @count, sent_ms: now.ms(), presence, history, chain }
 }

@@ -6,10 +6,17 @@ import ./glide { Glide }
 import ./options { Options }
 import ./timing { Timing }
 import ./trail { Trail, center_after }
-import ./updates { Id, State, Update }
+import ./updates { Chain, Id, State, Update }
 
 // `center` is that of their view. It's kept up behind a pointer too, which can fade at any time.
-pub data Peer { state: State, sequence: Int, timing: Timing, trail: Trail?, center: Glide<Point> }
+pub data Peer {
+  state: State,
+  chain: Chain,
+  sequence: Int,
+  timing: Timing,
+  trail: Trail?,
+  center: Glide<Point>,
+}
 
 // Where this person is: at their pointer, or if that's hidden or has wholly faded, at the center of
 // their view.
@@ -68,7 +75,12 @@ pub spec fn Roster.is_on_time(self, now: Duration, options: Options) -> Bool {
 pub fn Roster.is_late(self, update: Update) -> Bool {
   claim result == (@newest.get(update.from) is some(newest) and update.sequence <= newest)
 
-  update.sequence <= (@newest.get(update.from) else return false)
+  @has_heard(update.from, update.sequence)
+}
+
+// Says whether we've heard this update of theirs, or a newer one.
+pub fn Roster.has_heard(self, id: Id, sequence: Int) -> Bool {
+  sequence <= (@newest.get(id) else return false)
 }
 
 // Keeps the update and returns true, unless it's late.
@@ -100,7 +112,14 @@ pub fn Roster.accept(edit self, update: Update, now: Duration, options: Options)
       timing = Timing.after(previous?.timing, Duration.from_ms(update.sent_ms), now, options)
       trail = state.pointer.map(pointing => Trail.after(previous?.trail, pointing, timing, options))
       center = center_after(previous?.center, state.view.center, timing, options)
-      @present[update.from] = Peer { state, sequence: update.sequence, timing, trail, center }
+      @present[update.from] = Peer {
+        state,
+        chain: update.chain,
+        sequence: update.sequence,
+        timing,
+        trail,
+        center,
+      }
     }
   }
 

@@ -19,8 +19,10 @@ import ./ride { Destination, Ride, settled_view }
 import ./roster { Roster }
 import ./summons { Ledger, Presenter, take_over_from_absent, top_presenter }
 import ./updates
+import ./upstream
 
 pub type Camera = geometry.Camera
+pub type Chain = updates.Chain
 pub type Coordinate = geometry.Coordinate
 pub type Factor = geometry.Factor
 pub type History = updates.History
@@ -28,6 +30,7 @@ pub type Id = updates.Id
 pub type Known = updates.Known
 pub type Label = labels.Label
 pub type LabelSize = labels.LabelSize
+pub type Link = updates.Link
 pub type Marker = markers.Marker
 pub type Options = options.Options
 pub type Period = options.Period
@@ -248,8 +251,9 @@ pub fn Room.next_update(edit self, now: Duration) -> Update? {
     role: @role(),
   }
 
-  if not @outbox.is_due(state, @history, @clock, @options) { return none }
-  @outbox.send(@id, :here(state), @history, @clock)
+  chain = if @leader() is some(leader) { @chain_from(leader) } else { Chain() }
+  if not @outbox.is_due(state, @history, chain, @clock, @options) { return none }
+  @outbox.send(@id, :here(state), @history, chain, @clock)
 }
 
 // Returns the last update to send, which saves the others from waiting for the timeout. No other is
@@ -259,7 +263,7 @@ pub fn Room.leave(edit self, now: Duration) -> Update {
   claim result.from == @id and old @outbox.count < result.sequence <= @outbox.count
   claim result.presence is :left and identical(result.history, old @history)
 
-  @outbox.send(@id, :left, @history, max(@clock, now))
+  @outbox.send(@id, :left, @history, Chain(), max(@clock, now))
 }
 
 // Puts our pointer on the canvas at this pixel. It stays at that point if the view then moves.
@@ -324,6 +328,7 @@ pub fn Room.follow(edit self, leader: Str) fails Refusal {
   if leader == @id { fail :would_make_circle }
   if not @roster.present.has(leader) { fail :not_here }
   if chains.leaders_of(@links(), leader).has(@id) { fail :would_make_circle }
+  if upstream.leads_to(@chain_from(leader), @id) { fail :would_make_circle }
   @ledger.decline_all()
   @ride_with(leader, is_summoned: false)
 }
@@ -502,6 +507,10 @@ fn Room.catch_up(edit self) -> ignorable (Links, List<Id>) {
   claim if (old self).is_left_alone() { @is_left_alone() }
 
   @heed_timeouts_and_summonses()
+  if @leader() is some(leader) and upstream.is_broken_at(@chain_from(leader), @id) {
+    @stance = :free
+  }
+
   links = @links()
   leaders = chains.leaders_of(links, @id)
 
@@ -676,6 +685,8 @@ fn Room.role(self) -> Role {
     :presenting(summons, _) => :presenting(summons)
   }
 }
+
+fn Room.chain_from(self, leader: Id) -> Chain { upstream.chain_from(leader, @id, @roster) }
 
 fn Room.links(self) -> Links {
   claim if result.has(@id) { @leader() is not none }

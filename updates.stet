@@ -15,7 +15,10 @@ pub data Update is Json {
   // On the sender's own clock. It's only compared with the same sender's other updates.
   sent_ms: Int,
   presence: Presence,
-  history: History = Map(),  // Older versions of this package leave it out.
+
+  // Older versions of this package leave out one or both of these.
+  history: History = Map(),
+  chain: Chain = Map(),
 }
 
 pub type Presence = here(State) | left
@@ -33,6 +36,17 @@ pub data State {
 }
 
 pub type Role = free | following(Id) | presenting(Summons)
+
+// The person that a window follows, the person that they follow, and so on.
+pub type Chain = Map<Id, Link>
+
+// Whom someone follows, as of their update with this sequence number.
+pub data Link { leader: Id?, sequence: Int }
+
+pub fn have_same_links(one: Chain, other: Chain) -> Bool {
+  one.size == other.size
+    and one.all((id, link) => other.get(id) is some(theirs) and theirs.leader == link.leader)
+}
 
 // `serial` tells a presenter's summonses apart, and `rank` decides between presenters.
 pub data Summons { serial: Int, rank: Int }

@@ -1,7 +1,8 @@
 // Circles among people who don't all hear one another.
 
 import random
-import ./helpers { join, phone }
+import tagalong { Link }
+import ./helpers { due, exchange, join, meet, phone, run }
 import ./scenes { Cut, Scene }
 
 // Bo has a phone.
@@ -150,4 +151,46 @@ test "whatever people did, and whoever they can't hear, no circle lasts and view
 
   scene.run_to(37s)
   expect_no_circle_and_rest(edit scene)
+}
+
+test "news of a link is passed on at once, and adds no updates while nothing changes" {
+  var rooms = meet("ann bo cy")
+  rooms[2].follow("bo")
+  run(edit rooms, 0s, 500ms)
+  rooms[1].follow("ann")
+  exchange(edit rooms, 520ms)
+  expect due(edit rooms[2], 540ms).chain["bo"].leader == "ann"
+
+  var sent = 0
+  for ms in 560..=3540 by 20 {
+    rooms[0].point_at(F64(ms), 0.0, ms * 1ms)
+    if rooms[0].next_update(ms * 1ms) is some(update) { rooms[2].receive(update, ms * 1ms) }
+    if rooms[2].next_update(ms * 1ms) is not none { sent += 1 }
+  }
+
+  expect sent == 3
+}
+
+test "a link that's passed on doesn't count once we've heard that it's over" {
+  // Bo has heard that Cy follows Ann. Only Ann hears him stop, or leave.
+  var rooms = meet("ann bo cy")
+  rooms[1].follow("cy")
+  rooms[2].follow("ann")
+  run(edit rooms, 0s, 1s)
+  rooms[2].stop_following()
+  last = if each(false, true) { rooms[2].leave(1s) } else { due(edit rooms[2], 1s) }
+  rooms[0].receive(last, 1s)
+  rooms[0].follow("bo")
+  run(edit rooms[..2], 1s, 5s)
+  expect rooms[0].frame(5s).leaders.first() == "bo"
+}
+
+test "a link that's made up by anyone but our leader counts for nothing" {
+  var rooms = meet("ann bo cy")
+  rooms[0].follow("bo")
+  rooms[2].follow("bo")
+  var forged = due(edit rooms[2], 0s)
+  forged.chain["bo"] = Link { leader: "ann", sequence: 99 }
+  rooms[0].receive(forged, 0s)
+  expect rooms[0].frame(0s).leaders == ["bo"]
 }

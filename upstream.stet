@@ -1,0 +1,37 @@
+// Traces the chain above a leader, even through people that we don't hear.
+//
+// Each follower's update passes on the chain above them. So if everyone hears the person that they
+// follow, news of each link makes its way down, and all the way around a circle. Only our own
+// leader's word is taken, so that nobody else can end our following by making up a link.
+
+import ./roster { Peer, Roster }
+import ./updates { Chain, Id, Link }
+
+// Lists `leader`, the person that they follow, and so on, as far as we know. It stops short of us.
+pub fn chain_from(leader: Id, own_id: Id, roster: Roster) -> Chain {
+  var chain = Chain(), current: Id = leader
+  via = roster.present.get(leader) else return chain
+  while current != own_id and not chain.has(current) {
+    link = newest_link(current, via, roster) else break
+    chain[current] = link
+    current = link.leader else break
+  }
+
+  chain
+}
+
+// What `via` passes on only counts if it's newer than anything that we've heard ourselves, so it
+// never brings back someone who has left.
+fn newest_link(id: Id, via: Peer, roster: Roster) -> Link? {
+  if via.chain.get(id) is some(link) and not roster.has_heard(id, link.sequence) { return link }
+  peer = try roster.present.get(id)
+  leader = if peer.state.role is :following(theirs) { some(theirs) } else { none }
+  Link { leader, sequence: peer.sequence }
+}
+
+pub fn leads_to(chain: Chain, id: Id) -> Bool { chain.any((_, link) => link.leader == id) }
+
+// Says whether `id` would be the lowest in a circle, by following the first in this chain.
+pub fn is_broken_at(chain: Chain, id: Id) -> Bool {
+  leads_to(chain, id) and chain.all((other, _) => id < other)
+}
