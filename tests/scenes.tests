@@ -4,8 +4,12 @@ import json
 import tagalong { Frame, Room, Update }
 import ./helpers { join, slide }
 
-// Updates from one person to another are lost from `starts` until `ends`.
-pub data Cut { from: Text, to: Text, starts: Duration = 0s, ends: Duration = 1000h }
+// Updates from one person to another are lost from `starts` until `ends`. None means anyone.
+pub data Cut { from: Text?, to: Text?, starts: Duration = 0s, ends: Duration = 1000h }
+
+fn Cut.loses(self, from: Str, to: Str, now: Duration) -> Bool {
+  (@from is none or @from == from) and (@to is none or @to == to) and @starts <= now < @ends
+}
 
 pub data Scene {
   rooms: List<Room>,
@@ -25,6 +29,11 @@ pub fn Scene.frame(edit self, id: Str) -> Frame {
   @room(id).frame(now)
 }
 
+pub fn Scene.cut_off(edit self, id: Str, starts: Duration, ends: Duration = 1000h) {
+  @cuts.push(Cut { from: id, to: none, starts, ends })
+  @cuts.push(Cut { from: none, to: id, starts, ends })
+}
+
 pub fn Scene.run_to(edit self, time: Duration) {
   while @now < time {
     now = @now
@@ -36,10 +45,7 @@ pub fn Scene.run_to(edit self, time: Duration) {
 
     for edit room in @rooms {
       for update in mail {
-        is_lost = @cuts.any(
-          cut => cut.from == update.from and cut.to == room.id and cut.starts <= now < cut.ends
-        )
-
+        is_lost = @cuts.any(cut => cut.loses(update.from, room.id, now))
         if not is_lost { room.receive(update, now) }
       }
 
