@@ -181,6 +181,31 @@ test "a newcomer summons at once, and all soon agree, whether the presenter is a
   world.expect_all_with(world.rooms[0].frame(world.now).presenter else panic("nobody won"))
 }
 
+test "once the talk of a newcomer who summoned at once ends, no dead window moves anyone" (
+  seed: u32,
+) {
+  var world = after_muddle(seed)
+  for edit room in world.rooms { room.stop_presenting() }
+  world.flow(1s)
+
+  var newcomer = join(["al", "di", "zed"][world.rng.below(3)])
+  newcomer.look_at(slide(-5000.0, 0.0))
+  for _ in 0..=world.rng.below(8) { newcomer.summon() }
+  world.rooms.insert(0, newcomer)
+  world.flow(3s)
+  world.expect_all_with(world.rooms[0].id)
+
+  world.rooms[0].stop_presenting()
+  for time in [1s, 30s] {
+    world.flow(time)
+    for edit room in world.rooms {
+      frame = room.frame(world.now)
+      expect frame.presenter is none and frame.leaders.is_empty() and frame.waiting_for is none
+      expect frame.camera.view == slide(-5000.0, 0.0)
+    }
+  }
+}
+
 // Until then, they may differ over a dead window whose last update only some of them heard.
 test "after any muddle, all agree once the dead windows have timed out" (seed: u32) {
   var world = after_muddle(seed)
