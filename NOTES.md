@@ -1,6 +1,10 @@
 # Notes
 
 ## Open questions
+- Should one of two summonses that are made on opening win, if their makers can't hear each other?
+  Each takes over from presenters who aren't heard, whatever their ids and ranks. So if both do that
+  before either learns of it, both talks end, and someone has to summon again. For one to win, the
+  other would have to hold back, which is an exception to that rule.
 - Should a pan end a wait? The ticket doesn't list it. It does here, as do a zoom, `look_at` and
   `stop_following`, since otherwise rule 2 would break. So someone who looks around while their
   connection is down has to follow again by hand.
@@ -62,7 +66,8 @@
   ones, the lowest id wins.
 - A summons that lost a tie stands until the timeout if its window dies before hearing the winner.
 - A summons that's made before hearing from anyone competes in that way with presenters who are then
-  heard. From a heartbeat after the first update arrives, it takes over from those who aren't.
+  heard. From a heartbeat after the first update arrives, it takes over from those who aren't,
+  whatever their ids and ranks.
 - A summons from an older version, which doesn't say what its maker knew of, takes over from those
   of lower rank that are known when it's first heard.
 - When a presentation ends, those who were summoned are let go, and those who chose to follow aren't.

@@ -132,8 +132,11 @@ has died. Each update's `history` passes on the summonses that its sender knows 
 who know the same summon at once, the lowest id wins.
 
 - Someone who summons before hearing from anyone can't know what's going on. If nobody is
-  presenting, that summons works. Otherwise either may win, and all machines come to agree.
-  Summoning again, once the others have been heard, takes over.
+  presenting, that summons works. If it still stands a heartbeat after their first update arrives,
+  it takes over from every presenter whom they don't hear, such as their own window from before a
+  reload. Against one whom they do hear, either may win, and all machines come to agree. Two such
+  summonses can end each other, if their makers can't hear each other. Summoning again, once the
+  others have been heard, takes over.
 - If a presenter's window dies and nobody takes over, those who heard it go on naming it until the
   timeout. Those who never heard it don't, so agreement may take until the timeout, or the next
   summons.

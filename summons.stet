@@ -48,16 +48,14 @@ pub fn top_presenter(roster: Roster, history: History) -> Presenter? {
   top
 }
 
-// Has `ours` take over from each summons that outranks it and whose maker isn't here. We'd never
-// give way to one of those, though anyone who heard from its maker would prefer it.
-pub fn take_over_from_absent(edit history: History, ours: Presenter, roster: Roster) {
-  claim includes(history, old history) and history.get(ours.id) == (old history).get(ours.id)
+// Takes over from each summons whose maker isn't here. That includes those that ours outranks, or
+// they would get the room back when our talk ends.
+pub fn take_over_from_absent(edit history: History, own_id: Id, roster: Roster) {
+  claim includes(history, old history) and history.get(own_id) == (old history).get(own_id)
   claim every id, _ in roster.present { history.get(id) == (old history).get(id) }
 
   for id, edit known in history {
-    if id == ours.id or roster.present.has(id) { continue }
-    rival = Presenter { id, summons: known.summons }
-    if rival.outranks(ours) { known.is_taken_over = true }
+    if id != own_id and not roster.present.has(id) { known.is_taken_over = true }
   }
 }
 

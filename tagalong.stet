@@ -627,7 +627,7 @@ fn Room.heed_presenter(edit self) {
 
   if presenter.id == @id {
     if @stance is :presenting(_, true) and @has_had_time_to_hear_all() {
-      take_over_from_absent(edit @history, presenter, @roster)
+      take_over_from_absent(edit @history, @id, @roster)
     }
 
     return
