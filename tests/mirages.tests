@@ -1,5 +1,6 @@
 // Circles that never existed, which someone sees because they missed the end of a link.
 
+import random
 import ./scenes { Cut, Scene }
 
 // Ann follows Cy, who follows Bo. While she's cut off, Cy pans away and Bo follows her.
@@ -50,4 +51,44 @@ test "a real circle is broken for good at its lowest id" {
   scene.room("cy").pan(1000.0, 0.0)
   scene.run_to(7s)
   scene.expect_at("ann", 800.0)
+}
+
+const ids: List<Text> = ["ann", "bo", "cy", "di"]
+
+fn is_above(requests: Map<Text, Text>, id: Str, follower: Str) -> Bool {
+  id == follower or (requests.get(follower) is some(leader) and is_above(requests, id, leader))
+}
+
+// Nobody asks for the same leader twice, since a link that ends and starts again unheard looks just
+// like one that never ended.
+test "if the requests never make a circle, each one outlasts any cuts" (seed: u32) {
+  var rng = random.new(seed), scene = Scene { ..Scene.new(ids.join(" ")), tick: 100ms }
+  for _ in 0..1 + rng.below(4) {
+    starts = 1s + rng.below(6000) * 1ms
+    ends = starts + rng.below(if rng.below(4) == 0 { 35_000 } else { 6000 }) * 1ms
+    who = ids[rng.below(1 + rng.below(4))]
+    if rng.below(2) == 0 {
+      scene.cut_off(who, starts, ends)
+    } else {
+      scene.cuts.push(Cut { from: ids[rng.below(4)], to: who, starts, ends })
+    }
+  }
+
+  var requests = Map<Text, Text>(), asked = Set<(Text, Text)>()
+  for _ in 0..60 {
+    scene.run_to(scene.now + rng.below(3) * 100ms)
+    (id, leader) = (ids[rng.below(4)], ids[rng.below(4)])
+    if id == leader and id != "ann" {
+      scene.room(id).pan(100.0, 0.0)
+      _ = requests.swap_remove(id)
+    } else if not is_above(requests, id, leader) and not asked.has((id, leader)) {
+      scene.room(id).follow(leader) catch _ { continue }
+      requests[id] = leader
+      asked.add((id, leader))
+    }
+  }
+
+  for time in scene.cuts.map(cut => cut.ends) { scene.run_to(time) }
+  scene.run_to(scene.now + 2s)
+  for id in ids { expect scene.frame(id).leaders.first() == requests.get(id) }
 }
