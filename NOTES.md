@@ -42,8 +42,8 @@
 - A follower goes by the newest view heard from the head of the chain, even while their own leader
   is heard to see something else.
 - Following one of your own followers is refused. A circle only forms when the requests cross on the
-  network or a wait ends, and then the person that it's broken at has to ask again to follow. That's
-  so even if one of its links had already ended, in an update that they hadn't yet heard.
+  network or a wait or a pause ends. A request may be refused over a link that has already ended, in
+  an update that we haven't yet heard.
 - Of the chain above us, we go by the newer of each person's own update and what our leader passes on
   of them. What anyone else passes on doesn't count.
 - If your leader leaves, your view stays where it is.

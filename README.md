@@ -104,8 +104,18 @@ until its maker is heard again, since it may be our own connection that's lost.
 ## Circles
 Each follower's update has a `chain`, which passes on who follows whom above them. So as long as each
 member of a circle hears the person that they follow, the request that would close it is refused, or
-it's broken at its lowest id, who has to ask again. A frame's `people` and `leaders` still only have
-those whom we hear ourselves.
+it's broken at its lowest id. A frame's `people` and `leaders` still only have those whom we hear
+ourselves.
+
+A circle that we see may not be real, if we missed the end of one of its links. So at first its
+lowest id only *pauses*. That's like a wait, except that `waiting_for` is none. If the circle turns
+out to be open, they follow again. **Once everyone in it has been heard since the update that closed
+it,** first hand or through their leader, it counts as real, and they have to ask again. That usually
+takes less than a heartbeat. The rule has limits:
+- If a real circle opens before then, its lowest id follows again without asking.
+- An update counts as of when it arrives. So one that was held up on the way can confirm a circle
+  that never existed. So can a link that ended and was made again, with neither heard.
+- If someone in it can't be heard at all, the pause may last until they time out.
 
 ## Markers
 A person's *spot* is their pointer, or the center of their view if that pointer is hidden or has

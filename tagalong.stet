@@ -82,11 +82,13 @@ pub fn monospace_size(name: Str) -> LabelSize {
 
 // Someone who was summoned goes with whoever is presenting, and is let go when nobody is, or when
 // it's someone whose summons they declined. A wait has the summons that took us, unless we chose
-// the leader. A blind summons is one made before hearing from anyone.
+// the leader. We pause over a circle that may not be real, and keep its chain as we first saw it. A
+// blind summons is one made before hearing from anyone.
 type Stance =
   | free
   | following(ride: Ride, is_summoned: Bool)
   | waiting(leader: Id, summons: Summons?)
+  | paused(leader: Id, first: Chain)
   | presenting(summons: Summons, is_blind: Bool)
 
 // One person's side of a shared canvas.
@@ -113,7 +115,7 @@ pub type Room {
   claim @roster.is_on_time(@clock, @options)
   claim not @roster.present.has(@id)
   claim if @stance is :following(ride, _) { ride.leader != @id }
-  claim if @stance is :waiting(leader, _) { leader != @id }
+  claim if @stance is :waiting(leader, _) | :paused(leader, _) { leader != @id }
   claim if @stance is :following(_, true) | :waiting(_, some(_)) { @options.obeys_summons }
 
   claim every id, peer in @roster.present {
@@ -315,7 +317,7 @@ pub fn Room.resize(edit self, window: Window) {
   if @stance is :following(_, _) { @catch_up() }
   @camera = match @stance {
     :following(ride, _) => Camera.showing(ride.view(@clock), window)
-    :free | :waiting(_, _) | :presenting(_, _) => @camera.resized(window)
+    :free | :waiting(_, _) | :paused(_, _) | :presenting(_, _) => @camera.resized(window)
   }
 }
 
@@ -339,7 +341,7 @@ pub fn Room.stop_following(edit self) {
   claim @has_broken_away() and identical(@camera, old @camera)
 
   @ledger.decline_all()
-  if @stance is :following(_, _) | :waiting(_, _) { @stance = :free }
+  if @stance is :following(_, _) | :waiting(_, _) | :paused(_, _) { @stance = :free }
 }
 
 // Starts presenting, which has everyone follow us, including those who arrive later. They can still
@@ -506,37 +508,27 @@ fn Room.catch_up(edit self) -> ignorable (Links, List<Id>) {
   claim if @leader() is some(leader) { @may_follow(leader) }
   claim if (old self).is_left_alone() { @is_left_alone() }
 
+  paused_over = if @stance is :paused(_, first) { first } else { Chain() }
   @heed_timeouts_and_summonses()
-  if @leader() is some(leader) and upstream.is_broken_at(@chain_from(leader), @id) {
-    @stance = :free
-  }
+  if @leader() is some(leader) and not @roster.present.has(leader) { @stance = :free }
+  links = @heed_circle(paused_over)
+  (links, chains.leaders_of(links, @id))
+}
 
+// Stops following if a circle is broken at us, and returns who follows whom. Once the circle is
+// known to be real, the request is dropped for good, or it would take hold of our view whenever the
+// circle opened.
+fn Room.heed_circle(edit self, paused_over: Chain) -> Links {
   links = @links()
-  leaders = chains.leaders_of(links, @id)
+  leader = @leader() else return links
+  chain = @chain_from(leader)
+  is_broken = upstream.is_broken_at(chain, @id)
+  if links.has(@id) and not is_broken { return links }
 
-  // If our leader has left, or a circle was broken at us, the request is dropped for good.
-  // Otherwise it would take hold of our view whenever the circle opened.
-  spec asked = @requests()
-  prove if links.has(@id) { @is_linked_by(asked) }
-  prove every earlier: Links {
-    if (old self).is_linked_by(earlier) and @leader() == (old self).leader() { links.has(@id) }
-  } by {
-    if (old self).is_linked_by(earlier) and @leader() == (old self).leader() {
-      prove every id: Id {
-        @request_of(id) is none or @request_of(id) == (old self).request_of(id)
-      }
-
-      prove asked.has(@id)
-      chains.fewer_requests_close_no_circle(earlier, asked, @id)
-    }
-  }
-
-  if @leader() is not none and leaders.is_empty() {
-    @stance = :free
-    proof chains.other_circles_stay(asked, @requests(), @id)
-  }
-
-  (links, leaders)
+  first = if updates.have_same_links(chain, paused_over) { paused_over } else { chain }
+  is_real = is_broken and upstream.is_confirmed(chain, first)
+  @stance = if is_real { :free } else { :paused(leader, first) }
+  @links()
 }
 
 fn Room.heed_timeouts_and_summonses(edit self) {
@@ -570,8 +562,10 @@ fn Room.heed_timeouts_and_summonses(edit self) {
   @heed_presenter()
 }
 
-// If a summons took us and has since ended, `heed_presenter` lets us go before our view moves.
+// Before our view moves, `heed_presenter` lets us go if a summons took us and has since ended, and
+// `heed_circle` pauses us again if there's still a circle.
 fn Room.resume_if_heard(edit self) {
+  if @stance is :paused(leader, _) { @ride_with(leader, is_summoned: false) }
   if @stance is :waiting(leader, summons) and @roster.present.has(leader) {
     @ride_with(leader, is_summoned: summons is not none)
   }
@@ -680,7 +674,7 @@ fn Room.awaited(self) -> Str? {
 
 fn Room.role(self) -> Role {
   match @stance {
-    :free | :waiting(_, _) => :free
+    :free | :waiting(_, _) | :paused(_, _) => :free
     :following(ride, _) => :following(ride.leader)
     :presenting(summons, _) => :presenting(summons)
   }

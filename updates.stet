@@ -40,8 +40,9 @@ pub type Role = free | following(Id) | presenting(Summons)
 // The person that a window follows, the person that they follow, and so on.
 pub type Chain = Map<Id, Link>
 
-// Whom someone follows, as of their update with this sequence number.
-pub data Link { leader: Id?, sequence: Int }
+// Whom someone follows, as of their update with this sequence number. `heard_ms` is when that was
+// heard from them, on the clock of the window whose chain it's in.
+pub data Link { leader: Id?, sequence: Int, heard_ms: Int }
 
 pub fn have_same_links(one: Chain, other: Chain) -> Bool {
   one.size == other.size

@@ -23,10 +23,14 @@ pub fn chain_from(leader: Id, own_id: Id, roster: Roster) -> Chain {
 // What `via` passes on only counts if it's newer than anything that we've heard ourselves, so it
 // never brings back someone who has left.
 fn newest_link(id: Id, via: Peer, roster: Roster) -> Link? {
-  if via.chain.get(id) is some(link) and not roster.has_heard(id, link.sequence) { return link }
+  if via.chain.get(id) is some(link) and not roster.has_heard(id, link.sequence) {
+    age = via.timing.sent - Duration.from_ms(link.heard_ms)
+    return Link { ..link, heard_ms: (via.timing.heard - age).ms() }
+  }
+
   peer = try roster.present.get(id)
   leader = if peer.state.role is :following(theirs) { some(theirs) } else { none }
-  Link { leader, sequence: peer.sequence }
+  Link { leader, sequence: peer.sequence, heard_ms: peer.timing.heard.ms() }
 }
 
 pub fn leads_to(chain: Chain, id: Id) -> Bool { chain.any((_, link) => link.leader == id) }
@@ -34,4 +38,12 @@ pub fn leads_to(chain: Chain, id: Id) -> Bool { chain.any((_, link) => link.lead
 // Says whether `id` would be the lowest in a circle, by following the first in this chain.
 pub fn is_broken_at(chain: Chain, id: Id) -> Bool {
   leads_to(chain, id) and chain.all((other, _) => id < other)
+}
+
+// Says whether each link has been heard no earlier than the last of them was, when the chain was
+// `first` seen. They then all stood at that moment. Until then, one may have ended before another
+// began.
+pub fn is_confirmed(chain: Chain, first: Chain) -> Bool {
+  latest = first.map((_, link) => link.heard_ms).max() else return false
+  chain.all((_, link) => link.heard_ms >= latest)
 }

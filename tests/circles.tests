@@ -190,7 +190,7 @@ test "a link that's made up by anyone but our leader counts for nothing" {
   rooms[0].follow("bo")
   rooms[2].follow("bo")
   var forged = due(edit rooms[2], 0s)
-  forged.chain["bo"] = Link { leader: "ann", sequence: 99 }
+  forged.chain["bo"] = Link { leader: "ann", sequence: 99, heard_ms: 0 }
   rooms[0].receive(forged, 0s)
   expect rooms[0].frame(0s).leaders == ["bo"]
 }

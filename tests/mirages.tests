@@ -1,6 +1,7 @@
 // Circles that never existed, which someone sees because they missed the end of a link.
 
 import random
+import ./helpers { due, follows, join, meet, phone, tell }
 import ./scenes { Cut, Scene }
 
 // Ann follows Cy, who follows Bo. While she's cut off, Cy pans away and Bo follows her.
@@ -51,6 +52,85 @@ test "a real circle is broken for good at its lowest id" {
   scene.room("cy").pan(1000.0, 0.0)
   scene.run_to(7s)
   scene.expect_at("ann", 800.0)
+}
+
+// Ann has heard Bo again, but not Cy.
+fn with_ann_paused() -> Scene {
+  var scene = with_ann_cut_off()
+  scene.run_to(5s)
+  scene.cuts = [Cut { from: "cy", to: "ann" }]
+  scene.run_to(7s)
+  scene
+}
+
+test "in a pause, the view stays put, and everyone sees us follow nobody" {
+  var scene = with_ann_paused()
+  scene.expect_at("ann", 800.0)
+  expect follows(scene.frame("cy")) == "bo>ann"
+}
+
+test "a pause outlasts a resize, and turns into a wait if the leader times out" {
+  var scene = with_ann_paused()
+  scene.room("ann").resize(phone)
+  scene.run_to(35s)
+  expect scene.frame("ann").waiting_for == "cy"
+  scene.cuts = []
+  expect_all_behind_cy(edit scene)
+}
+
+test "a pan or the leader's goodbye ends a pause for good" {
+  var scene = with_ann_paused()
+  if each(false, true) {
+    scene.room("ann").pan(0.0, 0.0)
+  } else {
+    goodbye = scene.room("cy").leave(7s)
+    scene.room("ann").receive(goodbye, 7s)
+  }
+
+  scene.cuts = []
+  scene.run_to(10s)
+  scene.expect_at("ann", 800.0)
+}
+
+test "a circle is real once everyone in it has been heard since it closed, and no sooner" {
+  var rooms = meet("ann bo cy")
+  for index, leader in ["bo", "cy", "ann"] { rooms[index].follow(leader) }
+  tell(edit rooms[1], edit rooms[0], 0s)
+  tell(edit rooms[2], edit rooms[0], 100ms)
+  expect rooms[0].frame(116ms).leaders.is_empty()
+
+  is_bo_heard_again = each(false, true)
+  if is_bo_heard_again { tell(edit rooms[1], edit rooms[0], 1s) }
+  expect rooms[0].frame(1s).leaders.is_empty()
+  rooms[2].stop_following()
+  tell(edit rooms[2], edit rooms[0], 1s)
+  expect rooms[0].frame(1s).leaders.is_empty() == is_bo_heard_again
+}
+
+test "a link that's passed on is as old as it was, whatever the clocks say" {
+  var ann = join("ann"), bo = join("bo"), cy = join("cy"), di = join("di")
+  skew = each(0s, 7h)  // Of Bo's clock.
+  tell(edit ann, edit di, 0s)
+  tell(edit di, edit cy, 0s)
+  ann.receive(due(edit bo, skew), 0s)
+  ann.follow("bo")
+  di.follow("ann")
+  cy.follow("di")
+  bo.receive(due(edit cy, 1s), skew + 1s)
+  bo.follow("cy")
+
+  // Ann only hears of Cy's link from Bo, a second after he did.
+  ann.receive(due(edit bo, skew + 2s), 2s)
+  tell(edit di, edit ann, 2s)
+  expect ann.frame(2s).leaders.is_empty()
+
+  is_cy_heard_again = each(false, true)
+  if is_cy_heard_again { bo.receive(due(edit cy, 3s), skew + 3s) }
+  ann.receive(due(edit bo, skew + 4s), 4s)
+  expect ann.frame(4s).leaders.is_empty()
+  di.stop_following()
+  tell(edit di, edit ann, 4s)
+  expect ann.frame(4s).leaders.is_empty() == is_cy_heard_again
 }
 
 const ids: List<Text> = ["ann", "bo", "cy", "di"]
