@@ -152,8 +152,16 @@ who know the same summon at once, the lowest id wins.
   summons.
 - A summons that lost a tie stands until the timeout if its window dies before hearing the winner.
   If the winner stops before then, listeners are taken to the dead window's view.
-- Updates from the older version, which have no `history`, are still read. But a window that runs it
-  only learns of a takeover by hearing the new presenter while they present.
+
+## Older windows
+Older versions send no `chain`, and the oldest sends no `history` either. We read their updates, and
+they read ours. A room with older windows in it goes without some things:
+- A circle with an older window in it may stand, unless its lowest id hears everyone in it. Views can
+  then zoom out without end.
+- An older window doesn't pause, so a circle that never existed can end its following for good.
+- One with no `history` only learns of a takeover by hearing the new presenter while they present. So
+  it may never learn that its talk was taken over, and never agree with the rest on who's presenting.
+- An older window's summons on opening doesn't take over from an absent presenter that it outranks.
 
 ## What's proved
 The claims are on the calls in tagalong.stet, in terms that terms.stet defines. Those that compare

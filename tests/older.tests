@@ -1,8 +1,8 @@
-// Updates from the version of this package that sent no history.
+// Updates from the versions of this package that sent no chain, and at first no history either.
 
-import json
-import tagalong { Room, Update }
-import ./helpers { due, join, tell }
+import json { Json }
+import tagalong { History, Presence, Room, Update }
+import ./helpers { due, join, meet, run, tell }
 
 const free = `"free"`
 
@@ -62,4 +62,39 @@ test "an older window that repeats a summons that's over doesn't end a later one
   tell(edit zed, edit bo, 0s)
   hear(edit bo, "ann", 2, presenting(serial: 1, rank: 5))
   expect bo.frame(0s).leaders == ["zed"]
+}
+
+data OlderUpdate is Json {
+  from: Text,
+  sequence: Int,
+  sent_ms: Int,
+  presence: Presence,
+  history: History = Map(),
+}
+
+fn as_older(update: Update) -> Update {
+  json.decode<Update>(json.encode(json.decode<OlderUpdate>(json.encode(update))))
+}
+
+test "an older window reads all of our update but its chain, and we read what it sends" {
+  var rooms = meet("ann bo")
+  rooms[0].summon()
+  run(edit rooms, 0s, 1s)
+  update = due(edit rooms[1], 3s)
+  expect update.chain.has("ann") and as_older(update) == Update { ..update, chain: Map() }
+}
+
+test "a circle of older windows that we all hear is broken for good, once it's known to be real" {
+  var rooms = meet("ann bo cy")
+  for index, leader in ["bo", "cy", "ann"] { rooms[index].follow(leader) }
+  mail = [(1, 0s), (2, 100ms), (1, 1s)]
+  is_bo_heard_again = each(false, true)
+  for (from, now) in mail[..if is_bo_heard_again { 3 } else { 2 }] {
+    rooms[0].receive(as_older(due(edit rooms[from], now)), now)
+    _ = rooms[0].frame(now)
+  }
+
+  rooms[2].stop_following()
+  rooms[0].receive(as_older(due(edit rooms[2], 1s)), 1s)
+  expect rooms[0].frame(1s).leaders.is_empty() == is_bo_heard_again
 }
