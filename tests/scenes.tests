@@ -34,13 +34,16 @@ pub fn Scene.cut_off(edit self, id: Str, starts: Duration, ends: Duration = 1000
   @cuts.push(Cut { from: none, to: id, starts, ends })
 }
 
-pub fn Scene.run_to(edit self, time: Duration) {
+pub fn Scene.run_to(edit self, time: Duration) { @run_through(time, update => update) }
+
+// Each update goes through `server` on its way.
+pub fn Scene.run_through(edit self, time: Duration, server: fn(Update) -> Update) {
   while @now < time {
     now = @now
     var mail = List<Update>()
     for edit room in @rooms {
       update = room.next_update(now) else continue
-      mail.push(json.decode<Update>(json.encode(update)))
+      mail.push(json.decode<Update>(json.encode(server(update))))
     }
 
     for edit room in @rooms {

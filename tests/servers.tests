@@ -1,0 +1,71 @@
+// Only Ann's windows may present, and the server does as the README says.
+
+import tagalong { Known, Update }
+import ./helpers { join }
+import ./scenes { Scene }
+
+type Server {}
+
+fn Server.pass_on(edit self, update: Update) -> Update {
+  if update.from.starts_with("ann") { return update }
+  var passed = Update { ..update, history: Map() }
+  if edit passed.presence is :here(state) and state.role is :presenting(_) { state.role = :free }
+  passed
+}
+
+type Hall { scene: Scene, server: Server = Server {} }
+
+fn Hall.run_to(edit self, time: Duration, lie: fn(edit Update) = keep) {
+  @scene.run_through(time, update => {
+    var sent = copy update
+    if update.from == "bo" { lie(edit sent) }
+    @server.pass_on(sent)
+  })
+}
+
+fn keep(edit _update: Update) {}
+
+fn Hall.expect_all_with(edit self, presenter: Str?) {
+  for id in @scene.rooms.map(room => room.id) {
+    expect @scene.frame(id).presenter == presenter
+    @scene.expect_at(id, 1800.0, if id == presenter { "" } else { presenter else "" })
+  }
+}
+
+// Her first window summons at 1 s and dies at 5 s. Her second opens then, and summons at 7 s.
+fn after_reload(first: Str, second: Str) -> Hall {
+  var hall = Hall { scene: Scene.new("{first} bo cy") }
+  hall.run_to(1s)
+  hall.scene.room(first).summon()
+  hall.run_to(5s)
+  hall.scene.rooms[0] = join(second)
+  hall.run_to(7s)
+  hall.scene.room(second).pan(1000.0, 0.0)
+  hall.scene.room(second).summon()
+  hall.run_to(10s)
+  hall
+}
+
+test "a presenter who reloads gets the room back through the server" {
+  (first, second) = each(("ann-1", "ann-2"), ("ann-2", "ann-1"))
+  var hall = after_reload(first, second)
+  hall.expect_all_with(second)
+  hall.run_to(20s)
+  hall.scene.room(second).stop_presenting()
+  for time in [22s, 60s] {
+    hall.run_to(time)
+    hall.expect_all_with(none)
+  }
+}
+
+test "a false history doesn't end her talk" {
+  var hall = after_reload("ann-1", "ann-2")
+  hall.run_to(12s)
+  has_later_summons = each(false, true)
+  hall.run_to(15s, update => {
+    edit known = update.history.get("ann-2") else panic("Bo has heard her")
+    if has_later_summons { known.summons.serial += 1 } else { known.is_taken_over = true }
+  })
+
+  hall.expect_all_with("ann-2")
+}
