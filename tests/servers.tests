@@ -1,7 +1,8 @@
 // Only Ann's windows may present, and the server does as the README says.
 
-import tagalong { Known, Update }
-import ./helpers { join }
+import random
+import tagalong { Known, Summons, Update }
+import ./helpers { join, slide }
 import ./scenes { Scene }
 
 type Server {}
@@ -68,4 +69,41 @@ test "a false history doesn't end her talk" {
   })
 
   hall.expect_all_with("ann-2")
+}
+
+fn any_lie(edit update: Update, edit rng: random.Rng) {
+  numbers = [0, 1, 2, 9, Int.max_value()]
+  summons = Summons { serial: numbers[rng.below(5)], rank: numbers[rng.below(5)] }
+  maker = if rng.below(4) == 0 { "bo" } else { "ann-{rng.below(6)}" }
+  update.history[maker] = Known { summons, is_taken_over: rng.below(2) == 0 }
+  if edit update.presence is :here(state) and rng.below(2) == 0 {
+    state.role = :presenting(summons)
+  }
+}
+
+// Ann's windows open one by one, in any order of id, each after the last has died.
+test "whatever Bo sends, the room comes to each of Ann's windows, and stays until she stops" (
+  seed: u32,
+) {
+  var rng = random.new(seed), numbers: List<Int> = [0, 1, 2, 3, 4, 5]
+  var hall = Hall { scene: Scene { ..Scene.new("ann bo cy"), tick: 100ms } }
+  rng.shuffle(edit numbers)
+  for number in numbers {
+    id = "ann-{number}"
+    hall.scene.rooms[0] = join(id)
+    hall.scene.room(id).look_at(slide(1800.0, 450.0))
+    if rng.below(2) == 0 {
+      for edit room in hall.scene.rooms[1..] { room.pan(100.0, 0.0) }
+    }
+
+    hall.run_to(hall.scene.now + rng.below(3) * 1s, update => any_lie(edit update, edit rng))
+    for _ in 0..=rng.below(3) { hall.scene.room(id).summon() }
+    hall.run_to(hall.scene.now + 3s, update => any_lie(edit update, edit rng))
+    hall.expect_all_with(id)
+    if rng.below(3) > 0 { continue }
+
+    hall.scene.room(id).stop_presenting()
+    hall.run_to(hall.scene.now + 1s, update => any_lie(edit update, edit rng))
+    hall.expect_all_with(none)
+  }
 }
