@@ -26,7 +26,7 @@
 5. No label, of a pointer or a marker, covers another or is cut off by the window.
 6. A pointer moves without jumping, and comes to rest exactly where its owner left it.
 7. If I've heard from someone who knows of the current talk, and then I summon, the room comes to
-   me.
+   me, also through the server that the README advises.
 8. A summons that has been taken over never moves the view of anyone who knows that it was.
 9. Once updates flow again, everyone agrees on who is presenting. If a presenter has died whom some
    never heard, that may take until the timeout, or the next summons.
@@ -35,6 +35,7 @@
 11. A marker is on my window's edge, in the true direction of its owner's spot.
 12. A lost connection alone never ends my following for good.
 13. I'm never taken back to someone whose goodbye I've heard, or by a summons that I know is over.
+14. Through that server, someone who may not present can't start or end a talk.
 
 ## Other rules
 - Two windows are two people, even if they have the same user.

@@ -78,9 +78,20 @@ they or their leader can't hear the head, the two may see different places, for 
 A camera has `view`, `zoom()`, `to_window(point)` and `to_canvas(x, y)`. `Room.new` also takes
 `Options` (options.stet), for how often to send, when to fade, and whether to obey a summons.
 
-A room believes what it's told. Have your server check that an update's `from` is its sender. If
-only some people may present, check its `role` too, and empty the `history` of everyone else's
-updates, since a false one can end a talk.
+## Your server
+A room believes what it's told, so have your server drop an update unless its `from` is its sender.
+
+If only some people may present, keep a `History` for each room, which starts empty. In place of each
+update, including a goodbye, pass on `tagalong.vet(update, may_present, edit trusted)`, where
+`trusted` is that history. Nobody else can then start or end a talk, and a presenter's new window
+still learns of her dead one's talk from the audience. A server in another language does as `vet`
+does:
+- If the sender may present, pass the update on as it is, and merge its `history` into the room's.
+  For each id, keep the entry with the higher `serial`, or in a tie, one that `is_taken_over`.
+- Otherwise, replace its `history` with the room's, and change a `role` of `presenting` to `free`.
+
+Don't just empty the others' `history`, or a presenter who reloads can't get the room back. For the
+same reason, keep the room's history through a restart of the server.
 
 ## Lost connections
 When the person that we follow times out, we wait for them, however long it takes. Our view stays
@@ -161,6 +172,7 @@ they read ours. A room with older windows in it goes without some things:
 - An older window doesn't pause, so a circle that never existed can end its following for good.
 - One with no `history` only learns of a takeover by hearing the new presenter while they present. So
   it may never learn that its talk was taken over, and never agree with the rest on who's presenting.
+- A server has to call `vet` to learn of a summons from a window with no `history`.
 - An older window's summons on opening doesn't take over from an absent presenter that it outranks.
 
 ## What's proved

@@ -80,6 +80,20 @@ pub fn monospace_size(name: Str) -> LabelSize {
   LabelSize { width: u32.of(name.char_count() * 8 + 12) else u32.max_value(), height: 20 }
 }
 
+// For a server that only lets some people present. Returns what to pass on in place of `update`.
+// `trusted` gathers what those people know of summonses. Each room has one, which starts empty.
+pub fn vet(update: Update, may_present: Bool, edit trusted: History) -> Update {
+  if may_present {
+    history.hear(edit trusted, update)
+    return update
+  }
+
+  // A false history could end a talk, and an empty one would hide a dead window's from its user.
+  var vetted = Update { ..update, history: trusted }
+  if edit vetted.presence is :here(state) and state.role is :presenting(_) { state.role = :free }
+  vetted
+}
+
 // Someone who was summoned goes with whoever is presenting, and is let go when nobody is, or when
 // it's someone whose summons they declined. A wait has the summons that took us, unless we chose
 // the leader. We pause over a circle that may not be real, and keep its chain as we first saw it. A

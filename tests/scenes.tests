@@ -36,14 +36,15 @@ pub fn Scene.cut_off(edit self, id: Str, starts: Duration, ends: Duration = 1000
 
 pub fn Scene.run_to(edit self, time: Duration) { @run_through(time, update => update) }
 
-// Each update goes through `server` on its way.
-pub fn Scene.run_through(edit self, time: Duration, server: fn(Update) -> Update) {
+// Each update goes through `server` on its way, and may be dropped.
+pub fn Scene.run_through(edit self, time: Duration, server: fn(Update) -> Update?) {
   while @now < time {
     now = @now
     var mail = List<Update>()
     for edit room in @rooms {
-      update = room.next_update(now) else continue
-      mail.push(json.decode<Update>(json.encode(server(update))))
+      sent = room.next_update(now) else continue
+      passed_on = server(sent) else continue
+      mail.push(json.decode<Update>(json.encode(passed_on)))
     }
 
     for edit room in @rooms {
