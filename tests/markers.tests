@@ -275,3 +275,11 @@ test "8. a marker points to the far corner of the canvas, from any window" {
   canvas.room("zed").resize(Window { width: 30, height: 10 })
   expect canvas.after(0s) == "Ann at 20,10 [ann]" and canvas.frame().markers[0].label is none
 }
+
+test "a marker's label counts a wide character as two" {
+  var canvas = Canvas.new([person("欧阳娜娜", 5000.0, 450.0), person("Bo", 5000.0, 450.0)])
+  canvas.room("bo").follow("欧阳娜娜")
+  canvas.wait(1s)
+  marker = canvas.frame().markers[0]
+  expect marker.text == "欧阳娜娜 +1" and marker.label?.width == 100 and marker.label?.height == 20
+}

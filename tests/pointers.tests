@@ -1,6 +1,6 @@
 import random
 import tagalong { Label, LabelSize, Pixel, Pointer, Room, Update, Window }
-import ./helpers { due, exchange, join, laptop, meet, phone, tell }
+import ./helpers { due, exchange, join, laptop, meet, phone, slide, tell }
 
 fn pointers(edit room: Room, now: Duration) -> List<Pointer> { room.frame(now).pointers }
 fn opacity(edit room: Room, now: Duration) -> F64? { pointers(edit room, now).first()?.opacity }
@@ -179,4 +179,24 @@ test "a label doesn't flicker while its pointer trembles beside another" {
     exchange(edit rooms, second * 1s)
     expect pointers(edit rooms[2], second * 1s + 500ms)[1].label?.top == 138
   }
+}
+
+test "a label has 8 pixels for each column of its name, plus 12" {
+  (name, width) = each(
+    ("欧阳娜娜", 76),
+    ("さくら", 60),
+    ("김민준", 60),
+    ("Ann", 36),
+    ("Анна", 44),
+    ("Zoe\u{308}", 36),
+    ("Bo 🎨", 52),
+    ("🇯🇵", 28),
+    ("👩\u{200d}👩\u{200d}👧", 28),
+  )
+
+  var ann = Room.new("ann", name, laptop, slide(800.0, 450.0)), bo = join("bo")
+  ann.point_at(100.0, 100.0, 0s)
+  tell(edit ann, edit bo, 0s)
+  expect pointers(edit bo, 0s)[0].label
+    == Label { left: 112, top: 116, width: u32(width), height: 20 }
 }
