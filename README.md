@@ -63,7 +63,7 @@ window's pixels.
 |-|-|
 | `receive(update, now)` | Takes in an update. Returns false if it's late, repeated or our own. |
 | `next_update(now)` | Returns an update to send to everyone, if one is due. Keep calling it from a timer while nothing is drawn, or the others drop us after 30 s. |
-| `frame(now, measure)` | Returns the `camera`, the `pointers`, the `markers`, the `people` with whom each follows, our chain of `leaders`, the `presenter`, whom we're `waiting_for`, and whether the view `is_settled`. `measure` gives the size of the label for a name or a marker's text. Leave it out only for a 13-pixel monospace font. |
+| `frame(now, measure)` | Returns the `camera`, the `pointers`, the `markers`, the `people` with whom each follows, our chain of `leaders`, the `presenter`, whom we're `waiting_for`, and whether the view `is_settled`. `measure` gives the size of the label for a name or a marker's text. Leave it out only for a 13-pixel monospace font: the default gives 8 pixels for each column that the text takes in a terminal, plus 12. |
 | `point_at(x, y, now)`, `hide_pointer()` | Moves or hides our pointer. |
 | `pan(right, down)`, `zoom(factor, x, y)`, `look_at(view)` | Moves our view, and stops following or waiting. |
 | `resize(window)` | Changes the window's size, and keeps following or waiting. `Window.of(width, height)` is none for a minimized window, so skip that. |
@@ -263,7 +263,7 @@ fail, as REVIEWS.md shows.
 - Which parties share a marker, the order of markers and of their ids, and their text.
 - That a label has the size that `measure` gave, is near its pointer or marker, is only left out when
   there's no room, and stays put while nothing moves, and that markers' labels don't displace
-  pointers'. The default `measure` is too narrow for wide characters, as in Chinese.
+  pointers'.
 - That our own talk goes on until we end it or another summons wins.
 - That a summons isn't counted as obeyed or declined before it is, and that it's only taken over when
   the rules in NOTES.md say so. That includes one that's made before hearing from anyone.

@@ -7,6 +7,7 @@ pub module
 
 part terms, proofs/leaders
 
+import unicode
 import ./chains { Links }
 import ./geometry
 import ./history
@@ -74,10 +75,10 @@ pub data Frame {
   waiting_for: Id?,
 }
 
-// The size of a name in a 13-pixel monospace font, with some padding. Wide characters, as in
-// Chinese, need more.
+// The size of a name in a 13-pixel monospace font, with some padding. It goes by columns, as a
+// terminal does, so a wide character or an emoji counts as two.
 pub fn monospace_size(name: Str) -> LabelSize {
-  LabelSize { width: u32.of(name.char_count() * 8 + 12) else u32.max_value(), height: 20 }
+  LabelSize { width: u32.of(unicode.display_width(name) * 8 + 12) else u32.max_value(), height: 20 }
 }
 
 // For a server that only lets some people present. Returns what to pass on in place of `update`.
