@@ -280,8 +280,10 @@ it panics.
 
 ## Speed
 With every pointer moving in one window, bench/ measured 0.14 ms a frame for 100 people, and 8 ms for
-1,000. The worst case, a single chain of 1,000 followers, took 28 ms. With all 1,000 alone outside
+1,000. The worst case, a single chain of 1,000 followers, took 31 ms. With all 1,000 alone outside
 the window, and so in markers, a frame took under 1 ms.
 
 An update grows by about 100 bytes of JSON for each window that has ever summoned in the room, with
 UUIDs as ids. If all 1,000 people have, that's 100 KB, and a frame takes 11 ms, not counting JSON.
+Updates never shrink while anyone stays in the room. A follower's also has about 130 bytes for each
+person above them in their chain.
