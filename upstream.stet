@@ -4,15 +4,14 @@
 // follow, news of each link makes its way down, and all the way around a circle. Only our own
 // leader's word is taken, so that nobody else can end our following by making up a link.
 
-import ./roster { Peer, Roster }
+import ./roster { Roster }
 import ./updates { Chain, Id, Link }
 
 // Lists `leader`, the person that they follow, and so on, as far as we know. It stops short of us.
 pub fn chain_from(leader: Id, own_id: Id, roster: Roster) -> Chain {
   var chain = Chain(), current: Id = leader
-  via = roster.present.get(leader) else return chain
   while current != own_id and not chain.has(current) {
-    link = newest_link(current, via, roster) else break
+    link = newest_link(current, leader, roster) else break
     chain[current] = link
     current = link.leader else break
   }
@@ -20,17 +19,18 @@ pub fn chain_from(leader: Id, own_id: Id, roster: Roster) -> Chain {
   chain
 }
 
-// What `via` passes on only counts if it's newer than anything that we've heard ourselves, so it
-// never brings back someone who has left.
-fn newest_link(id: Id, via: Peer, roster: Roster) -> Link? {
-  if via.chain.get(id) is some(link) and not roster.has_heard(id, link.sequence) {
+// What `leader` passes on of someone else only counts if it's newer than anything that we've heard
+// ourselves, so it never brings back someone who has left.
+fn newest_link(id: Id, leader: Id, roster: Roster) -> Link? {
+  via = try roster.present.get(leader)
+  if id != leader and via.chain.get(id) is some(link) and not roster.has_heard(id, link.sequence) {
     age = via.timing.sent - Duration.from_ms(link.heard_ms)
     return Link { ..link, heard_ms: (via.timing.heard - age).ms() }
   }
 
   peer = try roster.present.get(id)
-  leader = if peer.state.role is :following(theirs) { some(theirs) } else { none }
-  Link { leader, sequence: peer.sequence, heard_ms: peer.timing.heard.ms() }
+  theirs = if peer.state.role is :following(other) { some(other) } else { none }
+  Link { leader: theirs, sequence: peer.sequence, heard_ms: peer.timing.heard.ms() }
 }
 
 pub fn leads_to(chain: Chain, id: Id) -> Bool { chain.any((_, link) => link.leader == id) }

@@ -185,6 +185,15 @@ test "a link that's passed on doesn't count once we've heard that it's over" {
   expect rooms[0].frame(5s).leaders.first() == "bo"
 }
 
+test "a leader's own link is the one in their role, whatever their chain says" {
+  var ann = join("ann"), bo = join("bo")
+  bo.summon()
+  var forged = due(edit bo, 0s)
+  forged.chain["bo"] = Link { leader: "ann", sequence: 99, heard_ms: 0 }
+  ann.receive(forged, 0s)
+  expect ann.frame(0s).leaders == ["bo"]
+}
+
 test "a link that's made up by anyone but our leader counts for nothing" {
   var rooms = meet("ann bo cy")
   rooms[0].follow("bo")
