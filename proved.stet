@@ -76,7 +76,8 @@ pub fn silence_never_ends_following(
 
 // The person that a frame has us follow or wait for.
 fn leader_in_frame(edit room: Room, now: Duration) -> Id? {
-  claim result == (room.chosen_leader() else room.summoner())
+  claim result
+    == if room.paused_behind() is none { room.chosen_leader() else room.summoner() } else { none }
   claim room.is_caught_up()
   claim if (old room).is_caught_up() { room.has_same_leader(old room) }
 

@@ -53,6 +53,9 @@ pub fn top_presenter(roster: Roster, history: History) -> Presenter? {
 pub fn take_over_from_absent(edit history: History, own_id: Id, roster: Roster) {
   claim includes(history, old history) and history.get(own_id) == (old history).get(own_id)
   claim every id, _ in roster.present { history.get(id) == (old history).get(id) }
+  claim every id, known in history {
+    id == own_id or roster.present.has(id) or known.is_taken_over
+  }
 
   for id, edit known in history {
     if id != own_id and not roster.present.has(id) { known.is_taken_over = true }

@@ -84,6 +84,16 @@ pub fn monospace_size(name: Str) -> LabelSize {
 // For a server that only lets some people present. Returns what to pass on in place of `update`.
 // `trusted` gathers what those people know of summonses. Each room has one, which starts empty.
 pub fn vet(update: Update, may_present: Bool, edit trusted: History) -> Update {
+  claim if may_present {
+    identical(result, update)
+      and history.includes(trusted, update.history)
+      and history.includes(trusted, old trusted)
+  } else {
+    identical(trusted, old trusted)
+      and identical(result.history, trusted)
+      and result.state()?.role is not some(:presenting(_))
+  }
+
   if may_present {
     history.hear(edit trusted, update)
     return update
@@ -212,7 +222,9 @@ pub fn Room.receive(edit self, update: Update, now: Duration) -> ignorable Bool 
 
   claim if result {
     @clock == max(old @clock, now)
-      and if @roster.present.get(update.from) is some(peer) { peer.timing.heard == @clock }
+      and if @roster.present.get(update.from) is some(peer) {
+        peer.timing.heard == @clock and identical(peer.chain, update.chain)
+      }
   }
 
   // The goodbye of the person that we wait for ends the wait, and no other update does so here.
@@ -249,6 +261,10 @@ pub fn Room.next_update(edit self, now: Duration) -> Update? {
   claim @obeys_only_standing_summons()
   claim if old @outbox.has_left { result is none }
   claim if result is some(update) { identical(update.history, @history) }
+  claim if result is some(update) and @leader() is some(leader) {
+    identical(update.chain, @chain_from(leader))
+  }
+
   claim if result is some(update) {
     update.from == @id
       and old @outbox.count < update.sequence <= @outbox.count
@@ -341,6 +357,9 @@ pub fn Room.resize(edit self, window: Window) {
 pub fn Room.follow(edit self, leader: Str) fails Refusal {
   claim if fails { identical(self, old self) } else { @leader() == leader }
   claim if succeeds { @ledger.has_answered_all() and @ledger.has_declined_all() }
+  claim if succeeds {
+    every ring: [Id] { not upstream.is_ring(ring, leader, @id, @roster) }
+  }
 
   if leader == @id { fail :would_make_circle }
   if not @roster.present.has(leader) { fail :not_here }
@@ -386,12 +405,12 @@ pub fn Room.frame(
 ) -> Frame {
   claim identical(result.camera, @camera) and @clock == max(old @clock, now)
   claim @is_our_chain(result.leaders)
-  claim @is_caught_up()
+  claim @is_caught_up() and @pauses_rightly((old self).paused_over())
   claim if (old self).is_caught_up() { @has_same_leader(old self) }
   claim result.waiting_for == @awaited() and @waits_rightly(old self)
-  claim if result.waiting_for is not none {
-    result.leaders.is_empty() and identical(@camera, old @camera)
-  }
+  claim if result.waiting_for is not none { result.leaders.is_empty() }
+  claim if result.leaders.is_empty() { identical(@camera, old @camera) }
+  claim @has_no_circle_to_break()
 
   claim @lists_everyone(result.people) and has_no_circle(result.people)
   claim if result.is_settled and not result.leaders.is_empty() {
@@ -408,7 +427,7 @@ pub fn Room.frame(
 
   claim if result.presenter is some(id) { @has_standing_summons(id) }
   claim @is_rightful_presenter(result.presenter) and @has_heeded(old self, result.presenter)
-  claim @obeys_only_standing_summons()
+  claim @obeys_only_standing_summons() and @has_taken_over_from_absent()
   claim pointers.has_all_in_view(result.pointers, @roster, @camera, @clock, @options)
   claim every pointer in result.pointers { @rests_where_it_was_left(pointer) }
   claim pointers.are_labels_clear(result.pointers, @camera.window)
@@ -471,19 +490,19 @@ fn Room.show_others(
 // Acts on what has been heard, and then moves our view. Returns who follows whom, and our leaders.
 fn Room.advance(edit self, now: Duration) -> ignorable (Links, List<Id>) {
   claim if @stance is :presenting(_, _) { @has_standing_summons(@id) }
-  claim @obeys_only_standing_summons()
+  claim @obeys_only_standing_summons() and @has_taken_over_from_absent()
   claim @has_heeded(old self, @presenter()?.id)
   claim history.includes(@history, old @history)
   claim @notes_only_a_lost_presenter(old self)
   claim @has_only_dropped_the_silent(old self)
   claim @has_kept_leader(old self) and @has_kept_summoner(old self)
-  claim @is_caught_up()
+  claim @is_caught_up() and @pauses_rightly((old self).paused_over())
   claim if (old self).is_caught_up() { @has_same_leader(old self) }
   claim @waits_rightly(old self) and @waits_only_after_a_timeout(old self)
   claim @chosen_leader() is none or @chosen_leader() == (old self).chosen_leader()
   claim @is_our_chain(result.1) and chains.every_chain_ends(result.0)
   claim every id: Id { @is_leader_of(id, result.0.get(id)) }
-  claim if @awaited() is not none { identical(@camera, old @camera) }
+  claim if @leader() is none { identical(@camera, old @camera) }
   claim if @is_settled() and not result.1.is_empty() { @has_settled_behind(result.1) }
   claim if @is_settled() {
     every id in result.1 { @sees_view_of(id) }
@@ -508,13 +527,13 @@ fn Room.advance(edit self, now: Duration) -> ignorable (Links, List<Id>) {
 // Acts on what has been heard, without moving our view. Returns who follows whom, and our leaders.
 fn Room.catch_up(edit self) -> ignorable (Links, List<Id>) {
   claim if @stance is :presenting(_, _) { @has_standing_summons(@id) }
-  claim @obeys_only_standing_summons()
+  claim @obeys_only_standing_summons() and @has_taken_over_from_absent()
   claim @has_heeded(old self, @presenter()?.id)
   claim history.includes(@history, old @history)
   claim @notes_only_a_lost_presenter(old self)
   claim @has_only_dropped_the_silent(old self)
   claim @has_kept_leader(old self) and @has_kept_summoner(old self)
-  claim @is_caught_up()
+  claim @is_caught_up() and @pauses_rightly((old self).paused_over())
   claim if (old self).is_caught_up() { @has_same_leader(old self) }
   claim @waits_rightly(old self) and @waits_only_after_a_timeout(old self)
   claim @chosen_leader() is none or @chosen_leader() == (old self).chosen_leader()
@@ -523,9 +542,25 @@ fn Room.catch_up(edit self) -> ignorable (Links, List<Id>) {
   claim if @leader() is some(leader) { @may_follow(leader) }
   claim if (old self).is_left_alone() { @is_left_alone() }
 
-  paused_over = if @stance is :paused(_, first) { first } else { Chain() }
+  paused_over = @paused_over()
   @heed_timeouts_and_summonses()
   if @leader() is some(leader) and not @roster.present.has(leader) { @stance = :free }
+
+  // Time alone only takes links away, so it closes no circle.
+  prove if @leader() == (old self).leader() {
+    every id: Id {
+      @request_of(id) is none or @request_of(id) == (old self).request_of(id)
+    }
+  }
+
+  proof if @leader() is some(leader) {
+    upstream.fewer_people_close_no_ring(old @roster, @roster, leader, @id)
+  }
+
+  prove if @leader() == (old self).leader() and (old self).has_no_circle_to_break() {
+    @has_no_circle_to_break()
+  }
+
   links = @heed_circle(paused_over)
   (links, chains.leaders_of(links, @id))
 }
@@ -534,26 +569,79 @@ fn Room.catch_up(edit self) -> ignorable (Links, List<Id>) {
 // known to be real, the request is dropped for good, or it would take hold of our view whenever the
 // circle opened.
 fn Room.heed_circle(edit self, paused_over: Chain) -> Links {
+  proved require if @leader() is some(leader) { @roster.present.has(leader) }
+  proved require @obeys_only_standing_summons() and @stance is not :paused(_, _)
+
+  claim identical(self, Room { ..old self, stance: @stance })
+  claim identical(@stance, old @stance)
+    or ((old self).chosen_leader() is some(leader)
+      and (old self).leader() == leader
+      and (@paused_behind() == leader
+        or (@stance is :free and @sees_a_real_circle(leader, paused_over))))
+  claim every earlier: Links {
+    if (old self).had_no_circle_among(earlier) and (old self).has_no_circle_to_break() {
+      identical(@stance, old @stance)
+    }
+  }
+
+  claim @pauses_rightly(paused_over) and @has_no_circle_to_break()
+  claim result.has(@id) == (@leader() is not none) and chains.every_chain_ends(result)
+  claim if @leader() is not none {
+    any asked: Links { @is_linked_by(asked) }
+  }
+
+  claim every id: Id { @is_leader_of(id, result.get(id)) }
+
   links = @links()
   leader = @leader() else return links
+  spec asked = @requests()
+  prove @has_requests(asked) and asked.get(@id) == leader
+  prove every earlier: Links {
+    if @had_no_circle_among(earlier) { links.has(@id) }
+  } by {
+    if @had_no_circle_among(earlier) { chains.fewer_requests_close_no_circle(earlier, asked, @id) }
+  }
+
   chain = @chain_from(leader)
   is_broken = upstream.is_broken_at(chain, @id)
   if links.has(@id) and not is_broken { return links }
 
   first = if updates.have_same_links(chain, paused_over) { paused_over } else { chain }
   is_real = is_broken and upstream.is_confirmed(chain, first)
+  prove every ring: [Id] {
+    if is_real and upstream.is_ring(ring, leader, @id, @roster) {
+      upstream.is_real(ring, paused_over, leader, @roster)
+    }
+  } by {
+    if is_real and upstream.is_ring(ring, leader, @id, @roster) {
+      prove every id in ring {
+        chain.has(id) and upstream.newest_link(id, leader, @roster) == chain.get(id)
+      }
+
+      prove every member in ring {
+        first.get(member) is some(earlier)
+          and earlier.leader == upstream.leader_of(member, leader, @roster)
+          and every id in ring { upstream.is_heard_since(earlier, id, leader, @roster) }
+      }
+    }
+  }
+
+  prove if is_real { @sees_a_real_circle(leader, paused_over) }
+  prove links.has(@id) or chains.is_lowest_in_a_circle(asked, @id)
   @stance = if is_real { :free } else { :paused(leader, first) }
+  prove every id: Id { id == @id or asked.get(id) == @request_of(id) }
   @links()
 }
 
 fn Room.heed_timeouts_and_summonses(edit self) {
   claim if @stance is :presenting(_, _) { @has_standing_summons(@id) }
-  claim @obeys_only_standing_summons()
+  claim @obeys_only_standing_summons() and @has_taken_over_from_absent()
   claim @has_heeded(old self, @presenter()?.id)
   claim history.includes(@history, old @history)
   claim @notes_only_a_lost_presenter(old self)
   claim @has_only_dropped_the_silent(old self)
   claim every id, _ in @roster.present { not @has_timed_out(id, @clock) }
+  claim @stance is not :paused(_, _) and identical(@roster.newest, old @roster.newest)
   claim if (old self).chosen_leader() is some(leader) {
     @chosen_leader() == leader or @stance is :following(_, true)
   }
@@ -567,7 +655,7 @@ fn Room.heed_timeouts_and_summonses(edit self) {
 
   // If the person that we follow isn't here now, they had said goodbye.
   claim if @leader() is some(leader) and not @is_here(leader) {
-    (old self).leader() == leader and not (old self).is_here(leader)
+    (old self).awaited() is none and not (old self).is_here(leader)
   }
 
   @resume_if_heard()
@@ -617,6 +705,7 @@ fn Room.presenter(self) -> Presenter? {
 }
 
 fn Room.heed_presenter(edit self) {
+  claim @has_taken_over_from_absent()
   claim @has_heeded(old self, @presenter()?.id)
   claim if (old self).is_left_alone() { @is_left_alone() }
 
@@ -685,6 +774,10 @@ fn Room.leader(self) -> Str? {
 // The person that we're waiting for.
 fn Room.awaited(self) -> Str? {
   if @stance is :waiting(leader, _) { leader } else { none }
+}
+
+fn Room.paused_over(self) -> Chain {
+  if @stance is :paused(_, first) { first } else { Chain() }
 }
 
 fn Room.role(self) -> Role {

@@ -32,7 +32,15 @@ pub spec fn Room.request_of(self, id: Id) -> Id? {
 
 // Says that `leader` is whom this person asked to follow, unless a circle is broken at them.
 pub spec fn Room.is_leader_of(self, id: Id, leader: Id?) -> Bool {
-  leader == @request_of(id) or (leader is none and chains.is_lowest_in_a_circle(@requests(), id))
+  leader == @request_of(id)
+    or (leader is none and any asked: Links {
+      @has_requests(asked) and chains.is_lowest_in_a_circle(asked, id)
+    })
+}
+
+// Says that these are everyone's requests.
+pub spec fn Room.has_requests(self, asked: Links) -> Bool {
+  every id: Id { asked.get(id) == @request_of(id) }
 }
 
 // Says that these are the person that we follow, the person that they follow, and so on to the end.
@@ -44,14 +52,49 @@ pub spec fn Room.is_our_chain(self, leaders: [Id]) -> Bool {
 pub spec fn Room.may_follow(self, leader: Id) -> Bool {
   @roster.present.has(leader)
     and not @has_timed_out(leader, @clock)
-    and chains.without_circles(@requests()).has(@id)
+    and (any asked: Links { @is_linked_by(asked) })
+    and @has_no_circle_to_break()
 }
 
-// The person that we follow or wait for, if we chose them.
+// Says that we aren't following as the lowest id in a circle, even one that runs through people
+// whom only our leader has told us of.
+pub spec fn Room.has_no_circle_to_break(self) -> Bool {
+  leader = @leader() else return true
+  every ring: [Id] { not upstream.is_ours_to_break(ring, leader, @id, @roster) }
+}
+
+// The person that we'd follow, if we weren't paused.
+pub spec fn Room.paused_behind(self) -> Id? {
+  if @stance is :paused(leader, _) { leader } else { none }
+}
+
+// Says that if we're paused, it's behind a leader who is here, and over a circle that's broken at
+// us. The links that we keep are the newest that we know of, unless we had them `before`.
+pub spec fn Room.pauses_rightly(self, before: Chain) -> Bool {
+  :paused(leader, first) = @stance else return true
+  @roster.present.has(leader)
+    and ((any ring: [Id] { upstream.is_ours_to_break(ring, leader, @id, @roster) })
+      or any asked: Links {
+        asked.get(@id) == leader
+          and (every id: Id { id == @id or asked.get(id) == @request_of(id) })
+          and chains.is_lowest_in_a_circle(asked, @id)
+      })
+    and (identical(first, before)
+      or every id, link in first { upstream.newest_link(id, leader, @roster) == link })
+}
+
+pub spec fn Room.sees_a_real_circle(self, leader: Id, first: Chain) -> Bool {
+  any ring: [Id] {
+    upstream.is_ours_to_break(ring, leader, @id, @roster)
+      and upstream.is_real(ring, first, leader, @roster)
+  }
+}
+
+// The person that we follow, wait for or are paused behind, if we chose them.
 pub spec fn Room.chosen_leader(self) -> Id? {
   match @stance {
     :following(ride, false) => ride.leader
-    :waiting(leader, none) => leader
+    :waiting(leader, none) | :paused(leader, _) => leader
     else => none
   }
 }
@@ -65,18 +108,14 @@ pub spec fn Room.summoner(self) -> Id? {
   }
 }
 
-// Says that we still follow or wait for any leader that we had chosen `before`, unless they've said
-// goodbye, we've been summoned, or a circle was broken at us.
+// Says that we still have any leader that we had chosen `before`, unless they've said goodbye,
+// we've been summoned, or a real circle was broken at us.
 pub spec fn Room.has_kept_leader(self, before: Room) -> Bool {
   leader = before.chosen_leader() else return true
   @chosen_leader() == leader
-    or (before.leader() == leader and not before.is_here(leader))
+    or (before.awaited() is none and not before.is_here(leader))
     or @stance is :following(_, true)
-    or any asked: Links {
-      asked.get(@id) == leader
-        and (every id: Id { id == @id or asked.get(id) == @request_of(id) })
-        and chains.is_lowest_in_a_circle(asked, @id)
-    }
+    or @sees_a_real_circle(leader, before.paused_over())
 }
 
 // The summons that took us, or its maker's next, unless we know it to be over or have declined it.
@@ -113,11 +152,13 @@ pub spec fn Room.waits_rightly(self, before: Room) -> Bool {
     }
 }
 
-// Says that we only wait for someone if we already did `before`, or followed them and they timed
-// out.
+// Says that we only wait for someone if we already did `before`, or they were our leader and
+// timed out.
 pub spec fn Room.waits_only_after_a_timeout(self, before: Room) -> Bool {
   if @awaited() is some(id) {
-    before.awaited() == id or (before.leader() == id and before.has_timed_out(id, @clock))
+    before.awaited() == id
+      or ((before.leader() == id or before.paused_behind() == id)
+        and before.has_timed_out(id, @clock))
   }
 }
 
@@ -206,10 +247,21 @@ pub spec fn Room.has_heeded(self, before: Room, presenter: Id?) -> Bool {
   }
 }
 
+// Says that if we summoned before hearing from anyone, and have since had time to, we've taken over
+// from everyone who isn't here.
+pub spec fn Room.has_taken_over_from_absent(self) -> Bool {
+  if @stance is :presenting(_, true) and @first_heard is some(first) {
+    @clock - first <= @options.heartbeat
+      or every id, known in @history { @is_here(id) or known.is_taken_over }
+  }
+}
+
 // Says that we've acted on all that we've heard about whom to follow or wait for.
 pub spec fn Room.is_caught_up(self) -> Bool {
   match @stance {
-    :following(_, _) => @has_acted_on_summonses() and any asked: Links { @is_linked_by(asked) }
+    :following(_, _) => @has_acted_on_summonses()
+      and @has_no_circle_to_break()
+      and any asked: Links { @is_linked_by(asked) }
     :waiting(leader, awaited) => not @is_here(leader)
       and (if awaited is some(summons) { not history.is_taken_over(@history, leader, summons) })
       and @has_acted_on_summonses()
@@ -219,7 +271,14 @@ pub spec fn Room.is_caught_up(self) -> Bool {
 
 // Says that these are everyone's requests, and that ours is kept.
 pub spec fn Room.is_linked_by(self, asked: Links) -> Bool {
-  (every id: Id { asked.get(id) == @request_of(id) }) and chains.without_circles(asked).has(@id)
+  @has_requests(asked) and chains.without_circles(asked).has(@id)
+}
+
+// Says that these include everyone's requests, and that ours is kept among them.
+pub spec fn Room.had_no_circle_among(self, earlier: Links) -> Bool {
+  (every id: Id {
+    @request_of(id) is none or earlier.get(id) == @request_of(id)
+  }) and chains.without_circles(earlier).has(@id)
 }
 
 // Says that the top summons has no more to do to us, and that its maker can't time out until after
@@ -237,9 +296,11 @@ pub spec fn Room.has_acted_on_summonses(self) -> Bool {
   is_spent and every _, peer in @roster.present { not @has_timed_out(top.id, peer.timing.heard) }
 }
 
-// Says that we follow or wait for the same person as `before`, and for the same reason.
+// Says that we follow or wait for the same person as `before`, and for the same reason, if we
+// did then.
 pub spec fn Room.has_same_leader(self, before: Room) -> Bool {
-  (if before.chosen_leader() is some(id) { @chosen_leader() == id })
+  if before.stance is :paused(_, _) { return true }
+  (if before.chosen_leader() is some(id) { @chosen_leader() == id and @paused_behind() is none })
     and if before.summoner() is some(id) { @summoner() == id }
 }
 
@@ -248,10 +309,10 @@ pub spec fn Room.has_heard(self, id: Id, summons: Summons) -> Bool {
   @ledger.heard.get(id) == summons.serial
 }
 
-// Says that we aren't following or waiting for anyone, and that nothing we've heard so far will
-// make us.
+// Says that we aren't following, waiting or paused, and that nothing we've heard so far will change
+// that.
 pub spec fn Room.is_left_alone(self) -> Bool {
-  @leader() is none and @awaited() is none and @ledger.has_answered_all()
+  @stance is :free | :presenting(_, _) and @ledger.has_answered_all()
 }
 
 // Says that we're left alone, and won't go back to a summons that we've heard even by way of

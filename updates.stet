@@ -45,6 +45,12 @@ pub type Chain = Map<Id, Link>
 pub data Link { leader: Id?, sequence: Int, heard_ms: Int }
 
 pub fn have_same_links(one: Chain, other: Chain) -> Bool {
+  claim if result {
+    every id, link in one {
+      other.get(id) is some(theirs) and theirs.leader == link.leader
+    }
+  }
+
   one.size == other.size
     and one.all((id, link) => other.get(id) is some(theirs) and theirs.leader == link.leader)
 }

@@ -68,75 +68,6 @@ pub proof fn fewer_requests_close_no_circle(requests: Links, fewer: Links, id: I
   }
 }
 
-// When the person that a circle was broken at drops their request, no other circle changes.
-pub proof fn other_circles_stay(requests: Links, fewer: Links, dropped: Id) {
-  require not requests.has(dropped) or is_lowest_in_a_circle(requests, dropped)
-  require every id: Id { id == dropped or fewer.get(id) == requests.get(id) }
-
-  claim every id: Id {
-    if id != dropped and is_lowest_in_a_circle(requests, id) { is_lowest_in_a_circle(fewer, id) }
-  }
-
-  prove every id: Id {
-    every steps: Int {
-      if id != dropped and steps >= 1 and circles_as_lowest(requests, id, steps) {
-        circles_as_lowest(fewer, id, steps)
-      }
-    }
-  } by {
-    if id != dropped and steps >= 1 and circles_as_lowest(requests, id, steps) {
-      circle_stays(requests, fewer, dropped, id, steps)
-    }
-  }
-}
-
-proof fn circle_stays(requests: Links, fewer: Links, dropped: Id, id: Id, steps: Int) {
-  require not requests.has(dropped) or is_lowest_in_a_circle(requests, dropped)
-  require every other: Id { other == dropped or fewer.get(other) == requests.get(other) }
-  require id != dropped, steps >= 1, circles_as_lowest(requests, id, steps)
-
-  claim circles_as_lowest(fewer, id, steps)
-
-  // If `dropped` were in this circle, it would reach `id`, and so be lower than the lowest.
-  prove every step in 0..steps { reached(requests, id, step) != dropped } by {
-    if reached(requests, id, step) == dropped {
-      walks_add_up(requests, id, step, steps - step)
-      prove reached(requests, id, step + 1) is not none
-      prove every lap: Int {
-        if lap >= 1 and circles_as_lowest(requests, dropped, lap) { dropped <= id }
-      } by {
-        if lap >= 1 and circles_as_lowest(requests, dropped, lap) {
-          lowest_meets_no_lower(requests, dropped, lap, steps - step)
-        }
-      }
-    }
-  }
-
-  // So the walk around this circle never uses the link that was dropped.
-  prove every step in 0..=steps { reached(fewer, id, step) == reached(requests, id, step) }
-}
-
-proof fn walks_add_up(links: Links, id: Id, first: Int, second: Int) {
-  require first >= 0, second >= 0
-
-  claim if reached(links, id, first) is some(middle) {
-    reached(links, id, first + second) == reached(links, middle, second)
-  }
-
-  if second > 0 { walks_add_up(links, id, first, second - 1) }
-}
-
-proof fn lowest_meets_no_lower(links: Links, id: Id, lap: Int, steps: Int) {
-  require lap >= 1, steps >= 0, circles_as_lowest(links, id, lap)
-
-  claim reached(links, id, steps) is some(other) and id <= other
-
-  if steps > lap {
-    walks_add_up(links, id, lap, steps - lap)
-    lowest_meets_no_lower(links, id, lap, steps - lap)
-  }
-}
-
 // A longer walk would meet more followers than there are, and none of them twice.
 proof fn chain_ends(requests: Links, id: Id) {
   claim reached(without_circles(requests), id, without_circles(requests).size + 1) is none
