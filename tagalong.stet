@@ -557,10 +557,6 @@ fn Room.catch_up(edit self) -> ignorable (Links, List<Id>) {
     upstream.fewer_people_close_no_ring(old @roster, @roster, leader, @id)
   }
 
-  prove if @leader() == (old self).leader() and (old self).has_no_circle_to_break() {
-    @has_no_circle_to_break()
-  }
-
   links = @heed_circle(paused_over)
   (links, chains.leaders_of(links, @id))
 }

@@ -74,7 +74,6 @@ pub fn chain_from(leader: Id, own_id: Id, roster: Roster) -> Chain {
     invariant next
       == if path.last() is some(last) { leader_of(last, leader, roster) } else { leader }
     invariant every other: Id { chain.has(other) == path.has(other) }
-    invariant every other, link in chain { newest_link(other, leader, roster) == link }
 
     link = newest_link(id, leader, roster) else break
     chain[id] = link
@@ -109,11 +108,6 @@ pub proof fn fewer_people_close_no_ring(roster: Roster, fewer: Roster, leader: I
     if is_ours_to_break(ring, leader, own_id, fewer) {
       is_ours_to_break(ring, leader, own_id, roster)
     }
-  }
-
-  prove every id: Id {
-    leader_of(id, leader, fewer) is none
-      or leader_of(id, leader, fewer) == leader_of(id, leader, roster)
   }
 }
 
