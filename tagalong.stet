@@ -604,22 +604,8 @@ fn Room.heed_circle(edit self, paused_over: Chain) -> Links {
 
   first = if updates.have_same_links(chain, paused_over) { paused_over } else { chain }
   is_real = is_broken and upstream.is_confirmed(chain, first)
-  prove every ring: [Id] {
-    if is_real and upstream.is_ring(ring, leader, @id, @roster) {
-      upstream.is_real(ring, paused_over, leader, @roster)
-    }
-  } by {
-    if is_real and upstream.is_ring(ring, leader, @id, @roster) {
-      prove every id in ring {
-        chain.has(id) and upstream.newest_link(id, leader, @roster) == chain.get(id)
-      }
-
-      prove every member in ring {
-        first.get(member) is some(earlier)
-          and earlier.leader == upstream.leader_of(member, leader, @roster)
-          and every id in ring { upstream.is_heard_since(earlier, id, leader, @roster) }
-      }
-    }
+  proof if is_real {
+    upstream.confirmed_ring_is_real(chain, first, paused_over, leader, @id, @roster)
   }
 
   prove if is_real { @sees_a_real_circle(leader, paused_over) }

@@ -4,6 +4,8 @@
 // follow, news of each link makes its way down, and all the way around a circle. Only our own
 // leader's word is taken, so that nobody else can end our following by making up a link.
 
+part proofs/rings
+
 import ./roster { Roster }
 import ./updates { Chain, Id, Link }
 
@@ -91,24 +93,6 @@ pub fn chain_from(leader: Id, own_id: Id, roster: Roster) -> Chain {
   prove every id in path { chain.has(id) }
   prove is_broken_at(chain, own_id) == is_ours_to_break(path, leader, own_id, roster)
   chain
-}
-
-proof fn walks_agree(one: [Id], other: [Id], leader: Id, own_id: Id, roster: Roster) {
-  require is_walk(one, leader, own_id, roster), is_walk(other, leader, own_id, roster)
-
-  claim every i in 0..min(one.size, other.size) { one[i] == other[i] }
-}
-
-// Dropping the people who have timed out closes no circle.
-pub proof fn fewer_people_close_no_ring(roster: Roster, fewer: Roster, leader: Id, own_id: Id) {
-  require identical(fewer.newest, roster.newest)
-  require every id, peer in fewer.present { identical(roster.present.get(id), peer) }
-
-  claim every ring: [Id] {
-    if is_ours_to_break(ring, leader, own_id, fewer) {
-      is_ours_to_break(ring, leader, own_id, roster)
-    }
-  }
 }
 
 // What `leader` passes on of someone else only counts if it's newer than anything that we've heard
