@@ -5,15 +5,6 @@
   Each takes over from presenters who aren't heard, whatever their ids and ranks. So if both do that
   before either learns of it, both talks end, and someone has to summon again. For one to win, the
   other would have to hold back, which is an exception to that rule.
-- Should a pan end a wait? The ticket doesn't list it. It does here, as do a zoom, `look_at` and
-  `stop_following`, since otherwise rule 2 would break. So someone who looks around while their
-  connection is down has to follow again by hand.
-- What if the person that I wait for comes back following me? Rule 3 decides: the circle is broken
-  at its lowest id, and that person has to ask again. The newer choice could win instead, but then
-  a wait would always be lost.
-- If the presenter times out while a summons that lost to theirs still stands, should it take their
-  audience? It does, as before, but only once its maker is heard again, or rule 12 would break. That
-  ends the wait. The audience could instead go on waiting, and miss the talk that's still going.
 
 ## Rules that must always hold
 1. Once my view has settled, I see everything that the person I follow sees, whatever our windows.
@@ -45,9 +36,13 @@
 - Following one of your own followers is refused. A circle only forms when the requests cross on the
   network or a wait or a pause ends. A request may be refused over a link that has already ended, in
   an update that we haven't yet heard.
-- Of the chain above us, we go by the newer of each person's own update and what our leader passes on
-  of them. What anyone else passes on doesn't count.
+- To find a circle, I go by the newer of each person's own update and what my leader passes on of
+  them. What anyone else passes on doesn't count.
+- A change in who follows whom above me is sent on at once, as a change of my own role is.
 - If your leader leaves, your view stays where it is.
+- Moving my own view, or stopping following, ends a wait or a pause.
+- A circle that a wait's end closes is broken at its lowest id.
+- A summons that had lost takes a timed-out presenter's audience only once its maker is heard again.
 - Someone who was summoned and is waiting goes with another summons that stands, unless they had
   declined it. One that they had declined doesn't end their wait.
 - A summons takes people along without asking, unless the app turns that off.

@@ -112,6 +112,11 @@ If they come back following us, that circle is broken at its lowest id, like any
 presenter times out, a summons that had lost to theirs doesn't take anyone who's following or waiting
 until its maker is heard again, since it may be our own connection that's lost.
 
+Waiting has limits:
+- Once such a summons has taken a presenter's audience, they may not get that presenter back.
+- If a goodbye is lost, the wait may go on until we end it ourselves.
+- The order of a goodbye and a heartbeat can decide whether someone who's waiting joins another talk.
+
 ## Circles
 Each follower's update has a `chain`, which passes on who follows whom above them. So as long as each
 member of a circle hears the person that they follow, the request that would close it is refused, or
@@ -126,7 +131,8 @@ takes less than a heartbeat. The rule has limits:
 - If a real circle opens before then, its lowest id follows again without asking.
 - An update counts as of when it arrives. So one that was held up on the way can confirm a circle
   that never existed. So can a link that ended and was made again, with neither heard.
-- If someone in it can't be heard at all, the pause may last until they time out.
+- A frame goes by the last link that we heard from each person, until they time out. So if we stop
+  hearing someone, a pause may last that long, and views may take that long to come to rest.
 
 ## Markers
 A person's *spot* is their pointer, or the center of their view if that pointer is hidden or has
