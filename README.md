@@ -81,8 +81,8 @@ A camera has `view`, `zoom()`, `to_window(point)` and `to_canvas(x, y)`. `Room.n
 ## Your server
 A room believes what it's told, so have your server drop an update unless its `from` is its sender.
 
-If only some people may present, keep a `History` for each room, which starts empty. In place of each
-update, including a goodbye, pass on `tagalong.vet(update, may_present, edit trusted)`, where
+If only some people may present, keep a `History` for each room, which starts empty. In place of
+each update, including a goodbye, pass on `tagalong.vet(update, may_present, edit trusted)`, where
 `trusted` is that history. Nobody else can then start or end a talk, and a presenter's new window
 still learns of her dead one's talk from the audience. A server in another language does as `vet`
 does:
@@ -115,19 +115,20 @@ until its maker is heard again, since it may be our own connection that's lost.
 Waiting has limits:
 - Once such a summons has taken a presenter's audience, they may not get that presenter back.
 - If a goodbye is lost, the wait may go on until we end it ourselves.
-- The order of a goodbye and a heartbeat can decide whether someone who's waiting joins another talk.
+- The order of a goodbye and a heartbeat can decide whether someone who's waiting joins another
+  talk.
 
 ## Circles
-Each follower's update has a `chain`, which passes on who follows whom above them. So as long as each
-member of a circle hears the person that they follow, the request that would close it is refused, or
-it's broken at its lowest id. A frame's `people` and `leaders` still only have those whom we hear
-ourselves.
+Each follower's update has a `chain`, which passes on who follows whom above them. So as long as
+each member of a circle hears the person that they follow, the request that would close it is
+refused, or it's broken at its lowest id. A frame's `people` and `leaders` still only have those
+whom we hear ourselves.
 
 A circle that we see may not be real, if we missed the end of one of its links. So at first its
 lowest id only *pauses*. That's like a wait, except that `waiting_for` is none. If the circle turns
 out to be open, they follow again. **Once everyone in it has been heard since the update that closed
-it,** first hand or through their leader, it counts as real, and they have to ask again. That usually
-takes less than a heartbeat. The rule has limits:
+it,** first hand or through their leader, it counts as real, and they have to ask again. That
+usually takes less than a heartbeat. The rule has limits:
 - If a real circle opens before then, its lowest id follows again without asking.
 - An update counts as of when it arrives. So one that was held up on the way can confirm a circle
   that never existed. So can a link that ended and was made again, with neither heard.
@@ -173,11 +174,12 @@ who know the same summon at once, the lowest id wins.
 ## Older windows
 Older versions send no `chain`, and the oldest sends no `history` either. We read their updates, and
 they read ours. A room with older windows in it goes without some things:
-- A circle with an older window in it may stand, unless its lowest id hears everyone in it. Views can
-  then zoom out without end.
+- A circle with an older window in it may stand, unless its lowest id hears everyone in it. Views
+  can then zoom out without end.
 - An older window doesn't pause, so a circle that never existed can end its following for good.
-- One with no `history` only learns of a takeover by hearing the new presenter while they present. So
-  it may never learn that its talk was taken over, and never agree with the rest on who's presenting.
+- One with no `history` only learns of a takeover by hearing the new presenter while they present.
+  So it may never learn that its talk was taken over, and never agree with the rest on who's
+  presenting.
 - A server has to call `vet` to learn of a summons from a window with no `history`.
 - An older window's summons on opening doesn't take over from an absent presenter that it outranks.
 
@@ -186,8 +188,8 @@ The claims are on the calls in tagalong.stet, in terms that terms.stet defines. 
 two machines are in proved.stet. They're about calls that return, and none says that updates arrive.
 
 Each rule goes by what a room has heard, which may be out of date or leave someone out. So it isn't
-proved that following outlasts a lost connection, or that there's no circle across machines. Both can
-fail, as REVIEWS.md shows.
+proved that following outlasts a lost connection, or that there's no circle across machines. Both
+are only tested.
 
 **Seeing what a leader sees**
 - A frame's `leaders` are the whole chain, going by the newest updates: the person we follow, the
@@ -203,28 +205,35 @@ fail, as REVIEWS.md shows.
   until it accepts a newer one or the timeout has passed.
 
 **Lost connections**
-- While nothing arrives and there's no input, each frame has us follow or wait for the same person
-  as the last, and for the same reason, however much time passes.
-- For as long as we keep a leader, we follow them when they're here, and wait when they aren't.
-- A frame only drops a leader that we chose if they've said goodbye, a summons takes us, or a circle
-  is broken at us. That circle may rest on a request that has since ended.
+- If a frame has us follow or wait for someone, then while nothing arrives and there's no input,
+  each later one has us follow or wait for the same person, and for the same reason, however much
+  time passes.
+- For as long as we keep a leader, we wait when they aren't here. When they are, we follow them,
+  unless we're paused over a circle that's broken at us.
+- A frame only drops a leader that we chose if they've said goodbye, a summons takes us, or we're
+  the lowest id in a circle whose members have all been heard since each of its links was.
 - A frame only drops a leader who summoned us if we know that their summons is over, or another one
   takes us or wins.
-- A wait only starts when the person that we follow times out, and their goodbye ends it. No frame
-  has us wait on a summons that we know was taken over, or that we've just heard has ended.
-- Once we neither follow nor wait for someone, only `follow` or a standing summons takes us to them.
-- A frame that's waiting has no leaders, and doesn't move the view.
+- A wait only starts when our leader times out, and their goodbye ends it. No frame has us wait on a
+  summons that we know was taken over, or that we've just heard has ended.
+- Once we've dropped a leader, only `follow` or a standing summons takes us to them.
+- A frame that's waiting or paused has no leaders, and one with no leaders doesn't move the view.
 
 **Panning**
-- A pan or a zoom ends following or waiting at once. After it, no frame or `next_update` moves our
-  view or has us follow anyone, until we call `follow` or a new summons arrives.
+- A pan or a zoom ends following, waiting or a pause at once. After it, no frame or `next_update`
+  moves our view or has us follow anyone, until we call `follow` or a new summons arrives.
 - A pan, a zoom or a `follow` declines the last summons heard from each person, and no update undoes
   that. After any frame, `next_update` or `resize`, we aren't following by a declined summons.
 
 **Circles**
 - A frame lists everyone who's here, with no circle among them. Each person has the leader that they
   asked for, if that leader is here, except the lowest id in a circle. The order of the requests
-  makes no difference. A room doesn't see a circle that runs through someone who isn't in its list.
+  makes no difference.
+- No frame has us follow as the lowest id in a circle, and `follow` never closes one. That goes by
+  the newer of each person's own update and our leader's `chain`, so it covers people who aren't
+  here.
+- A follower's update has the newest links that they know of, and a room that accepts it keeps them.
+  That it leaves none out is only tested.
 
 **Late updates**
 - Each update that a room sends, up to and including its goodbye, is numbered above those before it.
@@ -244,6 +253,11 @@ fail, as REVIEWS.md shows.
 - Summoning marks every summons in the room's history as taken over, and the new one stands and
   ranks above them, unless a faulty peer has used up the numbers. Every update has the whole
   history, and a room that accepts it learns all of it.
+- If we're presenting by a summons that was made before hearing from anyone, then from a heartbeat
+  after the first update, each frame has taken over from every known summons whose maker isn't here.
+- For someone who may not present, `vet` returns an update that isn't presenting and has the trusted
+  history, which it leaves alone. It passes anyone else's on as it is, and learns all of its
+  history.
 
 **Pointers and labels**
 - From three send intervals after someone's newest update arrives, their pointer is drawn at the
@@ -273,9 +287,16 @@ fail, as REVIEWS.md shows.
 - That our own talk goes on until we end it or another summons wins.
 - That a summons isn't counted as obeyed or declined before it is, and that it's only taken over when
   the rules in NOTES.md say so. That includes one that's made before hearing from anyone.
-- Summonses from the older version, that a silent person is dropped, when updates are sent, and the
+- Updates from older versions, that a silent person is dropped, when updates are sent, and the
   other times in `Options`.
-- That others see someone who's waiting as following nobody.
+- That others see someone who's waiting or paused as following nobody.
+- That if everyone hears the person that they follow, no circle lasts and views come to rest.
+- That a request outlasts cuts during which people follow and pan, if the requests never make a
+  circle and nobody asks for the same leader twice.
+- That a real circle does end a pause for good, that silence doesn't, and how old a link that's
+  passed on is taken to be.
+- That through the advised server, the room comes to a presenter who reloads, whatever others send.
+- The size that the default `measure` gives.
 - That after cuts in any direction, everyone follows just as they would have without them, if all had
   agreed beforehand and nobody does anything during the cuts.
 - That machines come to know the same, and so agree, over a bad network.

@@ -1,5 +1,7 @@
 # Reviews
 
+The four bugs below have since been fixed, and the questions settled. README.md says what holds now.
+
 ## 2027-01-09, at aca769b
 
 Tried through callers that aren't committed, with updates sent as JSON:
