@@ -20,6 +20,13 @@ pub fn tell(edit sender: Room, edit receiver: Room, now: Duration) {
   expect receiver.receive(due(edit sender, now), now)
 }
 
+// One person hears another's update as it's sent, and then reads a frame.
+pub fn frame_after_hearing(edit rooms: [Room], hearer: Int, sender: Int, now: Duration) -> Frame {
+  update = due(edit rooms[sender], now)
+  expect rooms[hearer].receive(update, now)
+  rooms[hearer].frame(now)
+}
+
 // Delivers each update that's due to everyone at once.
 pub fn exchange(edit rooms: [Room], now: Duration) {
   var updates = List<Update>()

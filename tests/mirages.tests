@@ -1,7 +1,8 @@
 // Circles that never existed, which someone sees because they missed the end of a link.
 
 import random
-import ./helpers { due, follows, join, meet, phone, tell }
+import tagalong { Room }
+import ./helpers { due, follows, frame_after_hearing, join, meet, phone, tell }
 import ./scenes { Cut, Scene }
 
 // Ann follows Cy, who follows Bo. While she's cut off, Cy pans away and Bo follows her.
@@ -131,6 +132,48 @@ test "a link that's passed on is as old as it was, whatever the clocks say" {
   di.stop_following()
   tell(edit di, edit ann, 4s)
   expect ann.frame(4s).leaders.is_empty() == is_cy_heard_again
+}
+
+// Ann follows Bo, who follows Cy, who follows her. She has heard each of them once since.
+fn with_a_circle_heard_once() -> List<Room> {
+  var rooms = meet("ann bo cy di")
+  for index, leader in ["bo", "cy", "ann"] { rooms[index].follow(leader) }
+  _ = frame_after_hearing(edit rooms, 0, 1, 1s)
+  paused = frame_after_hearing(edit rooms, 0, 2, 1100ms)
+  expect paused.leaders.is_empty() and paused.waiting_for is none
+  rooms
+}
+
+test "a circle that changes during a pause has to be heard anew before it's real" {
+  var rooms = with_a_circle_heard_once()
+  rooms[3].follow("ann")
+  _ = frame_after_hearing(edit rooms, 0, 3, 2s)
+  rooms[1].follow("di")
+  expect frame_after_hearing(edit rooms, 0, 1, 3s).leaders.is_empty()
+
+  is_di_heard_again = each(false, true)
+  if is_di_heard_again { _ = frame_after_hearing(edit rooms, 0, 3, 3500ms) }
+  rooms[3].stop_following()
+  expect frame_after_hearing(edit rooms, 0, 3, 4s).leaders.join(" ")
+    == if is_di_heard_again { "" } else { "bo di" }
+}
+
+test "a summons ends a pause for good" {
+  var rooms = with_a_circle_heard_once()
+  rooms[3].summon()
+  expect frame_after_hearing(edit rooms, 0, 3, 2s).leaders == ["di"]
+  rooms[2].stop_following()
+  _ = frame_after_hearing(edit rooms, 0, 2, 3s)
+  rooms[3].stop_presenting()
+  let_go = frame_after_hearing(edit rooms, 0, 3, 4s)
+  expect let_go.leaders.is_empty() and let_go.waiting_for is none
+}
+
+test "a request that's refused doesn't end a pause" {
+  var rooms = with_a_circle_heard_once()
+  expect rooms[0].follow("bo") fails :would_make_circle
+  rooms[2].stop_following()
+  expect frame_after_hearing(edit rooms, 0, 2, 2s).leaders == ["bo", "cy"]
 }
 
 const ids: List<Text> = ["ann", "bo", "cy", "di"]

@@ -1,7 +1,7 @@
-// Each option has its effect. No time here is a default, or the same as another.
+// Each option has its effect. No time in `options` is a default, or the same as another.
 
 import tagalong { Options, Room }
-import ./helpers { all_agree, due, laptop, run, slide, tell }
+import ./helpers { all_agree, due, exchange, frame_after_hearing, laptop, run, slide, tell }
 
 const options = Options {
   send_interval: 250ms,
@@ -28,6 +28,18 @@ test "someone who is silent is dropped at the timeout" {
   var ann = join("ann"), bo = join("bo")
   tell(edit ann, edit bo, 0s)
   expect [7999ms, 8s].map(now => bo.frame(now).people.size) == [2, 1]
+}
+
+test "a follower starts to wait at the timeout, and follows again on hearing their leader" {
+  var rooms =
+    ["ann", "bo"].map(id => Room.new(id, id, laptop, slide(800.0, 450.0), Options { timeout: 8s }))
+  exchange(edit rooms, 0s)
+  rooms[1].follow("ann")
+  expect rooms[1].frame(7999ms).leaders == ["ann"]
+  waiting = rooms[1].frame(8s)
+  expect waiting.leaders.is_empty() and waiting.waiting_for == "ann"
+  back = frame_after_hearing(edit rooms, 1, 0, 9s)
+  expect back.leaders == ["ann"] and back.waiting_for is none
 }
 
 test "a pointer starts to fade at idle_after, and is gone a fade_time later" {

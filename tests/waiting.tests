@@ -1,7 +1,7 @@
 // Following carries on after a lost connection.
 
 import tagalong { Frame, Room, Update }
-import ./helpers { due, follows, join, meet, phone, slide, tell }
+import ./helpers { due, follows, frame_after_hearing, join, meet, phone, slide, tell }
 
 const ann = 0
 const bo = 1
@@ -345,4 +345,43 @@ test "a summons that was declined doesn't end a wait" {
   expect_waiting(rooms[cy].frame(40s), "ann")
   tell(edit rooms[ann], edit rooms[cy], 41s)
   expect_following(rooms[cy].frame(41s), "ann", 800.0)
+}
+
+// Bo pans 1000 to the right, and he and Ann both summon, so that hers wins the tie.
+fn with_a_tie() -> List<Room> {
+  var rooms = meet("ann bo cy")
+  rooms[bo].pan(1000.0, 0.0)
+  for who in [ann, bo] { rooms[who].summon() }
+  rooms
+}
+
+test "a summons that had lost takes someone with no leader as soon as the winner times out" {
+  var rooms = with_a_tie()
+  _ = frame_after_hearing(edit rooms, cy, ann, 1s)
+  rooms[cy].pan(0.0, 0.0)
+  _ = frame_after_hearing(edit rooms, cy, bo, 2s)
+  before = rooms[cy].frame(30_999ms)
+  expect before.presenter == "ann" and before.leaders.is_empty()
+  after = rooms[cy].frame(31s)
+  expect after.presenter == "bo" and after.leaders == ["bo"]
+  expect_following(rooms[cy].frame(31_400ms), "bo", 1800.0)
+}
+
+test "a summons that had lost ends a wait if its maker is heard just as the winner times out" {
+  var rooms = with_a_tie()
+  _ = frame_after_hearing(edit rooms, cy, ann, 1s)
+  _ = frame_after_hearing(edit rooms, cy, bo, 2s)
+  waiting = rooms[cy].frame(31s)
+  expect waiting.presenter == "bo" and waiting.waiting_for == "ann"
+  taken = frame_after_hearing(edit rooms, cy, bo, 31s)
+  expect taken.leaders == ["bo"] and taken.waiting_for is none
+}
+
+test "a summons that had lost ends a wait, even if it has pulled that person once already" {
+  var rooms = with_a_tie()
+  expect frame_after_hearing(edit rooms, cy, bo, 1s).leaders == ["bo"]
+  expect frame_after_hearing(edit rooms, cy, ann, 2s).leaders == ["ann"]
+  _ = frame_after_hearing(edit rooms, cy, bo, 20s)
+  expect rooms[cy].frame(32s).waiting_for == "ann"
+  expect frame_after_hearing(edit rooms, cy, bo, 33s).leaders == ["bo"]
 }
