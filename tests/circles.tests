@@ -2,12 +2,13 @@
 
 import random
 import tagalong { Link }
-import ./helpers { due, exchange, join, meet, phone, run }
-import ./scenes { Cut, Scene }
+import ./harness { Cut, Scene, exchange, meet, run }
+import ./helpers { due, join, phone }
 
 // Bo has a phone.
 fn with_cuts(ids: Str, take cuts: List<Cut>) -> Scene {
-  var scene = Scene { ..Scene.new(ids), cuts }
+  var scene = Scene.new(ids)
+  scene.setup.cuts = cuts
   scene.room("bo") = join("bo", phone)
   scene
 }
@@ -56,7 +57,7 @@ test "a circle that two requests close at once is broken, though nobody asking h
   scene.run_to(10s)
   views = scene.rooms.map(room => room.camera.view)
   while scene.now < 40s {
-    scene.run_to(scene.now + 20ms)
+    scene.run_for(20ms)
     expect scene.rooms.map(room => room.camera.view) == views
   }
 }
@@ -92,7 +93,7 @@ fn expect_no_circle_and_rest(edit scene: Scene) {
   }
 
   views = scene.rooms.map(room => room.camera.view)
-  scene.run_to(scene.now + 2s)
+  scene.run_for(2s)
   expect scene.rooms.map(room => room.camera.view) == views and real_leaders(edit scene) == leaders
 }
 
@@ -110,7 +111,8 @@ fn half_deaf_ring(edit rng: random.Rng) -> Scene {
     }
   }
 
-  var scene = Scene { ..with_cuts(ids.join(" "), cuts), tick: 100ms }
+  var scene = with_cuts(ids.join(" "), cuts)
+  scene.setup.tick = 100ms
   scene.run_to(1s)
   scene
 }
@@ -121,14 +123,14 @@ test "a ring loses just one link: one that was refused, or else its lowest id's"
   var order = List.filled_by(ids.size, index => index), head: Text = "ann"
   rng.shuffle(edit order)
   for index in order {
-    scene.run_to(scene.now + rng.below(3) * 200ms)
+    scene.run_for(rng.below(3) * 200ms)
     scene.rooms[index].follow(ids[(index + 1) % ids.size]) catch _ { head = ids[index] }
   }
 
-  scene.run_to(scene.now + 3s)
+  scene.run_for(3s)
   leaders = real_leaders(edit scene)
   expect ids.filter(id => not leaders.has(id)) == [head]
-  scene.run_to(scene.now + 2s)
+  scene.run_for(2s)
   expect_no_circle_and_rest(edit scene)
 }
 
@@ -139,7 +141,7 @@ test "whatever people did, and whoever they can't hear, no circle lasts and view
   var rng = random.new(seed), scene = half_deaf_ring(edit rng)
   ids = scene.rooms.map(room => room.id)
   for _ in 0..40 {
-    scene.run_to(scene.now + rng.below(2) * 100ms)
+    scene.run_for(rng.below(2) * 100ms)
     who = rng.below(ids.size)
     match rng.below(20) {
       0 => scene.rooms[who].summon()

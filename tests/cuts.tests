@@ -2,7 +2,8 @@
 
 import random
 import tagalong { Room, Update }
-import ./helpers { due, exchange, follows, join, meet }
+import ./harness { Cut, Scene, Setup, meet }
+import ./helpers { due, follows, join }
 
 const ids: List<Text> = ["cy", "ann", "di", "bo"]
 
@@ -29,10 +30,6 @@ fn muddled(edit rng: random.Rng) -> List<Room> {
   rooms
 }
 
-fn flow(edit rooms: [Room], from: Duration, to: Duration) {
-  for ms in from.ms()..to.ms() by 250 { exchange(edit rooms, ms * 1ms) }
-}
-
 test "whatever came before, hearing nothing only turns following into waiting" (seed: u32) {
   var rng = random.new(seed), rooms = muddled(edit rng)
   for edit room in rooms {
@@ -47,45 +44,38 @@ test "whatever came before, hearing nothing only turns following into waiting" (
 }
 
 test "after any cuts, everyone follows just as they would have without them" (seed: u32) {
-  var rng = random.new(seed), rooms = muddled(edit rng)
-  flow(edit rooms, 6s, 10s)
-  var uncut = copy rooms
+  var rng = random.new(seed)
+  var scene = Scene { rooms: muddled(edit rng), setup: Setup { tick: 250ms }, now: 6s }
+  scene.run_to(10s)
+  var uncut = copy scene
 
   // Each direction between two people has its own cut, and about half outlast the timeout.
-  cuts = List.filled_by(16, _ => {
-    start = 10s + rng.below(10_000) * 1ms
-    (start, start + rng.below(60_000) * 1ms)
-  })
-
-  for ms in 10_000..85_000 by 250 {
-    now = ms * 1ms
-    for from in 0..4 {
-      update = rooms[from].next_update(now) else continue
-      for to, edit room in rooms {
-        (start, end) = cuts[from * 4 + to]
-        if not (start <= now < end) { room.receive(update, now) }
-      }
+  for from in ids {
+    for to in ids {
+      starts = 10s + rng.below(10_000) * 1ms
+      scene.setup.cuts.push(Cut { from, to, starts, ends: starts + rng.below(60_000) * 1ms })
     }
   }
 
-  flow(edit uncut, 10s, 85s)
-  expect_alike(edit rooms, edit uncut, 85s)
+  scene.setup.takes_turns = true
+  expect_alike(edit scene, edit uncut, 85s)
 
   // The end of the talk tells those who chose from those who were summoned.
-  for who in 0..4 {
-    rooms[who].stop_presenting()
-    uncut[who].stop_presenting()
+  for id in ids {
+    scene.room(id).stop_presenting()
+    uncut.room(id).stop_presenting()
   }
 
-  flow(edit rooms, 85s, 87s)
-  flow(edit uncut, 85s, 87s)
-  expect_alike(edit rooms, edit uncut, 87s)
+  scene.setup.takes_turns = false
+  expect_alike(edit scene, edit uncut, 87s)
 }
 
-fn expect_alike(edit rooms: [Room], edit uncut: [Room], now: Duration) {
-  for who in 0..4 {
-    ours = rooms[who].frame(now)
-    theirs = uncut[who].frame(now)
+fn expect_alike(edit scene: Scene, edit uncut: Scene, time: Duration) {
+  scene.run_to(time)
+  uncut.run_to(time)
+  for id in ids {
+    ours = scene.frame(id)
+    theirs = uncut.frame(id)
     expect follows(ours) == follows(theirs) and ours.presenter == theirs.presenter
     expect ours.waiting_for is none and ours.is_settled
   }

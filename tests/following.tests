@@ -1,5 +1,6 @@
 import tagalong { View, Window }
-import ./helpers { covers, due, exchange, follows, join, laptop, meet, phone, run, slide, tell }
+import ./harness { Cut, Setup, exchange, meet, run }
+import ./helpers { covers, due, follows, join, laptop, phone, slide, tell }
 
 test "a follower travels to the leader's view, and then keeps up with it" {
   var ann = join("ann"), bo = join("bo")
@@ -63,14 +64,8 @@ test "a follower isn't settled while their leader is heard to see something that
   // Bo and Cy hear each other, but only one of them hears Ann move.
   misses_ann = each("bo", "cy")
   rooms[0].pan(5000.0, 0.0)
-  for ms in 1000..=5000 by 20 {
-    for sender in 0..3 {
-      update = rooms[sender].next_update(ms * 1ms) else continue
-      for edit room in rooms {
-        if update.from != "ann" or room.id != misses_ann { room.receive(update, ms * 1ms) }
-      }
-    }
-  }
+  cuts: List<Cut> = [Cut { from: "ann", to: misses_ann }]
+  run(edit rooms, 1s, 5s, Setup { cuts, takes_turns: true })
 
   apart = rooms[2].frame(5s)
   expect not covers(apart.camera.view, rooms[1].camera.view) and not apart.is_settled

@@ -27,29 +27,6 @@ pub fn frame_after_hearing(edit rooms: [Room], hearer: Int, sender: Int, now: Du
   rooms[hearer].frame(now)
 }
 
-// Delivers each update that's due to everyone at once.
-pub fn exchange(edit rooms: [Room], now: Duration) {
-  var updates = List<Update>()
-  for edit room in rooms {
-    if room.next_update(now) is some(update) { updates.push(update) }
-  }
-
-  for edit room in rooms {
-    for update in updates { room.receive(update, now) }
-  }
-}
-
-pub fn run(edit rooms: [Room], from: Duration, to: Duration) {
-  for ms in from.ms()..=to.ms() by 20 { exchange(edit rooms, ms * 1ms) }
-}
-
-// Laptops that have all heard of one another at time 0.
-pub fn meet(ids: Str) -> List<Room> {
-  var rooms = ids.words().map(id => join(id))
-  exchange(edit rooms, 0s)
-  rooms
-}
-
 // Says who follows whom, as in "bo>ann cy>bo".
 pub fn follows(frame: Frame) -> Text {
   frame.people.filter_map(person => person.leader.map(leader => "{person.id}>{leader}")).join(" ")

@@ -1,7 +1,8 @@
 // The numbered tests are the cases of the ticket that added markers.
 
 import tagalong { Frame, Label, LabelSize, Marker, Options, Pixel, Point, Room, View, Window }
-import ./helpers { due, exchange, laptop, phone, slide }
+import ./harness { exchange }
+import ./helpers { due, laptop, phone, slide }
 
 // Zed is in the last room.
 type Canvas { rooms: List<Room>, now: Duration = 0s }

@@ -2,8 +2,8 @@
 
 import random
 import tagalong { Room }
-import ./helpers { due, follows, frame_after_hearing, join, meet, phone, tell }
-import ./scenes { Cut, Scene }
+import ./harness { Cut, Scene, meet }
+import ./helpers { due, follows, frame_after_hearing, join, phone, tell }
 
 // Ann follows Cy, who follows Bo. While she's cut off, Cy pans away and Bo follows her.
 fn with_ann_cut_off(ann_asks: Duration = 1s) -> Scene {
@@ -18,7 +18,7 @@ fn with_ann_cut_off(ann_asks: Duration = 1s) -> Scene {
 }
 
 fn expect_all_behind_cy(edit scene: Scene) {
-  scene.run_to(scene.now + 3s)
+  scene.run_for(3s)
   scene.expect_at("ann", 1800.0, "cy")
   scene.expect_at("bo", 1800.0, "ann cy")
 }
@@ -29,7 +29,8 @@ test "a link that ended during a cut doesn't end following, whenever the cut end
   var cut = with_ann_cut_off()
   for ms in 4000..=40_000 by 100 {
     cut.run_to(ms * 1ms)
-    var scene = Scene { ..cut, cuts: [Cut { from: heard_late, to: "ann", ends: cut.now + 1s }] }
+    var scene = copy cut
+    scene.setup.cuts = [Cut { from: heard_late, to: "ann", ends: cut.now + 1s }]
     expect_all_behind_cy(edit scene)
   }
 }
@@ -37,7 +38,7 @@ test "a link that ended during a cut doesn't end following, whenever the cut end
 test "nor does it if the request was made during the cut" {
   var scene = with_ann_cut_off(ann_asks: 2500ms)
   scene.run_to(5200ms)
-  scene.cuts = [Cut { from: "cy", to: "ann", ends: 6200ms }]
+  scene.setup.cuts = [Cut { from: "cy", to: "ann", ends: 6200ms }]
   expect_all_behind_cy(edit scene)
 }
 
@@ -59,7 +60,7 @@ test "a real circle is broken for good at its lowest id" {
 fn with_ann_paused() -> Scene {
   var scene = with_ann_cut_off()
   scene.run_to(5s)
-  scene.cuts = [Cut { from: "cy", to: "ann" }]
+  scene.setup.cuts = [Cut { from: "cy", to: "ann" }]
   scene.run_to(7s)
   scene
 }
@@ -75,7 +76,7 @@ test "a pause outlasts a resize, and turns into a wait if the leader times out" 
   scene.room("ann").resize(phone)
   scene.run_to(35s)
   expect scene.frame("ann").waiting_for == "cy"
-  scene.cuts = []
+  scene.setup.cuts = []
   expect_all_behind_cy(edit scene)
 }
 
@@ -88,7 +89,7 @@ test "a pan or the leader's goodbye ends a pause for good" {
     scene.room("ann").receive(goodbye, 7s)
   }
 
-  scene.cuts = []
+  scene.setup.cuts = []
   scene.run_to(10s)
   scene.expect_at("ann", 800.0)
 }
@@ -185,7 +186,8 @@ fn is_above(requests: Map<Text, Text>, id: Str, follower: Str) -> Bool {
 // Nobody asks for the same leader twice, since a link that ends and starts again unheard looks just
 // like one that never ended.
 test "if the requests never make a circle, each one outlasts any cuts" (seed: u32) {
-  var rng = random.new(seed), scene = Scene { ..Scene.new(ids.join(" ")), tick: 100ms }
+  var rng = random.new(seed), scene = Scene.new(ids.join(" "))
+  scene.setup.tick = 100ms
   for _ in 0..1 + rng.below(4) {
     starts = 1s + rng.below(6000) * 1ms
     ends = starts + rng.below(if rng.below(4) == 0 { 35_000 } else { 6000 }) * 1ms
@@ -193,13 +195,13 @@ test "if the requests never make a circle, each one outlasts any cuts" (seed: u3
     if rng.below(2) == 0 {
       scene.cut_off(who, starts, ends)
     } else {
-      scene.cuts.push(Cut { from: ids[rng.below(4)], to: who, starts, ends })
+      scene.setup.cuts.push(Cut { from: ids[rng.below(4)], to: who, starts, ends })
     }
   }
 
   var requests = Map<Text, Text>(), asked = Set<(Text, Text)>()
   for _ in 0..60 {
-    scene.run_to(scene.now + rng.below(3) * 100ms)
+    scene.run_for(rng.below(3) * 100ms)
     (id, leader) = (ids[rng.below(4)], ids[rng.below(4)])
     if id == leader and id != "ann" {
       scene.room(id).pan(100.0, 0.0)
@@ -211,7 +213,7 @@ test "if the requests never make a circle, each one outlasts any cuts" (seed: u3
     }
   }
 
-  for time in scene.cuts.map(cut => cut.ends) { scene.run_to(time) }
-  scene.run_to(scene.now + 2s)
+  for time in scene.setup.cuts.map(cut => cut.ends) { scene.run_to(time) }
+  scene.run_for(2s)
   for id in ids { expect scene.frame(id).leaders.first() == requests.get(id) }
 }

@@ -2,7 +2,8 @@
 
 import json { Json }
 import tagalong { History, Presence, Room, Update }
-import ./helpers { due, join, meet, run, tell }
+import ./harness { meet, run }
+import ./helpers { due, join, tell }
 
 const free = `"free"`
 

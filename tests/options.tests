@@ -1,7 +1,8 @@
 // Each option has its effect. No time in `options` is a default, or the same as another.
 
 import tagalong { Options, Room }
-import ./helpers { all_agree, due, exchange, frame_after_hearing, laptop, run, slide, tell }
+import ./harness { exchange, run }
+import ./helpers { all_agree, due, frame_after_hearing, laptop, slide, tell }
 
 const options = Options {
   send_interval: 250ms,

@@ -1,6 +1,7 @@
 import random
 import tagalong { Label, LabelSize, Pixel, Pointer, Room, Update, Window }
-import ./helpers { due, exchange, join, laptop, meet, phone, slide, tell }
+import ./harness { exchange, meet }
+import ./helpers { due, join, laptop, phone, slide, tell }
 
 fn pointers(edit room: Room, now: Duration) -> List<Pointer> { room.frame(now).pointers }
 fn opacity(edit room: Room, now: Duration) -> F64? { pointers(edit room, now).first()?.opacity }

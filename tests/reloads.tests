@@ -1,7 +1,7 @@
 // A window opens in the middle of a talk, and summons.
 
+import ./harness { Cut, Scene }
 import ./helpers { join }
-import ./scenes { Cut, Scene }
 
 fn Scene.pan_and_summon(edit self, id: Str) {
   @room(id).pan(1000.0, 0.0)
@@ -60,7 +60,7 @@ test "a summons that's made on opening takes over for good from a presenter who 
 
 test "two who summon on opening, and can't hear each other, take over from each other" {
   var scene = Scene.new("ann bo cy")
-  scene.cuts = [Cut { from: "ann", to: "bo" }, Cut { from: "bo", to: "ann" }]
+  scene.setup.cuts = [Cut { from: "ann", to: "bo" }, Cut { from: "bo", to: "ann" }]
   for id in ["ann", "bo"] { scene.pan_and_summon(id) }
   scene.expect_let_go(3s)
   scene.room("bo").summon()

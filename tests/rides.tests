@@ -2,7 +2,8 @@
 
 import random
 import tagalong { Room, Update }
-import ./helpers { exchange, join, meet, run, tell }
+import ./harness { exchange, meet, run }
+import ./helpers { join, tell }
 
 // Where the view is centered at each of these milliseconds.
 fn path(edit room: Room, times: [Int]) -> List<F64> {

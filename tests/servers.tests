@@ -2,8 +2,8 @@
 
 import random
 import tagalong { History, Known, Summons, Update }
+import ./harness { Scene }
 import ./helpers { due, join, slide }
-import ./scenes { Scene }
 
 // It either calls `vet`, or does what the README says for a server in another language.
 type Server { calls_vet: Bool, trusted: History = Map() }
@@ -32,7 +32,7 @@ fn standing(known: Known) -> (Int, Bool) { (known.summons.serial, known.is_taken
 type Hall { scene: Scene, server: Server }
 
 fn Hall.run_to(edit self, time: Duration, lie: fn(edit Update) = keep) {
-  @scene.run_through(time, update => {
+  @scene.run_to(time, update => {
     var sent = copy update
     if update.from == "bo" { lie(edit sent) }
     @server.pass_on(update.from, sent)
@@ -104,7 +104,7 @@ test "whatever Bo sends, the room comes to each of Ann's windows, and stays unti
 ) {
   var rng = random.new(seed), numbers: List<Int> = [0, 1, 2, 3, 4, 5]
   var hall = Hall { scene: Scene.new("ann bo cy"), server: Server { calls_vet } }
-  hall.scene.tick = 100ms
+  hall.scene.setup.tick = 100ms
   rng.shuffle(edit numbers)
   for number in numbers {
     id = "ann-{number}"

@@ -1,5 +1,6 @@
 import tagalong { Options, Room, Summons }
-import ./helpers { all_agree, due, exchange, follows, join, laptop, meet, run, slide, tell }
+import ./harness { exchange, meet, run }
+import ./helpers { all_agree, due, join, laptop, slide, tell }
 
 test "a summons brings everyone along, even the presenter's own leader and a latecomer" {
   var rooms = meet("ann bo cy")

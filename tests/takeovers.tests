@@ -1,7 +1,8 @@
 // One presenter takes over from another. A window goes silent by being left out of `run`.
 
 import tagalong { Room }
-import ./helpers { all_agree, due, exchange, join, meet, phone, run, slide, tell }
+import ./harness { exchange, meet, run }
+import ./helpers { all_agree, due, join, phone, slide, tell }
 
 // The first room goes silent at 2 s. At 5 s its user opens this window, and at 7 s she summons.
 fn come_back_as(id: Str, edit rooms: List<Room>) {

@@ -1,7 +1,8 @@
 // Following carries on after a lost connection.
 
 import tagalong { Frame, Room, Update }
-import ./helpers { due, follows, frame_after_hearing, join, meet, phone, slide, tell }
+import ./harness { meet }
+import ./helpers { due, follows, frame_after_hearing, join, phone, slide, tell }
 
 const ann = 0
 const bo = 1
