@@ -89,6 +89,11 @@ pub fn Scene.frame(edit self, id: Str) -> Frame {
   @room(id).frame(now)
 }
 
+pub fn Scene.frame_at(edit self, time: Duration, id: Str) -> Frame {
+  @run_to(time)
+  @frame(id)
+}
+
 pub fn Scene.cut_off(edit self, id: Str, starts: Duration, ends: Duration = 1000h) {
   @setup.cuts.push(Cut { from: id, to: none, starts, ends })
   @setup.cuts.push(Cut { from: none, to: id, starts, ends })

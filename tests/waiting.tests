@@ -1,56 +1,46 @@
 // Following carries on after a lost connection.
 
-import tagalong { Frame, Room, Update }
-import ./harness { meet }
+import tagalong { Frame, Room }
+import ./harness { Scene, Setup, meet }
 import ./helpers { due, follows, frame_after_hearing, join, phone, slide, tell }
 
+// Where each person is in a list of rooms.
 const ann = 0
 const bo = 1
 const cy = 2
 
-// One person is cut off from 2 s, and Ann pans 1000 to the right at 10 s.
-type Talk {
-  rooms: List<Room> = meet("ann bo cy"),
-  cut_off: Int,
-  cut_ends: Duration = 40s,
-  now: Duration = 0s,
-}
-
-fn Talk.step(edit self) {
-  @now += 20ms
-  if @now == 10s { @rooms[ann].pan(1000.0, 0.0) }
-  for from in 0..3 {
-    update = @rooms[from].next_update(@now) else continue
-    for to in 0..3 {
-      is_lost = 2s <= @now < @cut_ends and (from == @cut_off or to == @cut_off)
-      if not is_lost { @rooms[to].receive(update, @now) }
-    }
+// It's 1 s, and this person will be cut off from 2 s.
+fn before_a_cut(cut_off: Str, cut_ends: Duration = 40s) -> Scene {
+  var scene = Scene {
+    rooms: meet("ann bo cy"),
+    setup: Setup { takes_turns: true, reads_frames: true },
   }
 
-  for edit room in @rooms { _ = room.frame(@now) }
+  scene.cut_off(cut_off, 2s, cut_ends)
+  scene.run_to(1s)
+  scene
 }
 
-fn Talk.run_to(edit self, time: Duration) {
-  while @now < time { @step() }
+// Ann pans 1000 to the right, in time for the exchange at 10 s.
+fn ann_pans_during_the_cut(edit scene: Scene) {
+  scene.run_to(10s - scene.setup.tick)
+  scene.room("ann").pan(1000.0, 0.0)
 }
 
-fn Talk.frame(edit self, who: Int, time: Duration) -> Frame {
-  @run_to(time)
-  @rooms[who].frame(time)
+fn bo_chooses_ann(cut_off: Str, cut_ends: Duration = 40s) -> Scene {
+  var scene = before_a_cut(cut_off, cut_ends)
+  scene.room("bo").follow("ann")
+  ann_pans_during_the_cut(edit scene)
+  scene
 }
 
-fn bo_chooses_ann(cut_off: Int, cut_ends: Duration = 40s) -> Talk {
-  var talk = Talk { cut_off, cut_ends }
-  talk.run_to(1s)
-  talk.rooms[bo].follow("ann")
-  talk
-}
-
-fn ann_summons(cut_off: Int) -> Talk {
-  var talk = Talk { cut_off }
-  talk.run_to(1s)
-  talk.rooms[ann].summon()
-  talk
+fn ann_summons(cut_off: Str, cy_chooses_her: Bool = false) -> Scene {
+  var scene = before_a_cut(cut_off)
+  scene.room("ann").summon()
+  scene.run_to(1500ms)
+  if cy_chooses_her { scene.room("cy").follow("ann") }
+  ann_pans_during_the_cut(edit scene)
+  scene
 }
 
 fn expect_waiting(frame: Frame, id: Str) {
@@ -68,121 +58,125 @@ fn expect_alone(frame: Frame, x: F64, y: F64 = 450.0) { expect_following(frame, 
 test "a follower who is cut off waits, and then travels to their leader" {
   set_time_limit(120s)
   cut_ends = each(40s, 1h + 2s)
-  var talk = bo_chooses_ann(cut_off: bo, cut_ends)
-  expect_following(talk.frame(bo, 20s), "ann", 800.0)
-  var frame = talk.frame(bo, 35s)
+  var scene = bo_chooses_ann(cut_off: "bo", cut_ends)
+  expect_following(scene.frame_at(20s, "bo"), "ann", 800.0)
+  var frame = scene.frame_at(35s, "bo")
   while not frame.people.any(person => person.id == "ann") {
     expect_waiting(frame, "ann")
-    frame = talk.frame(bo, talk.now + 20ms)
+    frame = scene.frame_at(scene.now + 20ms, "bo")
   }
 
-  expect talk.now >= cut_ends
+  expect scene.now >= cut_ends
   expect frame.leaders == ["ann"] and frame.waiting_for is none and not frame.is_settled
   expect frame.camera.view == slide(800.0, 450.0)
-  expect talk.frame(bo, talk.now + 200ms).camera.view == slide(1300.0, 450.0)
-  expect_following(talk.frame(bo, cut_ends + 2s), "ann", 1800.0)
-  expect follows(talk.frame(ann, cut_ends + 2s)) == "bo>ann"
+  expect scene.frame_at(scene.now + 200ms, "bo").camera.view == slide(1300.0, 450.0)
+  expect_following(scene.frame_at(cut_ends + 2s, "bo"), "ann", 1800.0)
+  expect follows(scene.frame_at(cut_ends + 2s, "ann")) == "bo>ann"
 }
 
 test "a goodbye ends a wait, even if an earlier update then arrives" {
-  var talk = bo_chooses_ann(cut_off: bo)
-  talk.run_to(35s)
-  talk.rooms[ann].pan(1.0, 0.0)
-  earlier = due(edit talk.rooms[ann], 35500ms)
-  expect_waiting(talk.frame(bo, 36s), "ann")
-  goodbye = talk.rooms[ann].leave(36s)
-  talk.run_to(40s)
+  var scene = bo_chooses_ann(cut_off: "bo")
+  scene.run_to(35s)
+  scene.room("ann").pan(1.0, 0.0)
+  earlier = due(edit scene.rooms[ann], 35500ms)
+  expect_waiting(scene.frame_at(36s, "bo"), "ann")
+  goodbye = scene.room("ann").leave(36s)
+  scene.run_to(40s)
 
   // It makes no difference if the earlier one comes just ahead of the goodbye too.
-  if each(false, true) { talk.rooms[bo].receive(earlier, 40s) }
-  talk.rooms[bo].receive(goodbye, 40s)
-  expect_alone(talk.frame(bo, 40s), 800.0)
-  talk.rooms[bo].receive(earlier, 40s)
-  expect_alone(talk.frame(bo, 42s), 800.0)
+  if each(false, true) { scene.room("bo").receive(earlier, 40s) }
+  scene.room("bo").receive(goodbye, 40s)
+  expect_alone(scene.frame_at(40s, "bo"), 800.0)
+  scene.room("bo").receive(earlier, 40s)
+  expect_alone(scene.frame_at(42s, "bo"), 800.0)
 }
 
 test "a goodbye starts no wait" {
-  var talk = bo_chooses_ann(cut_off: cy)
-  talk.run_to(36s)
-  goodbye = talk.rooms[ann].leave(36s)
-  talk.rooms[bo].receive(goodbye, 36s)
-  while talk.now < 70s { expect_alone(talk.frame(bo, talk.now + 20ms), 1800.0) }
+  var scene = bo_chooses_ann(cut_off: "cy")
+  scene.run_to(36s)
+  goodbye = scene.room("ann").leave(36s)
+  scene.room("bo").receive(goodbye, 36s)
+  while scene.now < 70s { expect_alone(scene.frame_at(scene.now + 20ms, "bo"), 1800.0) }
 }
 
 test "someone else's goodbye, or a choice that's refused, doesn't end a wait" {
-  var talk = bo_chooses_ann(cut_off: ann)
-  talk.run_to(35s)
-  goodbye = talk.rooms[cy].leave(35s)
-  talk.rooms[bo].receive(goodbye, 35s)
-  expect talk.rooms[bo].follow(each("ann", "cy")) fails :not_here
-  expect_waiting(talk.frame(bo, 36s), "ann")
-  expect_following(talk.frame(bo, 42s), "ann", 1800.0)
+  var scene = bo_chooses_ann(cut_off: "ann")
+  scene.run_to(35s)
+  goodbye = scene.room("cy").leave(35s)
+  scene.room("bo").receive(goodbye, 35s)
+  expect scene.room("bo").follow(each("ann", "cy")) fails :not_here
+  expect_waiting(scene.frame_at(36s, "bo"), "ann")
+  expect_following(scene.frame_at(42s, "bo"), "ann", 1800.0)
 }
 
 // Bo is waiting for Ann at 35 s, and Cy is far below them.
-fn with_cy_elsewhere() -> Talk {
-  var talk = bo_chooses_ann(cut_off: ann)
-  talk.rooms[cy].look_at(slide(800.0, 3000.0))
-  expect_waiting(talk.frame(bo, 35s), "ann")
-  talk
+fn with_cy_elsewhere() -> Scene {
+  var scene = before_a_cut(cut_off: "ann")
+  scene.room("bo").follow("ann")
+  scene.room("cy").look_at(slide(800.0, 3000.0))
+  ann_pans_during_the_cut(edit scene)
+  expect_waiting(scene.frame_at(35s, "bo"), "ann")
+  scene
 }
 
 test "choosing someone else ends a wait" {
-  var talk = with_cy_elsewhere()
-  talk.rooms[bo].follow("cy")
-  expect talk.frame(bo, 36s).waiting_for is none
-  expect_following(talk.frame(bo, 42s), "cy", 800.0, 3000.0)
+  var scene = with_cy_elsewhere()
+  scene.room("bo").follow("cy")
+  expect scene.frame_at(36s, "bo").waiting_for is none
+  expect_following(scene.frame_at(42s, "bo"), "cy", 800.0, 3000.0)
 }
 
 test "someone else's summons ends a wait for good" {
-  var talk = with_cy_elsewhere()
-  talk.rooms[cy].summon()
-  expect talk.frame(bo, 36s).waiting_for is none
-  talk.run_to(38s)
-  talk.rooms[cy].stop_presenting()
-  expect_alone(talk.frame(bo, 42s), 800.0, 3000.0)
+  var scene = with_cy_elsewhere()
+  scene.room("cy").summon()
+  expect scene.frame_at(36s, "bo").waiting_for is none
+  scene.run_to(38s)
+  scene.room("cy").stop_presenting()
+  expect_alone(scene.frame_at(42s, "bo"), 800.0, 3000.0)
 }
 
 test "presenting ends a wait" {
-  var talk = with_cy_elsewhere()
-  talk.rooms[bo].summon()
-  expect talk.frame(bo, 36s).waiting_for is none
-  frame = talk.frame(bo, 42s)
+  var scene = with_cy_elsewhere()
+  scene.room("bo").summon()
+  expect scene.frame_at(36s, "bo").waiting_for is none
+  frame = scene.frame_at(42s, "bo")
   expect_alone(frame, 800.0)
   expect frame.presenter == "bo" and follows(frame) == "ann>bo cy>bo"
 }
 
 test "a pan ends a wait, even if the leader was heard earlier in the same frame" {
-  var talk = bo_chooses_ann(cut_off: bo)
-  expect_waiting(talk.frame(bo, 35s), "ann")
-  if each(false, true) { tell(edit talk.rooms[ann], edit talk.rooms[bo], 36s) }
+  var scene = bo_chooses_ann(cut_off: "bo")
+  expect_waiting(scene.frame_at(35s, "bo"), "ann")
+  if each(false, true) { tell(edit scene.rooms[ann], edit scene.rooms[bo], 36s) }
   match each(0..4) {
-    0 => talk.rooms[bo].pan(0.0, 0.0)
-    1 => talk.rooms[bo].zoom(2.0, 800.0, 450.0)
-    2 => talk.rooms[bo].look_at(slide(800.0, 450.0))
-    else => talk.rooms[bo].stop_following()
+    0 => scene.room("bo").pan(0.0, 0.0)
+    1 => scene.room("bo").zoom(2.0, 800.0, 450.0)
+    2 => scene.room("bo").look_at(slide(800.0, 450.0))
+    else => scene.room("bo").stop_following()
   }
 
-  for time in [36s, 42s] { expect_alone(talk.frame(bo, time), 800.0) }
+  for time in [36s, 42s] { expect_alone(scene.frame_at(time, "bo"), 800.0) }
 }
 
 test "in a chain, only the person just behind waits" {
-  var talk = bo_chooses_ann(cut_off: ann)
-  talk.rooms[cy].follow("bo")
-  expect_waiting(talk.frame(bo, 35s), "ann")
-  expect_following(talk.frame(cy, 35s), "bo", 800.0)
-  expect_following(talk.frame(bo, 42s), "ann", 1800.0)
-  expect_following(talk.frame(cy, 42s), "bo ann", 1800.0)
+  var scene = before_a_cut(cut_off: "ann")
+  scene.room("bo").follow("ann")
+  scene.room("cy").follow("bo")
+  ann_pans_during_the_cut(edit scene)
+  expect_waiting(scene.frame_at(35s, "bo"), "ann")
+  expect_following(scene.frame_at(35s, "cy"), "bo", 800.0)
+  expect_following(scene.frame_at(42s, "bo"), "ann", 1800.0)
+  expect_following(scene.frame_at(42s, "cy"), "bo ann", 1800.0)
 }
 
 test "pointing and resizing don't end a wait" {
-  var talk = bo_chooses_ann(cut_off: bo)
-  talk.run_to(34s)
-  talk.rooms[bo].point_at(10.0, 10.0, 34s)
-  talk.rooms[bo].resize(phone)
-  waiting = talk.frame(bo, 35s)
+  var scene = bo_chooses_ann(cut_off: "bo")
+  scene.run_to(34s)
+  scene.room("bo").point_at(10.0, 10.0, 34s)
+  scene.room("bo").resize(phone)
+  waiting = scene.frame_at(35s, "bo")
   expect_waiting(waiting, "ann")
-  back = talk.frame(bo, 42s)
+  back = scene.frame_at(42s, "bo")
   expect_following(back, "ann", 1800.0)
   expect waiting.camera.zoom() == 1.0 and back.camera.zoom() == 0.25
 }
@@ -202,75 +196,69 @@ test "a circle that the end of a wait closes is broken at its lowest id" {
 }
 
 test "an audience waits for its presenter, and then each follows as they did before" {
-  var talk = ann_summons(cut_off: ann)
-  talk.run_to(1500ms)
-  talk.rooms[cy].follow("ann")
-  for who in [bo, cy] {
-    frame = talk.frame(who, 35s)
+  var scene = ann_summons(cut_off: "ann", cy_chooses_her: true)
+  for id in ["bo", "cy"] {
+    frame = scene.frame_at(35s, id)
     expect_waiting(frame, "ann")
     expect frame.people.size == 2 and follows(frame) == "" and frame.presenter is none
   }
 
-  for who in [bo, cy] { expect_following(talk.frame(who, 42s), "ann", 1800.0) }
-  talk.run_to(43s)
-  talk.rooms[ann].stop_presenting()
-  talk.run_to(44s)
-  talk.rooms[ann].pan(1000.0, 0.0)
-  expect_alone(talk.frame(bo, 46s), 1800.0)
-  expect_following(talk.frame(cy, 46s), "ann", 2800.0)
+  for id in ["bo", "cy"] { expect_following(scene.frame_at(42s, id), "ann", 1800.0) }
+  scene.run_to(43s)
+  scene.room("ann").stop_presenting()
+  scene.run_to(44s)
+  scene.room("ann").pan(1000.0, 0.0)
+  expect_alone(scene.frame_at(46s, "bo"), 1800.0)
+  expect_following(scene.frame_at(46s, "cy"), "ann", 2800.0)
 }
 
 test "a talk that ended during the cut never moves someone who was summoned to it" {
-  var talk = ann_summons(cut_off: bo)
-  expect_waiting(talk.frame(bo, 35s), "ann")
-  talk.run_to(36s)
-  talk.rooms[ann].stop_presenting()
-  while talk.now < 42s {
-    frame = talk.frame(bo, talk.now + 20ms)
+  var scene = ann_summons(cut_off: "bo")
+  expect_waiting(scene.frame_at(35s, "bo"), "ann")
+  scene.run_to(36s)
+  scene.room("ann").stop_presenting()
+  while scene.now < 42s {
+    frame = scene.frame_at(scene.now + 20ms, "bo")
     expect frame.leaders.is_empty() and frame.camera.view == slide(800.0, 450.0)
   }
 
-  expect_alone(talk.frame(bo, 42s), 800.0)
+  expect_alone(scene.frame_at(42s, "bo"), 800.0)
 }
 
 test "hearing of a takeover ends the wait of the summoned, but not of those who chose" {
   // Zed's talk is over before anyone hears of it.
-  var talk = ann_summons(cut_off: ann), zed = join("zed")
-  talk.run_to(1500ms)
-  talk.rooms[cy].follow("ann")
-  talk.run_to(each(20s, 35s))
-  tell(edit talk.rooms[cy], edit zed, talk.now + 1s)
+  var scene = ann_summons(cut_off: "ann", cy_chooses_her: true), zed = join("zed")
+  scene.run_to(each(20s, 35s))
+  tell(edit scene.rooms[cy], edit zed, scene.now + 1s)
   zed.summon()
   zed.stop_presenting()
-  tell(edit zed, edit talk.rooms[cy], talk.now)
-  expect_alone(talk.frame(bo, 38s), 800.0)
-  expect_waiting(talk.frame(cy, 38s), "ann")
-  expect_alone(talk.frame(bo, 42s), 800.0)
-  expect_following(talk.frame(cy, 42s), "ann", 1800.0)
+  tell(edit zed, edit scene.rooms[cy], scene.now)
+  expect_alone(scene.frame_at(38s, "bo"), 800.0)
+  expect_waiting(scene.frame_at(38s, "cy"), "ann")
+  expect_alone(scene.frame_at(42s, "bo"), 800.0)
+  expect_following(scene.frame_at(42s, "cy"), "ann", 1800.0)
 }
 
 test "a presenter who summons again during the cut gets everyone back, each as they were" {
-  var talk = ann_summons(cut_off: ann)
-  talk.run_to(1500ms)
-  talk.rooms[cy].follow("ann")
-  talk.run_to(35s)
-  talk.rooms[ann].summon()
-  expect follows(talk.frame(ann, 42s)) == "bo>ann cy>ann"
-  talk.rooms[ann].stop_presenting()
-  expect follows(talk.frame(ann, 43s)) == "cy>ann"
+  var scene = ann_summons(cut_off: "ann", cy_chooses_her: true)
+  scene.run_to(35s)
+  scene.room("ann").summon()
+  expect follows(scene.frame_at(42s, "ann")) == "bo>ann cy>ann"
+  scene.room("ann").stop_presenting()
+  expect follows(scene.frame_at(43s, "ann")) == "cy>ann"
 }
 
 test "a pan or a goodbye ends the wait of someone who was summoned" {
-  var talk = ann_summons(cut_off: bo)
-  expect_waiting(talk.frame(bo, 35s), "ann")
+  var scene = ann_summons(cut_off: "bo")
+  expect_waiting(scene.frame_at(35s, "bo"), "ann")
   if each(false, true) {
-    talk.rooms[bo].pan(0.0, 0.0)
+    scene.room("bo").pan(0.0, 0.0)
   } else {
-    goodbye = talk.rooms[ann].leave(35s)
-    talk.rooms[bo].receive(goodbye, 35s)
+    goodbye = scene.room("ann").leave(35s)
+    scene.room("bo").receive(goodbye, 35s)
   }
 
-  for time in [35s, 42s] { expect_alone(talk.frame(bo, time), 800.0) }
+  for time in [35s, 42s] { expect_alone(scene.frame_at(time, "bo"), 800.0) }
 }
 
 test "the end of a talk counts, even if the presenter times out before the next frame" {
