@@ -3,7 +3,7 @@
 import random
 import tagalong { Link }
 import ./harness { Cut, Scene, exchange, meet, run }
-import ./helpers { due, join, phone }
+import ./helpers { due, expect_at, join, phone }
 
 // Bo has a phone.
 fn with_cuts(ids: Str, take cuts: List<Cut>) -> Scene {
@@ -26,7 +26,7 @@ test "a request that closes a circle through someone unheard is refused" {
   expect scene.room("ann").follow("bo") fails :would_make_circle
   for time in [8s, 120s] {
     scene.run_to(time)
-    scene.expect_at("ann", 800.0)
+    expect_at(scene.frame("ann"), 800.0)
     expect scene.frame("ann").camera.view.width == 1600.0
   }
 }
@@ -39,7 +39,7 @@ test "a chain through someone unheard is followed, if it's no circle" {
   scene.run_to(6s)
   scene.room("di").pan(1000.0, 0.0)
   scene.run_to(10s)
-  scene.expect_at("ann", 1800.0, "bo")
+  expect_at(scene.frame("ann"), 1800.0, "bo")
   expect scene.frame("ann").camera.view.width.to_fixed(2) == "5688.89"
 }
 
@@ -51,7 +51,7 @@ test "a circle that two requests close at once is broken, though nobody asking h
   scene.ask(5s, "cy", "di")
   scene.run_to(8s)
   for (id, leaders) in [("ann", ""), ("bo", "cy di ann"), ("cy", "di"), ("di", "ann")] {
-    scene.expect_at(id, 800.0, leaders)
+    expect_at(scene.frame(id), 800.0, leaders)
   }
 
   scene.run_to(10s)
@@ -69,7 +69,7 @@ test "no circle forms when updates are lost in one direction, even before their 
   scene.ask(5s, "ann", "bo")
   for time in [8s, 35s] {
     scene.run_to(time)
-    scene.expect_at("ann", 800.0)
+    expect_at(scene.frame("ann"), 800.0)
     expect scene.frame("ann").camera.view.width == 1600.0
   }
 }

@@ -4,7 +4,7 @@
 import random
 import tagalong { Frame, Label, Marker, Pixel, Point, Pointing, Presence, Role, Room, State }
 import tagalong { Summons, Update, View, Window }
-import ./helpers { join, laptop }
+import ./helpers { distance, join, laptop }
 
 type World {
   rng: random.Rng,
@@ -100,8 +100,6 @@ fn place_of(frame: Frame, point: Point) -> Pixel {
     y: center.y + (point.y - center.y) / reach(frame, point),
   })
 }
-
-fn distance(a: Pixel, b: Pixel) -> F64 { (a.x - b.x).hypot(a.y - b.y) }
 
 fn World.plain_markers(self, frame: Frame) -> List<Marker> {
   ids = frame.people.map(person => person.id)

@@ -3,7 +3,7 @@
 
 import json
 import tagalong { Frame, Room, Update }
-import ./helpers { join, slide }
+import ./helpers { expect_at, join }
 
 // Updates from one person to another are lost from `starts` until `ends`. None means anyone.
 pub data Cut { from: Text?, to: Text?, starts: Duration = 0s, ends: Duration = 1000h }
@@ -115,9 +115,13 @@ pub fn Scene.ask(edit self, time: Duration, follower: Str, leader: Str) {
   @room(follower).follow(leader) catch _ {}
 }
 
-// Expects this person to be at rest at `x`, behind these leaders, and waiting for nobody.
-pub fn Scene.expect_at(edit self, id: Str, x: F64, leaders: Str = "") {
-  frame = @frame(id)
-  expect frame.leaders.join(" ") == leaders and frame.waiting_for is none
-  expect frame.is_settled and frame.camera.view.center == slide(x, 450.0).center
+// Expects everyone to name this presenter and to follow them, or to follow nobody if there's none.
+// If `at` is given, they all have to be at rest there.
+pub fn Scene.expect_all_with(edit self, presenter: Str?, at: F64? = none) {
+  for edit room in @rooms {
+    frame = room.frame(@now)
+    leaders = if room.id == presenter { "" } else { presenter else "" }
+    expect frame.presenter == presenter and frame.leaders.join(" ") == leaders
+    if at is some(x) { expect_at(frame, x, leaders) }
+  }
 }

@@ -1,4 +1,4 @@
-import tagalong { Frame, Point, Room, Update, View, Window }
+import tagalong { Frame, Pixel, Point, Room, Update, View, Window }
 
 pub const laptop = Window { width: 1600, height: 900 }
 pub const phone = Window { width: 400, height: 800 }
@@ -32,6 +32,12 @@ pub fn follows(frame: Frame) -> Text {
   frame.people.filter_map(person => person.leader.map(leader => "{person.id}>{leader}")).join(" ")
 }
 
+// Expects the frame to be at rest at this center, behind these leaders, and waiting for nobody.
+pub fn expect_at(frame: Frame, x: F64, leaders: Str = "", y: F64 = 450.0) {
+  expect frame.leaders.join(" ") == leaders and frame.waiting_for is none
+  expect frame.is_settled and frame.camera.view.center == Point { x, y }
+}
+
 pub fn all_agree(edit rooms: [Room], now: Duration, presenter: Str?, links: Str) {
   for edit room in rooms {
     frame = room.frame(now)
@@ -45,3 +51,5 @@ pub fn covers(outer: View, inner: View) -> Bool {
     and outer.top() <= inner.top()
     and outer.bottom() >= inner.bottom()
 }
+
+pub fn distance(a: Pixel, b: Pixel) -> F64 { (a.x - b.x).hypot(a.y - b.y) }

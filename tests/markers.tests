@@ -2,7 +2,7 @@
 
 import tagalong { Frame, Label, LabelSize, Marker, Options, Pixel, Point, Room, View, Window }
 import ./harness { Scene }
-import ./helpers { due, laptop, phone, slide }
+import ./helpers { distance, due, laptop, phone, slide }
 
 // Someone at a zoom of 1, whose id is their name in lower case.
 fn person(
@@ -72,8 +72,6 @@ test "once a pointer has faded or is hidden, the marker points to the center of 
   scene.room("bo").look_at(slide(1500.0, 450.0))
   expect scene.markers_after(1s) == ""
 }
-
-fn distance(a: Pixel, b: Pixel) -> F64 { (a.x - b.x).hypot(a.y - b.y) }
 
 test "a pointer that slides out becomes a marker where it left" {
   var scene = with_zed([person("Bo", 800.0, 450.0)]), last = Pixel { x: 1400.0, y: 450.0 }

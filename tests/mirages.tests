@@ -3,7 +3,7 @@
 import random
 import tagalong { Room }
 import ./harness { Cut, Scene, meet }
-import ./helpers { due, follows, frame_after_hearing, join, phone, tell }
+import ./helpers { due, expect_at, follows, frame_after_hearing, join, phone, tell }
 
 // Ann follows Cy, who follows Bo. While she's cut off, Cy pans away and Bo follows her.
 fn with_ann_cut_off(ann_asks: Duration = 1s) -> Scene {
@@ -19,8 +19,8 @@ fn with_ann_cut_off(ann_asks: Duration = 1s) -> Scene {
 
 fn expect_all_behind_cy(edit scene: Scene) {
   scene.run_for(3s)
-  scene.expect_at("ann", 1800.0, "cy")
-  scene.expect_at("bo", 1800.0, "ann cy")
+  expect_at(scene.frame("ann"), 1800.0, "cy")
+  expect_at(scene.frame("bo"), 1800.0, "ann cy")
 }
 
 test "a link that ended during a cut doesn't end following, whenever the cut ends" {
@@ -49,11 +49,11 @@ test "a real circle is broken for good at its lowest id" {
   }
 
   scene.run_to(4s)
-  scene.expect_at("ann", 800.0)
-  scene.expect_at("cy", 800.0, "bo ann")
+  expect_at(scene.frame("ann"), 800.0)
+  expect_at(scene.frame("cy"), 800.0, "bo ann")
   scene.room("cy").pan(1000.0, 0.0)
   scene.run_to(7s)
-  scene.expect_at("ann", 800.0)
+  expect_at(scene.frame("ann"), 800.0)
 }
 
 // Ann has heard Bo again, but not Cy.
@@ -67,7 +67,7 @@ fn with_ann_paused() -> Scene {
 
 test "in a pause, the view stays put, and everyone sees us follow nobody" {
   var scene = with_ann_paused()
-  scene.expect_at("ann", 800.0)
+  expect_at(scene.frame("ann"), 800.0)
   expect follows(scene.frame("cy")) == "bo>ann"
 }
 
@@ -91,7 +91,7 @@ test "a pan or the leader's goodbye ends a pause for good" {
 
   scene.setup.cuts = []
   scene.run_to(10s)
-  scene.expect_at("ann", 800.0)
+  expect_at(scene.frame("ann"), 800.0)
 }
 
 test "a circle is real once everyone in it has been heard since it closed, and no sooner" {

@@ -118,18 +118,6 @@ fn Scene.let_in(edit self, id: Str, edit rng: random.Rng) {
   @rooms.push(newcomer)
 }
 
-fn Scene.expect_all_with(edit self, presenter: Str) {
-  for edit room in @rooms {
-    frame = room.frame(@now)
-    expect frame.presenter == presenter
-    expect if room.id == presenter {
-      frame.leaders.is_empty()
-    } else {
-      frame.leaders == [presenter]
-    }
-  }
-}
-
 test "whatever came before, the room comes to the lowest id of those who summon next" (seed: u32) {
   var (scene, rng) = after_muddle(seed)
   scene.let_in(["al", "di", "zed"][rng.below(3)], edit rng)
@@ -187,12 +175,13 @@ test "once the talk of a newcomer who summoned at once ends, no dead window move
   for edit room in scene.rooms { room.stop_presenting() }
   scene.run_for(1s)
 
-  var newcomer = join(["al", "di", "zed"][rng.below(3)])
+  id = ["al", "di", "zed"][rng.below(3)]
+  var newcomer = join(id)
   newcomer.look_at(slide(-5000.0, 0.0))
   for _ in 0..=rng.below(8) { newcomer.summon() }
   scene.rooms.insert(0, newcomer)
   scene.run_for(3s)
-  scene.expect_all_with(scene.rooms[0].id)
+  scene.expect_all_with(id)
 
   scene.rooms[0].stop_presenting()
   for time in [1s, 30s] {

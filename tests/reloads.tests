@@ -1,27 +1,11 @@
 // A window opens in the middle of a talk, and summons.
 
 import ./harness { Cut, Scene }
-import ./helpers { join }
+import ./helpers { expect_at, join }
 
 fn Scene.pan_and_summon(edit self, id: Str) {
   @room(id).pan(1000.0, 0.0)
   @room(id).summon()
-}
-
-fn Scene.expect_talk(edit self, time: Duration, presenter: Str) {
-  @run_to(time)
-  for id in @rooms.map(room => room.id) {
-    expect @frame(id).presenter == presenter
-    @expect_at(id, 1800.0, if id == presenter { "" } else { presenter })
-  }
-}
-
-fn Scene.expect_let_go(edit self, time: Duration) {
-  @run_to(time)
-  for id in @rooms.map(room => room.id) {
-    expect @frame(id).presenter is none
-    @expect_at(id, 1800.0)
-  }
 }
 
 test "a presenter who reloads and summons at once takes over from her dead window for good" {
@@ -34,10 +18,14 @@ test "a presenter who reloads and summons at once takes over from her dead windo
   scene.run_to(7s)
   scene.rooms.push(join(id))
   scene.pan_and_summon(id)
-  scene.expect_talk(10s, id)
+  scene.run_to(10s)
+  scene.expect_all_with(id, at: 1800.0)
   scene.run_to(20s)
   scene.room(id).stop_presenting()
-  for time in [22s, 60s] { scene.expect_let_go(time) }
+  for time in [22s, 60s] {
+    scene.run_to(time)
+    scene.expect_all_with(none, at: 1800.0)
+  }
 }
 
 test "a summons that's made on opening takes over for good from a presenter who is cut off" {
@@ -54,7 +42,7 @@ test "a summons that's made on opening takes over for good from a presenter who 
   scene.run_to(125s)
   for (who, x) in [(id, 1800.0), ("bo", 800.0), ("cy", 1800.0)] {
     expect scene.frame(who).presenter is none
-    scene.expect_at(who, x)
+    expect_at(scene.frame(who), x)
   }
 }
 
@@ -62,8 +50,9 @@ test "two who summon on opening, and can't hear each other, take over from each 
   var scene = Scene.new("ann bo cy")
   scene.setup.cuts = [Cut { from: "ann", to: "bo" }, Cut { from: "bo", to: "ann" }]
   for id in ["ann", "bo"] { scene.pan_and_summon(id) }
-  scene.expect_let_go(3s)
+  scene.run_to(3s)
+  scene.expect_all_with(none, at: 1800.0)
   scene.room("bo").summon()
   scene.run_to(4s)
-  scene.expect_at("cy", 1800.0, "bo")
+  expect_at(scene.frame("cy"), 1800.0, "bo")
 }

@@ -41,13 +41,6 @@ fn Hall.run_to(edit self, time: Duration, lie: fn(edit Update) = keep) {
 
 fn keep(edit _update: Update) {}
 
-fn Hall.expect_all_with(edit self, presenter: Str?) {
-  for id in @scene.rooms.map(room => room.id) {
-    expect @scene.frame(id).presenter == presenter
-    @scene.expect_at(id, 1800.0, if id == presenter { "" } else { presenter else "" })
-  }
-}
-
 // Her first window summons at 1 s and dies at 5 s. Her second opens then, and summons at 7 s.
 fn after_reload(first: Str, second: Str, calls_vet: Bool) -> Hall {
   var hall = Hall { scene: Scene.new("{first} bo cy"), server: Server { calls_vet } }
@@ -65,12 +58,12 @@ fn after_reload(first: Str, second: Str, calls_vet: Bool) -> Hall {
 test "a presenter who reloads gets the room back through the server" {
   (first, second) = each(("ann-1", "ann-2"), ("ann-2", "ann-1"))
   var hall = after_reload(first, second, calls_vet: each(true, false))
-  hall.expect_all_with(second)
+  hall.scene.expect_all_with(second, at: 1800.0)
   hall.run_to(20s)
   hall.scene.room(second).stop_presenting()
   for time in [22s, 60s] {
     hall.run_to(time)
-    hall.expect_all_with(none)
+    hall.scene.expect_all_with(none, at: 1800.0)
   }
 }
 
@@ -83,7 +76,7 @@ test "a false history doesn't end her talk" {
     if has_later_summons { known.summons.serial += 1 } else { known.is_taken_over = true }
   })
 
-  hall.expect_all_with("ann-2")
+  hall.scene.expect_all_with("ann-2", at: 1800.0)
 }
 
 fn any_lie(edit update: Update, edit rng: random.Rng) {
@@ -117,12 +110,12 @@ test "whatever Bo sends, the room comes to each of Ann's windows, and stays unti
     hall.run_to(hall.scene.now + rng.below(3) * 1s, update => any_lie(edit update, edit rng))
     for _ in 0..=rng.below(3) { hall.scene.room(id).summon() }
     hall.run_to(hall.scene.now + 3s, update => any_lie(edit update, edit rng))
-    hall.expect_all_with(id)
+    hall.scene.expect_all_with(id, at: 1800.0)
     if rng.below(3) > 0 { continue }
 
     hall.scene.room(id).stop_presenting()
     hall.run_to(hall.scene.now + 1s, update => any_lie(edit update, edit rng))
-    hall.expect_all_with(none)
+    hall.scene.expect_all_with(none, at: 1800.0)
   }
 }
 

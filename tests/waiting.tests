@@ -2,7 +2,7 @@
 
 import tagalong { Frame, Room }
 import ./harness { Scene, Setup, meet }
-import ./helpers { due, follows, frame_after_hearing, join, phone, slide, tell }
+import ./helpers { due, expect_at, follows, frame_after_hearing, join, phone, slide, tell }
 
 // Where each person is in a list of rooms.
 const ann = 0
@@ -48,18 +48,11 @@ fn expect_waiting(frame: Frame, id: Str) {
   expect frame.camera.view.center == slide(800.0, 450.0).center
 }
 
-fn expect_following(frame: Frame, leaders: Str, x: F64, y: F64 = 450.0) {
-  expect frame.waiting_for is none and frame.leaders.join(" ") == leaders
-  expect frame.is_settled and frame.camera.view.center == slide(x, y).center
-}
-
-fn expect_alone(frame: Frame, x: F64, y: F64 = 450.0) { expect_following(frame, "", x, y) }
-
 test "a follower who is cut off waits, and then travels to their leader" {
   set_time_limit(120s)
   cut_ends = each(40s, 1h + 2s)
   var scene = bo_chooses_ann(cut_off: "bo", cut_ends)
-  expect_following(scene.frame_at(20s, "bo"), "ann", 800.0)
+  expect_at(scene.frame_at(20s, "bo"), 800.0, "ann")
   var frame = scene.frame_at(35s, "bo")
   while not frame.people.any(person => person.id == "ann") {
     expect_waiting(frame, "ann")
@@ -70,7 +63,7 @@ test "a follower who is cut off waits, and then travels to their leader" {
   expect frame.leaders == ["ann"] and frame.waiting_for is none and not frame.is_settled
   expect frame.camera.view == slide(800.0, 450.0)
   expect scene.frame_at(scene.now + 200ms, "bo").camera.view == slide(1300.0, 450.0)
-  expect_following(scene.frame_at(cut_ends + 2s, "bo"), "ann", 1800.0)
+  expect_at(scene.frame_at(cut_ends + 2s, "bo"), 1800.0, "ann")
   expect follows(scene.frame_at(cut_ends + 2s, "ann")) == "bo>ann"
 }
 
@@ -86,9 +79,9 @@ test "a goodbye ends a wait, even if an earlier update then arrives" {
   // It makes no difference if the earlier one comes just ahead of the goodbye too.
   if each(false, true) { scene.room("bo").receive(earlier, 40s) }
   scene.room("bo").receive(goodbye, 40s)
-  expect_alone(scene.frame_at(40s, "bo"), 800.0)
+  expect_at(scene.frame_at(40s, "bo"), 800.0)
   scene.room("bo").receive(earlier, 40s)
-  expect_alone(scene.frame_at(42s, "bo"), 800.0)
+  expect_at(scene.frame_at(42s, "bo"), 800.0)
 }
 
 test "a goodbye starts no wait" {
@@ -96,7 +89,7 @@ test "a goodbye starts no wait" {
   scene.run_to(36s)
   goodbye = scene.room("ann").leave(36s)
   scene.room("bo").receive(goodbye, 36s)
-  while scene.now < 70s { expect_alone(scene.frame_at(scene.now + 20ms, "bo"), 1800.0) }
+  while scene.now < 70s { expect_at(scene.frame_at(scene.now + 20ms, "bo"), 1800.0) }
 }
 
 test "someone else's goodbye, or a choice that's refused, doesn't end a wait" {
@@ -106,7 +99,7 @@ test "someone else's goodbye, or a choice that's refused, doesn't end a wait" {
   scene.room("bo").receive(goodbye, 35s)
   expect scene.room("bo").follow(each("ann", "cy")) fails :not_here
   expect_waiting(scene.frame_at(36s, "bo"), "ann")
-  expect_following(scene.frame_at(42s, "bo"), "ann", 1800.0)
+  expect_at(scene.frame_at(42s, "bo"), 1800.0, "ann")
 }
 
 // Bo is waiting for Ann at 35 s, and Cy is far below them.
@@ -123,7 +116,7 @@ test "choosing someone else ends a wait" {
   var scene = with_cy_elsewhere()
   scene.room("bo").follow("cy")
   expect scene.frame_at(36s, "bo").waiting_for is none
-  expect_following(scene.frame_at(42s, "bo"), "cy", 800.0, 3000.0)
+  expect_at(scene.frame_at(42s, "bo"), 800.0, "cy", y: 3000.0)
 }
 
 test "someone else's summons ends a wait for good" {
@@ -132,7 +125,7 @@ test "someone else's summons ends a wait for good" {
   expect scene.frame_at(36s, "bo").waiting_for is none
   scene.run_to(38s)
   scene.room("cy").stop_presenting()
-  expect_alone(scene.frame_at(42s, "bo"), 800.0, 3000.0)
+  expect_at(scene.frame_at(42s, "bo"), 800.0, y: 3000.0)
 }
 
 test "presenting ends a wait" {
@@ -140,7 +133,7 @@ test "presenting ends a wait" {
   scene.room("bo").summon()
   expect scene.frame_at(36s, "bo").waiting_for is none
   frame = scene.frame_at(42s, "bo")
-  expect_alone(frame, 800.0)
+  expect_at(frame, 800.0)
   expect frame.presenter == "bo" and follows(frame) == "ann>bo cy>bo"
 }
 
@@ -155,7 +148,7 @@ test "a pan ends a wait, even if the leader was heard earlier in the same frame"
     else => scene.room("bo").stop_following()
   }
 
-  for time in [36s, 42s] { expect_alone(scene.frame_at(time, "bo"), 800.0) }
+  for time in [36s, 42s] { expect_at(scene.frame_at(time, "bo"), 800.0) }
 }
 
 test "in a chain, only the person just behind waits" {
@@ -164,9 +157,9 @@ test "in a chain, only the person just behind waits" {
   scene.room("cy").follow("bo")
   ann_pans_during_the_cut(edit scene)
   expect_waiting(scene.frame_at(35s, "bo"), "ann")
-  expect_following(scene.frame_at(35s, "cy"), "bo", 800.0)
-  expect_following(scene.frame_at(42s, "bo"), "ann", 1800.0)
-  expect_following(scene.frame_at(42s, "cy"), "bo ann", 1800.0)
+  expect_at(scene.frame_at(35s, "cy"), 800.0, "bo")
+  expect_at(scene.frame_at(42s, "bo"), 1800.0, "ann")
+  expect_at(scene.frame_at(42s, "cy"), 1800.0, "bo ann")
 }
 
 test "pointing and resizing don't end a wait" {
@@ -177,7 +170,7 @@ test "pointing and resizing don't end a wait" {
   waiting = scene.frame_at(35s, "bo")
   expect_waiting(waiting, "ann")
   back = scene.frame_at(42s, "bo")
-  expect_following(back, "ann", 1800.0)
+  expect_at(back, 1800.0, "ann")
   expect waiting.camera.zoom() == 1.0 and back.camera.zoom() == 0.25
 }
 
@@ -203,13 +196,13 @@ test "an audience waits for its presenter, and then each follows as they did bef
     expect frame.people.size == 2 and follows(frame) == "" and frame.presenter is none
   }
 
-  for id in ["bo", "cy"] { expect_following(scene.frame_at(42s, id), "ann", 1800.0) }
+  for id in ["bo", "cy"] { expect_at(scene.frame_at(42s, id), 1800.0, "ann") }
   scene.run_to(43s)
   scene.room("ann").stop_presenting()
   scene.run_to(44s)
   scene.room("ann").pan(1000.0, 0.0)
-  expect_alone(scene.frame_at(46s, "bo"), 1800.0)
-  expect_following(scene.frame_at(46s, "cy"), "ann", 2800.0)
+  expect_at(scene.frame_at(46s, "bo"), 1800.0)
+  expect_at(scene.frame_at(46s, "cy"), 2800.0, "ann")
 }
 
 test "a talk that ended during the cut never moves someone who was summoned to it" {
@@ -222,7 +215,7 @@ test "a talk that ended during the cut never moves someone who was summoned to i
     expect frame.leaders.is_empty() and frame.camera.view == slide(800.0, 450.0)
   }
 
-  expect_alone(scene.frame_at(42s, "bo"), 800.0)
+  expect_at(scene.frame_at(42s, "bo"), 800.0)
 }
 
 test "hearing of a takeover ends the wait of the summoned, but not of those who chose" {
@@ -233,10 +226,10 @@ test "hearing of a takeover ends the wait of the summoned, but not of those who 
   zed.summon()
   zed.stop_presenting()
   tell(edit zed, edit scene.rooms[cy], scene.now)
-  expect_alone(scene.frame_at(38s, "bo"), 800.0)
+  expect_at(scene.frame_at(38s, "bo"), 800.0)
   expect_waiting(scene.frame_at(38s, "cy"), "ann")
-  expect_alone(scene.frame_at(42s, "bo"), 800.0)
-  expect_following(scene.frame_at(42s, "cy"), "ann", 1800.0)
+  expect_at(scene.frame_at(42s, "bo"), 800.0)
+  expect_at(scene.frame_at(42s, "cy"), 1800.0, "ann")
 }
 
 test "a presenter who summons again during the cut gets everyone back, each as they were" {
@@ -258,7 +251,7 @@ test "a pan or a goodbye ends the wait of someone who was summoned" {
     scene.room("bo").receive(goodbye, 35s)
   }
 
-  for time in [35s, 42s] { expect_alone(scene.frame_at(time, "bo"), 800.0) }
+  for time in [35s, 42s] { expect_at(scene.frame_at(time, "bo"), 800.0) }
 }
 
 test "the end of a talk counts, even if the presenter times out before the next frame" {
@@ -269,7 +262,7 @@ test "the end of a talk counts, even if the presenter times out before the next 
   if each(false, true) { expect_waiting(rooms[bo].frame(30s), "ann") }
   rooms[ann].stop_presenting()
   tell(edit rooms[ann], edit rooms[bo], 31s)
-  expect_alone(rooms[bo].frame(70s), 800.0)
+  expect_at(rooms[bo].frame(70s), 800.0)
 }
 
 // Cy follows Ann. He last hears her at 0 s, and at 500 ms hears a summons of Bo's that loses to
@@ -295,7 +288,7 @@ test "a summons that had lost doesn't take a follower just because the winner ti
     _ = rooms[cy].frame(41s)
   }
 
-  expect_following(rooms[cy].frame(42s), "ann", 800.0)
+  expect_at(rooms[cy].frame(42s), 800.0, "ann")
 }
 
 test "nor does it take them from someone else, who times out later" {
@@ -314,7 +307,7 @@ test "it does take them once its maker is heard again" {
   expect_waiting(rooms[cy].frame(30s), "ann")
   tell(edit rooms[bo], edit rooms[cy], 30200ms)
   expect rooms[cy].frame(30200ms).leaders == ["bo"]
-  expect_following(rooms[cy].frame(31s), "bo", 800.0, 3000.0)
+  expect_at(rooms[cy].frame(31s), 800.0, "bo", y: 3000.0)
 }
 
 test "a summons that was declined doesn't end a wait" {
@@ -333,7 +326,7 @@ test "a summons that was declined doesn't end a wait" {
 
   expect_waiting(rooms[cy].frame(40s), "ann")
   tell(edit rooms[ann], edit rooms[cy], 41s)
-  expect_following(rooms[cy].frame(41s), "ann", 800.0)
+  expect_at(rooms[cy].frame(41s), 800.0, "ann")
 }
 
 // Bo pans 1000 to the right, and he and Ann both summon, so that hers wins the tie.
@@ -353,7 +346,7 @@ test "a summons that had lost takes someone with no leader as soon as the winner
   expect before.presenter == "ann" and before.leaders.is_empty()
   after = rooms[cy].frame(31s)
   expect after.presenter == "bo" and after.leaders == ["bo"]
-  expect_following(rooms[cy].frame(31_400ms), "bo", 1800.0)
+  expect_at(rooms[cy].frame(31_400ms), 1800.0, "bo")
 }
 
 test "a summons that had lost ends a wait if its maker is heard just as the winner times out" {
