@@ -1,4 +1,5 @@
-// Circles that never existed, which someone sees because they missed the end of a link.
+// Pauses over a circle that may never have existed. Someone sees such a circle when they've missed
+// the end of a link.
 
 import random
 import tagalong { Room }
