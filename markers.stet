@@ -2,7 +2,7 @@
 //
 // A party is the head of a chain and all who follow them. It's wherever its head's spot is.
 
-import ./chains { Links }
+import ./following { Follows }
 import ./geometry { Camera, Pixel, Point, Window }
 import ./labels { Label, LabelSize, Layout, Offset, Request }
 import ./options { Options }
@@ -37,9 +37,9 @@ pub spec fn list_nobody_twice(markers: [Marker]) -> Bool {
 }
 
 // Says that each marker lists the head of everyone that it lists.
-pub spec fn keep_parties_together(markers: [Marker], links: Links) -> Bool {
+pub spec fn keep_parties_together(markers: [Marker], follows: Follows) -> Bool {
   every marker in markers {
-    every id in marker.ids { marker.ids.has(chains.head_of(links, id)) }
+    every id in marker.ids { marker.ids.has(following.head_of(follows, id)) }
   }
 }
 
@@ -78,42 +78,42 @@ pub spec fn points_to_owner(
 pub fn edge_markers(
   own_head: Id,
   presenter: Id?,
-  links: Links,
+  follows: Follows,
   pointers: [Pointer],
   roster: Roster,
   camera: Camera,
   now: Duration,
   options: Options,
 ) -> List<Marker> {
-  proved require chains.every_chain_ends(links) and roster.is_on_time(now, options)
+  proved require following.every_chain_ends(follows) and roster.is_on_time(now, options)
   proved require are_at_their_spots(pointers, roster, camera, now, options)
 
-  claim list_nobody_twice(result) and keep_parties_together(result, links)
+  claim list_nobody_twice(result) and keep_parties_together(result, follows)
   claim every id: Id {
     is_listed(result, id)
       == (roster.present.has(id)
         and not is_drawn(pointers, id)
-        and chains.head_of(links, id) != own_head
-        and is_outside(chains.head_of(links, id), roster, camera, now, options))
+        and following.head_of(follows, id) != own_head
+        and is_outside(following.head_of(follows, id), roster, camera, now, options))
   }
 
   claim every marker in result {
-    points_to_owner(marker, roster, camera, now, options) and not links.has(marker.ids[0])
+    points_to_owner(marker, roster, camera, now, options) and not follows.has(marker.ids[0])
   }
 
-  proof chains.heads_are_shared(links)
-  outside = heads_outside(own_head, presenter, links, roster, camera, now, options)
+  proof following.heads_are_shared(follows)
+  outside = heads_outside(own_head, presenter, follows, roster, camera, now, options)
   if outside.is_empty() { return [] }
 
   var (markers, marker_of) = gather(outside, camera)
-  add_members(edit markers, marker_of, links, pointers, roster)
+  add_members(edit markers, marker_of, follows, pointers, roster)
   prove every id: Id {
     marker_of.has(id)
-      == (id != own_head and not links.has(id) and is_outside(id, roster, camera, now, options))
+      == (id != own_head and not follows.has(id) and is_outside(id, roster, camera, now, options))
   }
 
   prove every id: Id {
-    if marker_of.get(chains.head_of(links, id)) is some(index)
+    if marker_of.get(following.head_of(follows, id)) is some(index)
         and roster.present.has(id)
         and not is_drawn(pointers, id) {
       markers[index].ids.has(id) and is_listed(markers, id)
@@ -127,7 +127,7 @@ pub fn edge_markers(
 fn heads_outside(
   own_head: Id,
   presenter: Id?,
-  links: Links,
+  follows: Follows,
   roster: Roster,
   camera: Camera,
   now: Duration,
@@ -138,7 +138,7 @@ fn heads_outside(
   claim result.all_distinct(head => head.id)
   claim every id: Id {
     (any head in result { head.id == id })
-      == (id != own_head and not links.has(id) and is_outside(id, roster, camera, now, options))
+      == (id != own_head and not follows.has(id) and is_outside(id, roster, camera, now, options))
   }
 
   claim every head in result {
@@ -161,13 +161,13 @@ fn heads_outside(
     invariant every other, _ in roster.present {
       if not _rest.has(other)
           and other != own_head
-          and not links.has(other)
+          and not follows.has(other)
           and is_outside(other, roster, camera, now, options) {
         any head in outside { head.id == other }
       }
     }
 
-    if links.has(id) or id == own_head { continue }
+    if follows.has(id) or id == own_head { continue }
     spot = peer.spot(now, options)
     if camera.locate(spot) is none { outside.push(Head { id, name: peer.state.name, spot }) }
   }
@@ -227,11 +227,11 @@ fn gather(heads: [Head], camera: Camera) -> (List<Marker>, Map<Id, Size>) {
 fn add_members(
   edit markers: [Marker],
   marker_of: Map<Id, Size>,
-  links: Links,
+  follows: Follows,
   pointers: [Pointer],
   roster: Roster,
 ) {
-  proved require chains.every_chain_ends(links) and is_index_of(marker_of, markers)
+  proved require following.every_chain_ends(follows) and is_index_of(marker_of, markers)
   proved require every marker in markers { marker.ids.size == 1 }
 
   claim every index, marker in markers {
@@ -248,11 +248,11 @@ fn add_members(
         == (id == marker.ids[0]
           or (roster.present.has(id)
             and not is_drawn(pointers, id)
-            and marker_of.get(chains.head_of(links, id)) == index))
+            and marker_of.get(following.head_of(follows, id)) == index))
     }
   }
 
-  heads = chains.heads_of(links)
+  heads = following.heads_of(follows)
   drawn = Set.of(pointers.map(pointer => pointer.id))
   prove every id: Id { drawn.has(id) == is_drawn(pointers, id) }
   ids = roster.present.keys().sorted()
@@ -273,7 +273,7 @@ fn add_members(
           == (other == marker.ids[0]
             or (ids[..done].has(other)
               and not drawn.has(other)
-              and marker_of.get(chains.head_of(links, other)) == index))
+              and marker_of.get(following.head_of(follows, other)) == index))
       }
     }
 

@@ -1,6 +1,6 @@
 // Who is here, and the newest that has been heard from each of them.
 
-import ./chains { Links }
+import ./following { Follows }
 import ./geometry { Point }
 import ./glide { Glide }
 import ./options { Options }
@@ -127,7 +127,7 @@ pub fn Roster.accept(edit self, update: Update, now: Duration, options: Options)
 }
 
 // Lists whom each person has asked to follow, if that's `own_id` or someone who's here.
-pub fn Roster.requests(self, own_id: Id) -> Links {
+pub fn Roster.requests(self, own_id: Id) -> Follows {
   claim every id: Id {
     result.get(id)
       == if @present.get(id)?.state.role is some(:following(leader))
@@ -138,7 +138,7 @@ pub fn Roster.requests(self, own_id: Id) -> Links {
           }
   }
 
-  var requests = Links()
+  var requests = Follows()
   for id, peer in @present {
     :following(leader) = peer.state.role else continue
     if leader == own_id or @present.has(leader) { requests[id] = leader }

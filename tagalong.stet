@@ -8,7 +8,7 @@ pub module
 part terms, proofs/leaders
 
 import unicode
-import ./chains { Links }
+import ./following { Follows }
 import ./geometry
 import ./history
 import ./labels { Layout, Offset }
@@ -363,7 +363,7 @@ pub fn Room.follow(edit self, leader: Str) fails Refusal {
 
   if leader == @id { fail :would_make_circle }
   if not @roster.present.has(leader) { fail :not_here }
-  if chains.leaders_of(@links(), leader).has(@id) { fail :would_make_circle }
+  if following.leaders_of(@follows(), leader).has(@id) { fail :would_make_circle }
   if upstream.leads_to(@chain_from(leader), @id) { fail :would_make_circle }
   @ledger.decline_all()
   @ride_with(leader, is_summoned: false)
@@ -431,25 +431,25 @@ pub fn Room.frame(
   claim pointers.has_all_in_view(result.pointers, @roster, @camera, @clock, @options)
   claim every pointer in result.pointers { @rests_where_it_was_left(pointer) }
   claim pointers.are_labels_clear(result.pointers, @camera.window)
-  claim any links: Links {
-    are_linked_by(result.people, links)
-      and chains.every_chain_ends(links)
-      and @marks_everyone_once(result.markers, links, result.pointers)
+  claim any follows: Follows {
+    are_linked_by(result.people, follows)
+      and following.every_chain_ends(follows)
+      and @marks_everyone_once(result.markers, follows, result.pointers)
   }
 
   claim @points_to_owners(result.markers)
   claim are_marker_labels_clear(result.markers, result.pointers, @camera.window)
 
-  (links, leaders) = @advance(now)
+  (follows, leaders) = @advance(now)
   presenter = @presenter()?.id
-  proof chains.path_ends_at_head(links, @id, leaders)
-  (shown, marked) = @show_others(links, leaders.last() else @id, presenter, measure)
+  proof following.path_ends_at_head(follows, @id, leaders)
+  (shown, marked) = @show_others(follows, leaders.last() else @id, presenter, measure)
   Frame {
     camera: @camera,
     is_settled: @is_settled(),
     pointers: shown,
     markers: marked,
-    people: @people(links),
+    people: @people(follows),
     leaders,
     presenter,
     waiting_for: @awaited(),
@@ -459,12 +459,12 @@ pub fn Room.frame(
 // Returns the pointers and the markers, with their labels. `own_head` is the head of our own party.
 fn Room.show_others(
   edit self,
-  links: Links,
+  follows: Follows,
   own_head: Id,
   presenter: Id?,
   measure: fn(Str) -> LabelSize,
 ) -> (List<Pointer>, List<Marker>) {
-  proved require chains.every_chain_ends(links) and own_head == chains.head_of(links, @id)
+  proved require following.every_chain_ends(follows) and own_head == following.head_of(follows, @id)
 
   claim identical(self, Room {
     ..old self,
@@ -475,20 +475,20 @@ fn Room.show_others(
   claim pointers.has_all_in_view(result.0, @roster, @camera, @clock, @options)
   claim every pointer in result.0 { @rests_where_it_was_left(pointer) }
   claim pointers.are_labels_clear(result.0, @camera.window)
-  claim @marks_everyone_once(result.1, links, result.0) and @points_to_owners(result.1)
+  claim @marks_everyone_once(result.1, follows, result.0) and @points_to_owners(result.1)
   claim are_marker_labels_clear(result.1, result.0, @camera.window)
 
   // Pointers' labels have first pick.
   var layout = Layout.new(@camera.window)
   var shown = visible_pointers(@roster, @camera, @clock, @options)
   pointers.add_labels(edit shown, edit @pointer_offsets, edit layout, measure)
-  var marked = edge_markers(own_head, presenter, links, shown, @roster, @camera, @clock, @options)
+  var marked = edge_markers(own_head, presenter, follows, shown, @roster, @camera, @clock, @options)
   markers.add_labels(edit marked, edit @marker_offsets, edit layout, measure)
   (shown, marked)
 }
 
 // Acts on what has been heard, and then moves our view. Returns who follows whom, and our leaders.
-fn Room.advance(edit self, now: Duration) -> ignorable (Links, List<Id>) {
+fn Room.advance(edit self, now: Duration) -> ignorable (Follows, List<Id>) {
   claim if @stance is :presenting(_, _) { @has_standing_summons(@id) }
   claim @obeys_only_standing_summons() and @has_taken_over_from_absent()
   claim @has_heeded(old self, @presenter()?.id)
@@ -500,7 +500,7 @@ fn Room.advance(edit self, now: Duration) -> ignorable (Links, List<Id>) {
   claim if (old self).is_caught_up() { @has_same_leader(old self) }
   claim @waits_rightly(old self) and @waits_only_after_a_timeout(old self)
   claim @chosen_leader() is none or @chosen_leader() == (old self).chosen_leader()
-  claim @is_our_chain(result.1) and chains.every_chain_ends(result.0)
+  claim @is_our_chain(result.1) and following.every_chain_ends(result.0)
   claim every id: Id { @is_leader_of(id, result.0.get(id)) }
   claim if @leader() is none { identical(@camera, old @camera) }
   claim if @is_settled() and not result.1.is_empty() { @has_settled_behind(result.1) }
@@ -513,7 +513,7 @@ fn Room.advance(edit self, now: Duration) -> ignorable (Links, List<Id>) {
   }
 
   @clock = max(@clock, now)
-  (links, leaders) = @catch_up()
+  (follows, leaders) = @catch_up()
   if edit @stance is :following(ride, _) {
     destination = Destination.of(leaders, @roster)
     ride.steer(destination, @clock, @options)
@@ -521,11 +521,11 @@ fn Room.advance(edit self, now: Duration) -> ignorable (Links, List<Id>) {
     @camera = Camera.showing(ride.view(@clock), @camera.window)
   }
 
-  (links, leaders)
+  (follows, leaders)
 }
 
 // Acts on what has been heard, without moving our view. Returns who follows whom, and our leaders.
-fn Room.catch_up(edit self) -> ignorable (Links, List<Id>) {
+fn Room.catch_up(edit self) -> ignorable (Follows, List<Id>) {
   claim if @stance is :presenting(_, _) { @has_standing_summons(@id) }
   claim @obeys_only_standing_summons() and @has_taken_over_from_absent()
   claim @has_heeded(old self, @presenter()?.id)
@@ -537,7 +537,7 @@ fn Room.catch_up(edit self) -> ignorable (Links, List<Id>) {
   claim if (old self).is_caught_up() { @has_same_leader(old self) }
   claim @waits_rightly(old self) and @waits_only_after_a_timeout(old self)
   claim @chosen_leader() is none or @chosen_leader() == (old self).chosen_leader()
-  claim @is_our_chain(result.1) and chains.every_chain_ends(result.0)
+  claim @is_our_chain(result.1) and following.every_chain_ends(result.0)
   claim every id: Id { @is_leader_of(id, result.0.get(id)) }
   claim if @leader() is some(leader) { @may_follow(leader) }
   claim if (old self).is_left_alone() { @is_left_alone() }
@@ -557,14 +557,14 @@ fn Room.catch_up(edit self) -> ignorable (Links, List<Id>) {
     upstream.fewer_people_close_no_ring(old @roster, @roster, leader, @id)
   }
 
-  links = @heed_circle(paused_over)
-  (links, chains.leaders_of(links, @id))
+  follows = @heed_circle(paused_over)
+  (follows, following.leaders_of(follows, @id))
 }
 
 // Stops following if a circle is broken at us, and returns who follows whom. Once the circle is
 // known to be real, the request is dropped for good, or it would take hold of our view whenever the
 // circle opened.
-fn Room.heed_circle(edit self, paused_over: Chain) -> Links {
+fn Room.heed_circle(edit self, paused_over: Chain) -> Follows {
   proved require if @leader() is some(leader) { @roster.present.has(leader) }
   proved require @obeys_only_standing_summons() and @stance is not :paused(_, _)
 
@@ -574,33 +574,35 @@ fn Room.heed_circle(edit self, paused_over: Chain) -> Links {
       and (old self).leader() == leader
       and (@paused_behind() == leader
         or (@stance is :free and @sees_a_real_circle(leader, paused_over))))
-  claim every earlier: Links {
+  claim every earlier: Follows {
     if (old self).had_no_circle_among(earlier) and (old self).has_no_circle_to_break() {
       identical(@stance, old @stance)
     }
   }
 
   claim @pauses_rightly(paused_over) and @has_no_circle_to_break()
-  claim result.has(@id) == (@leader() is not none) and chains.every_chain_ends(result)
+  claim result.has(@id) == (@leader() is not none) and following.every_chain_ends(result)
   claim if @leader() is not none {
-    any asked: Links { @is_linked_by(asked) }
+    any asked: Follows { @is_linked_by(asked) }
   }
 
   claim every id: Id { @is_leader_of(id, result.get(id)) }
 
-  links = @links()
-  leader = @leader() else return links
+  follows = @follows()
+  leader = @leader() else return follows
   spec asked = @requests()
   prove @has_requests(asked) and asked.get(@id) == leader
-  prove every earlier: Links {
-    if @had_no_circle_among(earlier) { links.has(@id) }
+  prove every earlier: Follows {
+    if @had_no_circle_among(earlier) { follows.has(@id) }
   } by {
-    if @had_no_circle_among(earlier) { chains.fewer_requests_close_no_circle(earlier, asked, @id) }
+    if @had_no_circle_among(earlier) {
+      following.fewer_requests_close_no_circle(earlier, asked, @id)
+    }
   }
 
   chain = @chain_from(leader)
   is_broken = upstream.is_broken_at(chain, @id)
-  if links.has(@id) and not is_broken { return links }
+  if follows.has(@id) and not is_broken { return follows }
 
   first = if updates.have_same_links(chain, paused_over) { paused_over } else { chain }
   is_real = is_broken and upstream.is_confirmed(chain, first)
@@ -609,10 +611,10 @@ fn Room.heed_circle(edit self, paused_over: Chain) -> Links {
   }
 
   prove if is_real { @sees_a_real_circle(leader, paused_over) }
-  prove links.has(@id) or chains.is_lowest_in_a_circle(asked, @id)
+  prove follows.has(@id) or following.is_lowest_in_a_circle(asked, @id)
   @stance = if is_real { :free } else { :paused(leader, first) }
   prove every id: Id { id == @id or asked.get(id) == @request_of(id) }
-  @links()
+  @follows()
 }
 
 fn Room.heed_timeouts_and_summonses(edit self) {
@@ -772,19 +774,19 @@ fn Room.role(self) -> Role {
 
 fn Room.chain_from(self, leader: Id) -> Chain { upstream.chain_from(leader, @id, @roster) }
 
-fn Room.links(self) -> Links {
+fn Room.follows(self) -> Follows {
   claim if result.has(@id) { @leader() is not none }
-  claim result.has(@id) == chains.without_circles(@requests()).has(@id)
+  claim result.has(@id) == following.without_circles(@requests()).has(@id)
   claim every id: Id { @is_leader_of(id, result.get(id)) }
   claim if @request_of(@id) is some(leader) and @request_of(leader) is none { result.has(@id) }
-  claim chains.every_chain_ends(result)
+  claim following.every_chain_ends(result)
 
-  proof chains.chains_end(@requests())
-  proof chains.link_to_a_head_is_kept(@requests(), @id)
-  chains.without_circles(@requests())
+  proof following.chains_end(@requests())
+  proof following.link_to_a_head_is_kept(@requests(), @id)
+  following.without_circles(@requests())
 }
 
-fn Room.requests(self) -> Links {
+fn Room.requests(self) -> Follows {
   claim every id: Id { result.get(id) == @request_of(id) }
 
   var requests = @roster.requests(@id)
@@ -792,8 +794,8 @@ fn Room.requests(self) -> Links {
   requests
 }
 
-fn Room.people(self, links: Links) -> List<Person> {
-  claim are_linked_by(result, links)
+fn Room.people(self, follows: Follows) -> List<Person> {
+  claim are_linked_by(result, follows)
   claim every person in result { @is_here(person.id) }
   claim every id: Id {
     if @is_here(id) {
@@ -802,8 +804,8 @@ fn Room.people(self, links: Links) -> List<Person> {
   }
 
   var people =
-    @roster.present.map((id, peer) => Person { id, name: peer.state.name, leader: links.get(id) })
-  people.push(Person { id: @id, name: @name, leader: links.get(@id) })
+    @roster.present.map((id, peer) => Person { id, name: peer.state.name, leader: follows.get(id) })
+  people.push(Person { id: @id, name: @name, leader: follows.get(@id) })
   people.sort_with((a, b) => a.id < b.id)
   people
 }

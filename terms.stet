@@ -33,13 +33,13 @@ pub spec fn Room.request_of(self, id: Id) -> Id? {
 // Says that `leader` is whom this person asked to follow, unless a circle is broken at them.
 pub spec fn Room.is_leader_of(self, id: Id, leader: Id?) -> Bool {
   leader == @request_of(id)
-    or (leader is none and any asked: Links {
-      @has_requests(asked) and chains.is_lowest_in_a_circle(asked, id)
+    or (leader is none and any asked: Follows {
+      @has_requests(asked) and following.is_lowest_in_a_circle(asked, id)
     })
 }
 
 // Says that these are everyone's requests.
-pub spec fn Room.has_requests(self, asked: Links) -> Bool {
+pub spec fn Room.has_requests(self, asked: Follows) -> Bool {
   every id: Id { asked.get(id) == @request_of(id) }
 }
 
@@ -52,7 +52,7 @@ pub spec fn Room.is_our_chain(self, leaders: [Id]) -> Bool {
 pub spec fn Room.may_follow(self, leader: Id) -> Bool {
   @roster.present.has(leader)
     and not @has_timed_out(leader, @clock)
-    and (any asked: Links { @is_linked_by(asked) })
+    and (any asked: Follows { @is_linked_by(asked) })
     and @has_no_circle_to_break()
 }
 
@@ -74,10 +74,10 @@ pub spec fn Room.pauses_rightly(self, before: Chain) -> Bool {
   :paused(leader, first) = @stance else return true
   @roster.present.has(leader)
     and ((any ring: [Id] { upstream.is_ours_to_break(ring, leader, @id, @roster) })
-      or any asked: Links {
+      or any asked: Follows {
         asked.get(@id) == leader
           and (every id: Id { id == @id or asked.get(id) == @request_of(id) })
-          and chains.is_lowest_in_a_circle(asked, @id)
+          and following.is_lowest_in_a_circle(asked, @id)
       })
     and (identical(first, before)
       or every id, link in first { upstream.newest_link(id, leader, @roster) == link })
@@ -176,13 +176,13 @@ pub spec fn Room.lists_everyone(self, people: [Person]) -> Bool {
 
 // Says that going from any of these people to their leader, and on, comes to an end.
 pub spec fn has_no_circle(people: [Person]) -> Bool {
-  any links: Links {
-    are_linked_by(people, links) and chains.every_chain_ends(links)
+  any follows: Follows {
+    are_linked_by(people, follows) and following.every_chain_ends(follows)
   }
 }
 
-pub spec fn are_linked_by(people: [Person], links: Links) -> Bool {
-  every person in people { person.leader == links.get(person.id) }
+pub spec fn are_linked_by(people: [Person], follows: Follows) -> Bool {
+  every person in people { person.leader == follows.get(person.id) }
 }
 
 // The summons that this person is presenting by, unless we know it to have been taken over.
@@ -261,7 +261,7 @@ pub spec fn Room.is_caught_up(self) -> Bool {
   match @stance {
     :following(_, _) => @has_acted_on_summonses()
       and @has_no_circle_to_break()
-      and any asked: Links { @is_linked_by(asked) }
+      and any asked: Follows { @is_linked_by(asked) }
     :waiting(leader, awaited) => not @is_here(leader)
       and (if awaited is some(summons) { not history.is_taken_over(@history, leader, summons) })
       and @has_acted_on_summonses()
@@ -270,15 +270,15 @@ pub spec fn Room.is_caught_up(self) -> Bool {
 }
 
 // Says that these are everyone's requests, and that ours is kept.
-pub spec fn Room.is_linked_by(self, asked: Links) -> Bool {
-  @has_requests(asked) and chains.without_circles(asked).has(@id)
+pub spec fn Room.is_linked_by(self, asked: Follows) -> Bool {
+  @has_requests(asked) and following.without_circles(asked).has(@id)
 }
 
 // Says that these include everyone's requests, and that ours is kept among them.
-pub spec fn Room.had_no_circle_among(self, earlier: Links) -> Bool {
+pub spec fn Room.had_no_circle_among(self, earlier: Follows) -> Bool {
   (every id: Id {
     @request_of(id) is none or earlier.get(id) == @request_of(id)
-  }) and chains.without_circles(earlier).has(@id)
+  }) and following.without_circles(earlier).has(@id)
 }
 
 // Says that the top summons has no more to do to us, and that its maker can't time out until after
@@ -359,11 +359,11 @@ pub spec fn Room.rests_where_it_was_left(self, pointer: Pointer) -> Bool {
 
 // Says that this person is outside our party, their pointer isn't drawn, and their head's spot is
 // outside our window.
-pub spec fn Room.is_owed_a_marker(self, id: Id, links: Links, shown: [Pointer]) -> Bool {
-  head = chains.head_of(links, id)
+pub spec fn Room.is_owed_a_marker(self, id: Id, follows: Follows, shown: [Pointer]) -> Bool {
+  head = following.head_of(follows, id)
   @roster.present.has(id)
     and not markers.is_drawn(shown, id)
-    and head != chains.head_of(links, @id)
+    and head != following.head_of(follows, @id)
     and markers.is_outside(head, @roster, @camera, @clock, @options)
 }
 
@@ -372,14 +372,14 @@ pub spec fn Room.is_owed_a_marker(self, id: Id, links: Links, shown: [Pointer]) 
 pub spec fn Room.marks_everyone_once(
   self,
   marked: [Marker],
-  links: Links,
+  follows: Follows,
   shown: [Pointer],
 ) -> Bool {
   markers.list_nobody_twice(marked)
-    and markers.keep_parties_together(marked, links)
-    and (every marker in marked { marker.ids.first() is some(owner) and not links.has(owner) })
+    and markers.keep_parties_together(marked, follows)
+    and (every marker in marked { marker.ids.first() is some(owner) and not follows.has(owner) })
     and every id: Id {
-      markers.is_listed(marked, id) == @is_owed_a_marker(id, links, shown)
+      markers.is_listed(marked, id) == @is_owed_a_marker(id, follows, shown)
     }
 }
 

@@ -1,21 +1,21 @@
 // Reads "ab bc" as: a follows b, and b follows c.
-fn links(pairs: Str) -> Links {
+fn follows(pairs: Str) -> Follows {
   Map.of_pairs(pairs.words().map(pair => (copy pair[..1], copy pair[1..])))
 }
 
-expect without_circles(links("ab bc dc")) == links("ab bc dc")
-expect without_circles(links("aa")) == links("")
-expect without_circles(links("ba ab")) == links("ba")
-expect without_circles(links("ac cd db bc")) == links("ac cd db")
-expect without_circles(links("ab ba dc cd")) == links("ba dc")
+expect without_circles(follows("ab bc dc")) == follows("ab bc dc")
+expect without_circles(follows("aa")) == follows("")
+expect without_circles(follows("ba ab")) == follows("ba")
+expect without_circles(follows("ac cd db bc")) == follows("ac cd db")
+expect without_circles(follows("ab ba dc cd")) == follows("ba dc")
 
-expect leaders_of(links("cd ab bc"), "a") == ["b", "c", "d"]
-expect leaders_of(links("cd ab bc"), "d").is_empty()
+expect leaders_of(follows("cd ab bc"), "a") == ["b", "c", "d"]
+expect leaders_of(follows("cd ab bc"), "d").is_empty()
 
-expect heads_of(links("cd ab bc ec xy")) == links("ad bd cd ed xy")
+expect heads_of(follows("cd ab bc ec xy")) == follows("ad bd cd ed xy")
 
 // The plain version finds all that each person reaches, by adding to a set until it can't grow.
-fn reached_from(requests: Links, id: Id) -> Set<Id> {
+fn reached_from(requests: Follows, id: Id) -> Set<Id> {
   var reached = Set<Id>()
   for _ in 0..=requests.size {
     for follower, leader in requests {
@@ -29,7 +29,7 @@ fn reached_from(requests: Links, id: Id) -> Set<Id> {
 test "among five people, only the lowest id in each circle is let go, in any order" {
   ids: List<Id> = ["a", "b", "c", "d", "e"]
   for choices in 0..6.pow(5) {
-    var requests = Links()
+    var requests = Follows()
     for index, id in ids {
       if ids.get(choices / 6.pow(index) % 6) is some(leader) { requests[id] = leader }
     }
