@@ -1,7 +1,8 @@
 // Decides when to tell the others about our state, and numbers what's sent.
 
+import ./chains { Chain, have_same_links }
 import ./options { Options }
-import ./updates { Chain, History, Id, Presence, State, Update, have_same_links }
+import ./updates { History, Id, Presence, State, Update }
 
 type Sent { state: State, history: History, chain: Chain, at: Duration }
 

@@ -10,12 +10,12 @@ import ./updates { Id }
 // everyone in the chain was last heard to see just what we worked out for them.
 pub data Destination { view: View, head: Id, plays: Duration, is_confirmed: Bool }
 
-// The view that the first of a chain of people settles on. The head's is their own, and each of the
+// The view that the first of these leaders settles on. The head's is their own, and each of the
 // others fits the next one's to their window.
-pub spec fn settled_view(chain: [Id], roster: Roster) -> View? {
-  state = (try roster.present.get(try chain.first())).state
-  if chain.size == 1 { return state.view }
-  (try settled_view(chain[1..], roster)).fitted_to(state.window)
+pub spec fn settled_view(leaders: [Id], roster: Roster) -> View? {
+  state = (try roster.present.get(try leaders.first())).state
+  if leaders.size == 1 { return state.view }
+  (try settled_view(leaders[1..], roster)).fitted_to(state.window)
 }
 
 // `leaders` runs from the person that we follow to the head of the chain. The view is worked out

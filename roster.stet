@@ -1,12 +1,13 @@
 // Who is here, and the newest that has been heard from each of them.
 
+import ./chains { Chain }
 import ./following { Follows }
 import ./geometry { Point }
 import ./glide { Glide }
 import ./options { Options }
 import ./timing { Timing }
 import ./trail { Trail, center_after }
-import ./updates { Chain, Id, State, Update }
+import ./updates { Id, State, Update }
 
 // `center` is that of their view. It's kept up behind a pointer too, which can fade at any time.
 pub data Peer {
@@ -75,11 +76,11 @@ pub spec fn Roster.is_on_time(self, now: Duration, options: Options) -> Bool {
 pub fn Roster.is_late(self, update: Update) -> Bool {
   claim result == (@newest.get(update.from) is some(newest) and update.sequence <= newest)
 
-  @has_heard(update.from, update.sequence)
+  @has_heard_update(update.from, update.sequence)
 }
 
 // Says whether we've heard this update of theirs, or a newer one.
-pub fn Roster.has_heard(self, id: Id, sequence: Int) -> Bool {
+pub fn Roster.has_heard_update(self, id: Id, sequence: Int) -> Bool {
   sequence <= (@newest.get(id) else return false)
 }
 

@@ -5,9 +5,10 @@
 
 pub module
 
-part terms, proofs/leaders
+part circles, terms, proofs/leaders
 
 import unicode
+import ./chains
 import ./following { Follows }
 import ./geometry
 import ./history
@@ -20,10 +21,9 @@ import ./ride { Destination, Ride, settled_view }
 import ./roster { Roster }
 import ./summons { Ledger, Presenter, take_over_from_absent, top_presenter }
 import ./updates
-import ./upstream
 
 pub type Camera = geometry.Camera
-pub type Chain = updates.Chain
+pub type Chain = chains.Chain
 pub type Coordinate = geometry.Coordinate
 pub type Factor = geometry.Factor
 pub type History = updates.History
@@ -31,7 +31,7 @@ pub type Id = updates.Id
 pub type Known = updates.Known
 pub type Label = labels.Label
 pub type LabelSize = labels.LabelSize
-pub type Link = updates.Link
+pub type Link = chains.Link
 pub type Marker = markers.Marker
 pub type Options = options.Options
 pub type Period = options.Period
@@ -144,7 +144,7 @@ pub type Room {
   claim if @stance is :following(_, true) | :waiting(_, some(_)) { @options.obeys_summons }
 
   claim every id, peer in @roster.present {
-    if peer.state.role is :presenting(summons) { @has_heard(id, summons) }
+    if peer.state.role is :presenting(summons) { @has_heard_summons(id, summons) }
   }
 
   // Only a presenter's next summons replaces the one that we heard.
@@ -236,7 +236,7 @@ pub fn Room.receive(edit self, update: Update, now: Duration) -> ignorable Bool 
 
   // Only a summons that we haven't heard can pull back someone who has panned away.
   spec is_new_summons = update.state()?.role is some(:presenting(summons))
-    and not (old self).has_heard(update.from, summons)
+    and not (old self).has_heard_summons(update.from, summons)
   claim identical(@camera, old @camera)
   claim if (old self).is_left_alone() and not is_new_summons { @is_left_alone() }
   claim every id, serial in old @ledger.heard {
@@ -358,13 +358,12 @@ pub fn Room.follow(edit self, leader: Str) fails Refusal {
   claim if fails { identical(self, old self) } else { @leader() == leader }
   claim if succeeds { @ledger.has_answered_all() and @ledger.has_declined_all() }
   claim if succeeds {
-    every ring: [Id] { not upstream.is_ring(ring, leader, @id, @roster) }
+    every circle: [Id] { not chains.closes_circle(circle, leader, @id, @roster) }
   }
 
   if leader == @id { fail :would_make_circle }
   if not @roster.present.has(leader) { fail :not_here }
-  if following.leaders_of(@follows(), leader).has(@id) { fail :would_make_circle }
-  if upstream.leads_to(@chain_from(leader), @id) { fail :would_make_circle }
+  if @would_close_circle(leader) { fail :would_make_circle }
   @ledger.decline_all()
   @ride_with(leader, is_summoned: false)
 }
@@ -554,67 +553,11 @@ fn Room.catch_up(edit self) -> ignorable (Follows, List<Id>) {
   }
 
   proof if @leader() is some(leader) {
-    upstream.fewer_people_close_no_ring(old @roster, @roster, leader, @id)
+    chains.fewer_people_close_no_circle(old @roster, @roster, leader, @id)
   }
 
   follows = @heed_circle(paused_over)
   (follows, following.leaders_of(follows, @id))
-}
-
-// Stops following if a circle is broken at us, and returns who follows whom. Once the circle is
-// known to be real, the request is dropped for good, or it would take hold of our view whenever the
-// circle opened.
-fn Room.heed_circle(edit self, paused_over: Chain) -> Follows {
-  proved require if @leader() is some(leader) { @roster.present.has(leader) }
-  proved require @obeys_only_standing_summons() and @stance is not :paused(_, _)
-
-  claim identical(self, Room { ..old self, stance: @stance })
-  claim identical(@stance, old @stance)
-    or ((old self).chosen_leader() is some(leader)
-      and (old self).leader() == leader
-      and (@paused_behind() == leader
-        or (@stance is :free and @sees_a_real_circle(leader, paused_over))))
-  claim every earlier: Follows {
-    if (old self).had_no_circle_among(earlier) and (old self).has_no_circle_to_break() {
-      identical(@stance, old @stance)
-    }
-  }
-
-  claim @pauses_rightly(paused_over) and @has_no_circle_to_break()
-  claim result.has(@id) == (@leader() is not none) and following.every_chain_ends(result)
-  claim if @leader() is not none {
-    any asked: Follows { @is_linked_by(asked) }
-  }
-
-  claim every id: Id { @is_leader_of(id, result.get(id)) }
-
-  follows = @follows()
-  leader = @leader() else return follows
-  spec asked = @requests()
-  prove @has_requests(asked) and asked.get(@id) == leader
-  prove every earlier: Follows {
-    if @had_no_circle_among(earlier) { follows.has(@id) }
-  } by {
-    if @had_no_circle_among(earlier) {
-      following.fewer_requests_close_no_circle(earlier, asked, @id)
-    }
-  }
-
-  chain = @chain_from(leader)
-  is_broken = upstream.is_broken_at(chain, @id)
-  if follows.has(@id) and not is_broken { return follows }
-
-  first = if updates.have_same_links(chain, paused_over) { paused_over } else { chain }
-  is_real = is_broken and upstream.is_confirmed(chain, first)
-  proof if is_real {
-    upstream.confirmed_ring_is_real(chain, first, paused_over, leader, @id, @roster)
-  }
-
-  prove if is_real { @sees_a_real_circle(leader, paused_over) }
-  prove follows.has(@id) or following.is_lowest_in_a_circle(asked, @id)
-  @stance = if is_real { :free } else { :paused(leader, first) }
-  prove every id: Id { id == @id or asked.get(id) == @request_of(id) }
-  @follows()
 }
 
 fn Room.heed_timeouts_and_summonses(edit self) {
@@ -770,28 +713,6 @@ fn Room.role(self) -> Role {
     :following(ride, _) => :following(ride.leader)
     :presenting(summons, _) => :presenting(summons)
   }
-}
-
-fn Room.chain_from(self, leader: Id) -> Chain { upstream.chain_from(leader, @id, @roster) }
-
-fn Room.follows(self) -> Follows {
-  claim if result.has(@id) { @leader() is not none }
-  claim result.has(@id) == following.without_circles(@requests()).has(@id)
-  claim every id: Id { @is_leader_of(id, result.get(id)) }
-  claim if @request_of(@id) is some(leader) and @request_of(leader) is none { result.has(@id) }
-  claim following.every_chain_ends(result)
-
-  proof following.chains_end(@requests())
-  proof following.link_to_a_head_is_kept(@requests(), @id)
-  following.without_circles(@requests())
-}
-
-fn Room.requests(self) -> Follows {
-  claim every id: Id { result.get(id) == @request_of(id) }
-
-  var requests = @roster.requests(@id)
-  if @leader() is some(leader) and @roster.present.has(leader) { requests[@id] = leader }
-  requests
 }
 
 fn Room.people(self, follows: Follows) -> List<Person> {

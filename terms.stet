@@ -60,7 +60,7 @@ pub spec fn Room.may_follow(self, leader: Id) -> Bool {
 // whom only our leader has told us of.
 pub spec fn Room.has_no_circle_to_break(self) -> Bool {
   leader = @leader() else return true
-  every ring: [Id] { not upstream.is_ours_to_break(ring, leader, @id, @roster) }
+  every circle: [Id] { not chains.is_ours_to_break(circle, leader, @id, @roster) }
 }
 
 // The person that we'd follow, if we weren't paused.
@@ -73,20 +73,20 @@ pub spec fn Room.paused_behind(self) -> Id? {
 pub spec fn Room.pauses_rightly(self, before: Chain) -> Bool {
   :paused(leader, first) = @stance else return true
   @roster.present.has(leader)
-    and ((any ring: [Id] { upstream.is_ours_to_break(ring, leader, @id, @roster) })
+    and ((any circle: [Id] { chains.is_ours_to_break(circle, leader, @id, @roster) })
       or any asked: Follows {
         asked.get(@id) == leader
           and (every id: Id { id == @id or asked.get(id) == @request_of(id) })
           and following.is_lowest_in_a_circle(asked, @id)
       })
     and (identical(first, before)
-      or every id, link in first { upstream.newest_link(id, leader, @roster) == link })
+      or every id, link in first { chains.newest_link(id, leader, @roster) == link })
 }
 
 pub spec fn Room.sees_a_real_circle(self, leader: Id, first: Chain) -> Bool {
-  any ring: [Id] {
-    upstream.is_ours_to_break(ring, leader, @id, @roster)
-      and upstream.is_real(ring, first, leader, @roster)
+  any circle: [Id] {
+    chains.is_ours_to_break(circle, leader, @id, @roster)
+      and chains.is_real(circle, first, leader, @roster)
   }
 }
 
@@ -305,7 +305,7 @@ pub spec fn Room.has_same_leader(self, before: Room) -> Bool {
 }
 
 // Says that this is the last summons that we heard in this person's own updates.
-pub spec fn Room.has_heard(self, id: Id, summons: Summons) -> Bool {
+pub spec fn Room.has_heard_summons(self, id: Id, summons: Summons) -> Bool {
   @ledger.heard.get(id) == summons.serial
 }
 

@@ -1,6 +1,7 @@
 // What one machine tells the others.
 
 import json { Json }
+import ./chains { Chain }
 import ./geometry { Point, View, Window }
 
 // Names one window for as long as it's open. Sequence numbers start again with each room, so the
@@ -36,24 +37,6 @@ pub data State {
 }
 
 pub type Role = free | following(Id) | presenting(Summons)
-
-// The person that a window follows, the person that they follow, and so on.
-pub type Chain = Map<Id, Link>
-
-// Whom someone follows, as of their update with this sequence number. `heard_ms` is when that was
-// heard from them, on the clock of the window whose chain it's in.
-pub data Link { leader: Id?, sequence: Int, heard_ms: Int }
-
-pub fn have_same_links(one: Chain, other: Chain) -> Bool {
-  claim if result {
-    every id, link in one {
-      other.get(id) is some(theirs) and theirs.leader == link.leader
-    }
-  }
-
-  one.size == other.size
-    and one.all((id, link) => other.get(id) is some(theirs) and theirs.leader == link.leader)
-}
 
 // `serial` tells a presenter's summonses apart, and `rank` decides between presenters.
 pub data Summons { serial: Int, rank: Int }

@@ -14,13 +14,13 @@ pub proof fn Room.sees_leader(self, leaders: [Id], place: Size, leader: Room) {
   prove settled_view(leaders[place..], @roster) == leader.camera.view
 }
 
-proof fn settles_alike(chain: [Id], ours: Roster, theirs: Roster) {
-  require every id in chain {
+proof fn settles_alike(leaders: [Id], ours: Roster, theirs: Roster) {
+  require every id in leaders {
     identical(ours.present.get(id)?.state.view, theirs.present.get(id)?.state.view)
       and ours.present.get(id)?.state.window == theirs.present.get(id)?.state.window
   }
 
-  claim identical(settled_view(chain, ours), settled_view(chain, theirs))
+  claim identical(settled_view(leaders, ours), settled_view(leaders, theirs))
 
-  if chain.size > 1 { settles_alike(chain[1..], ours, theirs) }
+  if leaders.size > 1 { settles_alike(leaders[1..], ours, theirs) }
 }

@@ -99,7 +99,7 @@ fn expect_no_circle_and_rest(edit scene: Scene) {
 
 // Three to six people in a random order. Each hears the next, and half of the other directions are
 // lost for good, some from the start.
-fn half_deaf_ring(edit rng: random.Rng) -> Scene {
+fn half_deaf_circle(edit rng: random.Rng) -> Scene {
   var ids = "ann bo cy di ed flo".words().map(id => copy id)
   ids.truncate(3 + rng.below(4))
   rng.shuffle(edit ids)
@@ -117,8 +117,8 @@ fn half_deaf_ring(edit rng: random.Rng) -> Scene {
   scene
 }
 
-test "a ring loses just one link: one that was refused, or else its lowest id's" (seed: u32) {
-  var rng = random.new(seed), scene = half_deaf_ring(edit rng)
+test "a circle loses just one link: one that was refused, or else its lowest id's" (seed: u32) {
+  var rng = random.new(seed), scene = half_deaf_circle(edit rng)
   ids = scene.rooms.map(room => room.id)
   var order = List.filled_by(ids.size, index => index), head: Text = "ann"
   rng.shuffle(edit order)
@@ -138,7 +138,7 @@ test "a ring loses just one link: one that was refused, or else its lowest id's"
 test "whatever people did, and whoever they can't hear, no circle lasts and views rest" (
   seed: u32,
 ) {
-  var rng = random.new(seed), scene = half_deaf_ring(edit rng)
+  var rng = random.new(seed), scene = half_deaf_circle(edit rng)
   ids = scene.rooms.map(room => room.id)
   for _ in 0..40 {
     scene.run_for(rng.below(2) * 100ms)

@@ -1,27 +1,27 @@
 // Facts about the circles that run through a leader's chain.
 
-part of upstream
+part of chains
 
-proof fn walks_agree(one: [Id], other: [Id], leader: Id, own_id: Id, roster: Roster) {
-  require is_walk(one, leader, own_id, roster), is_walk(other, leader, own_id, roster)
+proof fn paths_agree(one: [Id], other: [Id], leader: Id, own_id: Id, roster: Roster) {
+  require is_path_from(one, leader, own_id, roster), is_path_from(other, leader, own_id, roster)
 
   claim every i in 0..min(one.size, other.size) { one[i] == other[i] }
 }
 
 // Dropping the people who have timed out closes no circle.
-pub proof fn fewer_people_close_no_ring(roster: Roster, fewer: Roster, leader: Id, own_id: Id) {
+pub proof fn fewer_people_close_no_circle(roster: Roster, fewer: Roster, leader: Id, own_id: Id) {
   require identical(fewer.newest, roster.newest)
   require every id, peer in fewer.present { identical(roster.present.get(id), peer) }
 
-  claim every ring: [Id] {
-    if is_ours_to_break(ring, leader, own_id, fewer) {
-      is_ours_to_break(ring, leader, own_id, roster)
+  claim every circle: [Id] {
+    if is_ours_to_break(circle, leader, own_id, fewer) {
+      is_ours_to_break(circle, leader, own_id, roster)
     }
   }
 }
 
 // `first` is either the chain as it is now, or an earlier one with the same links.
-pub proof fn confirmed_ring_is_real(
+pub proof fn circle_heard_since_is_real(
   chain: Chain,
   first: Chain,
   earlier: Chain,
@@ -30,9 +30,9 @@ pub proof fn confirmed_ring_is_real(
   roster: Roster,
 ) {
   require every id, link in chain { newest_link(id, leader, roster) == link }
-  require every ring: [Id] {
-    if is_ring(ring, leader, own_id, roster) {
-      every id: Id { chain.has(id) == ring.has(id) }
+  require every circle: [Id] {
+    if closes_circle(circle, leader, own_id, roster) {
+      every id: Id { chain.has(id) == circle.has(id) }
     }
   }
 
@@ -42,18 +42,18 @@ pub proof fn confirmed_ring_is_real(
     every _, seen in first { link.heard_ms >= seen.heard_ms }
   }
 
-  claim every ring: [Id] {
-    if is_ring(ring, leader, own_id, roster) { is_real(ring, earlier, leader, roster) }
+  claim every circle: [Id] {
+    if closes_circle(circle, leader, own_id, roster) { is_real(circle, earlier, leader, roster) }
   } by {
-    if is_ring(ring, leader, own_id, roster) {
-      prove every id in ring {
+    if closes_circle(circle, leader, own_id, roster) {
+      prove every id in circle {
         chain.has(id) and newest_link(id, leader, roster) == chain.get(id)
       }
 
-      prove every member in ring {
+      prove every member in circle {
         first.get(member) is some(seen)
-          and seen.leader == leader_of(member, leader, roster)
-          and every id in ring { is_heard_since(seen, id, leader, roster) }
+          and seen.leader == newest_leader(member, leader, roster)
+          and every id in circle { is_heard_since(seen, id, leader, roster) }
       }
     }
   }
