@@ -10,11 +10,14 @@ fn knows_of(history: History, maker: Id, summons: Summons) -> Bool {
   history.get(maker) is some(known) and known.summons.serial >= summons.serial
 }
 
-// A maker's own next summons takes over too.
 pub fn is_taken_over(history: History, maker: Id, summons: Summons) -> Bool {
+  is_serial_taken_over(history, maker, summons.serial)
+}
+
+// A maker's own next summons takes over too.
+pub fn is_serial_taken_over(history: History, maker: Id, serial: Int) -> Bool {
   known = history.get(maker) else return false
-  known.summons.serial > summons.serial
-    or (known.summons.serial == summons.serial and known.is_taken_over)
+  known.summons.serial > serial or (known.summons.serial == serial and known.is_taken_over)
 }
 
 // Says that `history` knows of every summons and every takeover that `other` does.

@@ -55,17 +55,12 @@ pub fn Destination.of(leaders: [Id], roster: Roster) -> Destination {
 }
 
 // The path holds views that aren't yet fitted to our window, so a resize takes effect at once.
-pub type Ride {
-  pub readonly leader: Id,
-  path: Glide<View>,
-  head: Id? = none,
-  is_confirmed: Bool = false,
-}
+pub type Ride { path: Glide<View>, head: Id? = none, is_confirmed: Bool = false }
 
-pub fn Ride.new(leader: Str, from: View) -> Ride { Ride { leader, path: Glide.resting_at(from) } }
+pub fn Ride.new(from: View) -> Ride { Ride { path: Glide.resting_at(from) } }
 
 pub fn Ride.steer(edit self, to: Destination, now: Duration, options: Options) {
-  claim @leader == old @leader and @target() == to.view
+  claim @target() == to.view
   claim if @is_settled(now) { to.is_confirmed }
 
   @path.forget_before(now)

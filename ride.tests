@@ -5,7 +5,7 @@ fn view_at(x: F64) -> View {
 }
 
 test "a ride keeps nothing of the steps that have ended" {
-  var long = Ride.new("ann", view_at(0.0)), short = Ride.new("ann", view_at(9.0))
+  var long = Ride.new(view_at(0.0)), short = Ride.new(view_at(9.0))
   for n in 1..=10 {
     to = Destination {
       view: view_at(F64(min(n, 9))),

@@ -1,6 +1,6 @@
 // Decides who is presenting, and remembers whose summons we've already answered.
 
-import ./history { includes, is_taken_over }
+import ./history { includes, is_serial_taken_over, is_taken_over }
 import ./roster { Roster }
 import ./updates { History, Id, Summons, Update }
 
@@ -77,6 +77,11 @@ pub fn Ledger.hear(edit self, update: Update) {
   if update.presence is :here(state) and state.role is :presenting(summons) {
     @heard[update.from] = summons.serial
   }
+}
+
+// Says whether the last summons that we heard from this person has been taken over.
+pub fn Ledger.is_last_taken_over(self, maker: Id, history: History) -> Bool {
+  @heard.get(maker) is some(serial) and is_serial_taken_over(history, maker, serial)
 }
 
 // Returns true only the first time. Each of a presenter's updates repeats the summons, and that

@@ -5,7 +5,7 @@
 
 pub module
 
-part circles, terms, proofs/leaders
+part circles, stance, terms, proofs/leaders
 
 import unicode
 import ./chains
@@ -105,17 +105,6 @@ pub fn vet(update: Update, may_present: Bool, edit trusted: History) -> Update {
   vetted
 }
 
-// Someone who was summoned goes with whoever is presenting, and is let go when nobody is, or when
-// it's someone whose summons they declined. A wait has the summons that took us, unless we chose
-// the leader. We pause over a circle that may not be real, and keep its chain as we first saw it. A
-// blind summons is one made before hearing from anyone.
-type Stance =
-  | free
-  | following(ride: Ride, is_summoned: Bool)
-  | waiting(leader: Id, summons: Summons?)
-  | paused(leader: Id, first: Chain)
-  | presenting(summons: Summons, is_blind: Bool)
-
 // One person's side of a shared canvas.
 pub type Room {
   pub readonly id: Id,
@@ -139,9 +128,10 @@ pub type Room {
   claim @camera.is_filled()
   claim @roster.is_on_time(@clock, @options)
   claim not @roster.present.has(@id)
-  claim if @stance is :following(ride, _) { ride.leader != @id }
-  claim if @stance is :waiting(leader, _) | :paused(leader, _) { leader != @id }
-  claim if @stance is :following(_, true) | :waiting(_, some(_)) { @options.obeys_summons }
+  claim if @bond() is some(bond) { bond.leader != @id }
+  claim if @summoner() is not none { @options.obeys_summons }
+  claim if @summoner() is some(id) { @ledger.heard.has(id) }
+  claim if @stance is :paused(bond, _) { bond.reason is :chosen }
 
   claim every id, peer in @roster.present {
     if peer.state.role is :presenting(summons) { @has_heard_summons(id, summons) }
@@ -347,8 +337,8 @@ pub fn Room.resize(edit self, window: Window) {
 
   if @stance is :following(_, _) { @catch_up() }
   @camera = match @stance {
-    :following(ride, _) => Camera.showing(ride.view(@clock), window)
-    :free | :waiting(_, _) | :paused(_, _) | :presenting(_, _) => @camera.resized(window)
+    :following(_, ride) => Camera.showing(ride.view(@clock), window)
+    :free | :waiting(_) | :paused(_, _) | :presenting(_, _) => @camera.resized(window)
   }
 }
 
@@ -365,7 +355,7 @@ pub fn Room.follow(edit self, leader: Str) fails Refusal {
   if not @roster.present.has(leader) { fail :not_here }
   if @would_close_circle(leader) { fail :would_make_circle }
   @ledger.decline_all()
-  @ride_with(leader, is_summoned: false)
+  @start_following(Bond { leader, reason: :chosen })
 }
 
 // The view stays where it is, and no summons that has been heard so far will move it. This ends a
@@ -374,7 +364,7 @@ pub fn Room.stop_following(edit self) {
   claim @has_broken_away() and identical(@camera, old @camera)
 
   @ledger.decline_all()
-  if @stance is :following(_, _) | :waiting(_, _) | :paused(_, _) { @stance = :free }
+  if @bond() is not none { @stance = :free }
 }
 
 // Starts presenting, which has everyone follow us, including those who arrive later. They can still
@@ -387,7 +377,7 @@ pub fn Room.summon(edit self) {
   claim (old @history).get(@id)?.summons.serial == Int.max_value() or @has_standing_summons(@id)
 
   @stop_following()
-  @stance = :presenting(history.summon(edit @history, @id), is_blind: @first_heard is none)
+  @stance = :presenting(history.summon(edit @history, @id), is_on_opening: @first_heard is none)
 }
 
 // Lets go of those who were summoned. Those who chose to follow us carry on.
@@ -513,7 +503,7 @@ fn Room.advance(edit self, now: Duration) -> ignorable (Follows, List<Id>) {
 
   @clock = max(@clock, now)
   (follows, leaders) = @catch_up()
-  if edit @stance is :following(ride, _) {
+  if edit @stance is :following(_, ride) {
     destination = Destination.of(leaders, @roster)
     ride.steer(destination, @clock, @options)
     proof geometry.equal_views_fit_alike(ride.target(), destination.view, @camera.window)
@@ -523,196 +513,8 @@ fn Room.advance(edit self, now: Duration) -> ignorable (Follows, List<Id>) {
   (follows, leaders)
 }
 
-// Acts on what has been heard, without moving our view. Returns who follows whom, and our leaders.
-fn Room.catch_up(edit self) -> ignorable (Follows, List<Id>) {
-  claim if @stance is :presenting(_, _) { @has_standing_summons(@id) }
-  claim @obeys_only_standing_summons() and @has_taken_over_from_absent()
-  claim @has_heeded(old self, @presenter()?.id)
-  claim history.includes(@history, old @history)
-  claim @notes_only_a_lost_presenter(old self)
-  claim @has_only_dropped_the_silent(old self)
-  claim @has_kept_leader(old self) and @has_kept_summoner(old self)
-  claim @is_caught_up() and @pauses_rightly((old self).paused_over())
-  claim if (old self).is_caught_up() { @has_same_leader(old self) }
-  claim @waits_rightly(old self) and @waits_only_after_a_timeout(old self)
-  claim @chosen_leader() is none or @chosen_leader() == (old self).chosen_leader()
-  claim @is_our_chain(result.1) and following.every_chain_ends(result.0)
-  claim every id: Id { @is_leader_of(id, result.0.get(id)) }
-  claim if @leader() is some(leader) { @may_follow(leader) }
-  claim if (old self).is_left_alone() { @is_left_alone() }
-
-  paused_over = @paused_over()
-  @heed_timeouts_and_summonses()
-  if @leader() is some(leader) and not @roster.present.has(leader) { @stance = :free }
-
-  // Time alone only takes links away, so it closes no circle.
-  prove if @leader() == (old self).leader() {
-    every id: Id {
-      @request_of(id) is none or @request_of(id) == (old self).request_of(id)
-    }
-  }
-
-  proof if @leader() is some(leader) {
-    chains.fewer_people_close_no_circle(old @roster, @roster, leader, @id)
-  }
-
-  follows = @heed_circle(paused_over)
-  (follows, following.leaders_of(follows, @id))
-}
-
-fn Room.heed_timeouts_and_summonses(edit self) {
-  claim if @stance is :presenting(_, _) { @has_standing_summons(@id) }
-  claim @obeys_only_standing_summons() and @has_taken_over_from_absent()
-  claim @has_heeded(old self, @presenter()?.id)
-  claim history.includes(@history, old @history)
-  claim @notes_only_a_lost_presenter(old self)
-  claim @has_only_dropped_the_silent(old self)
-  claim every id, _ in @roster.present { not @has_timed_out(id, @clock) }
-  claim @stance is not :paused(_, _) and identical(@roster.newest, old @roster.newest)
-  claim if (old self).chosen_leader() is some(leader) {
-    @chosen_leader() == leader or @stance is :following(_, true)
-  }
-
-  claim @has_kept_summoner(old self)
-  claim if @stance is :following(_, _) | :waiting(_, _) { @has_acted_on_summonses() }
-  claim if (old self).is_caught_up() { @has_same_leader(old self) }
-  claim @waits_rightly(old self) and @waits_only_after_a_timeout(old self)
-  claim @chosen_leader() is none or @chosen_leader() == (old self).chosen_leader()
-  claim if (old self).is_left_alone() { @is_left_alone() }
-
-  // If the person that we follow isn't here now, they had said goodbye.
-  claim if @leader() is some(leader) and not @is_here(leader) {
-    (old self).awaited() is none and not (old self).is_here(leader)
-  }
-
-  @resume_if_heard()
-  @wait_if_silent()
-  if @presenter() is some(presenter) and @is_silent(presenter.id) { @presenter_lost = @clock }
-  @roster.drop_silent(@clock, @options.timeout)
-  @heed_presenter()
-}
-
-// Before our view moves, `heed_presenter` lets us go if a summons took us and has since ended, and
-// `heed_circle` pauses us again if there's still a circle.
-fn Room.resume_if_heard(edit self) {
-  if @stance is :paused(leader, _) { @ride_with(leader, is_summoned: false) }
-  if @stance is :waiting(leader, summons) and @roster.present.has(leader) {
-    @ride_with(leader, is_summoned: summons is not none)
-  }
-}
-
-// This comes before the silent are dropped, so a leader who isn't in the roster has said goodbye.
-fn Room.wait_if_silent(edit self) {
-  :following(ride, is_summoned) = @stance else return
-  if not @is_silent(ride.leader) { return }
-  if not is_summoned {
-    @stance = :waiting(ride.leader, none)
-  } else if @roster.present[ride.leader].state.role is :presenting(summons) {
-    @stance = :waiting(ride.leader, summons)
-  }
-}
-
-fn Room.is_silent(self, id: Id) -> Bool {
-  @roster.present.get(id) is some(peer) and peer.is_silent(@clock, @options.timeout)
-}
-
 fn Room.is_settled(self) -> Bool {
-  if @stance is :following(ride, _) { ride.is_settled(@clock) } else { true }
-}
-
-fn Room.presenter(self) -> Presenter? {
-  claim if @stance is not :presenting(_, _) or @has_standing_summons(@id) {
-    @is_rightful_presenter(result?.id)
-  }
-
-  rival = top_presenter(@roster, @history)
-  :presenting(summons, _) = @stance else return rival
-  ours = Presenter { id: @id, summons }
-  if rival is some(theirs) and theirs.outranks(ours) { theirs } else { ours }
-}
-
-fn Room.heed_presenter(edit self) {
-  claim @has_taken_over_from_absent()
-  claim @has_heeded(old self, @presenter()?.id)
-  claim if (old self).is_left_alone() { @is_left_alone() }
-
-  if @stance is :presenting(ours, _) and history.is_taken_over(@history, @id, ours) {
-    @stance = :free
-  }
-
-  is_summoned = @stance is :following(_, true) | :waiting(_, some(_))
-  if @stance is :waiting(leader, some(theirs)) and history.is_taken_over(@history, leader, theirs) {
-    @stance = :free
-  }
-
-  presenter = @presenter() else {
-    if @stance is :following(_, true) { @stance = :free }
-    return
-  }
-
-  if presenter.id == @id {
-    if @stance is :presenting(_, true) and @has_had_time_to_hear_all() {
-      take_over_from_absent(edit @history, @id, @roster)
-    }
-
-    return
-  }
-
-  // When our own connection is lost, the others time out one by one. A summons that only comes to
-  // the top in that way mustn't take us from our leader.
-  has_leader = @stance is :following(_, false) | :waiting(_, _)
-  if has_leader and @is_unheard_since_presenter_was_lost(presenter.id) { return }
-
-  @stop_presenting()
-  is_new = @ledger.answer(presenter)
-  if @ledger.has_declined(presenter.id, presenter.summons) {
-    if @stance is :following(_, true) { @stance = :free }
-  } else if @options.obeys_summons and (is_new or is_summoned) and @leader() != presenter.id {
-    @ride_with(presenter.id, is_summoned: true)
-  }
-}
-
-fn Room.is_unheard_since_presenter_was_lost(self, id: Id) -> Bool {
-  @presenter_lost is some(lost) and @roster.present[id].timing.heard < lost
-}
-
-fn Room.has_had_time_to_hear_all(self) -> Bool {
-  @first_heard is some(first) and @clock - first > @options.heartbeat
-}
-
-// A ride with the same leader isn't started again, which would make the view stutter.
-fn Room.ride_with(edit self, leader: Str, is_summoned: Bool) {
-  proved require leader != @id
-  proved require if is_summoned { @options.obeys_summons }
-
-  ride = match @stance {
-    :following(current, _) if current.leader == leader => current
-    else => Ride.new(leader, @camera.view)
-  }
-
-  @stance = :following(ride, is_summoned)
-}
-
-// The person that we've asked to follow.
-fn Room.leader(self) -> Str? {
-  if @stance is :following(ride, _) { ride.leader } else { none }
-}
-
-// The person that we're waiting for.
-fn Room.awaited(self) -> Str? {
-  if @stance is :waiting(leader, _) { leader } else { none }
-}
-
-fn Room.paused_over(self) -> Chain {
-  if @stance is :paused(_, first) { first } else { Chain() }
-}
-
-fn Room.role(self) -> Role {
-  match @stance {
-    :free | :waiting(_, _) | :paused(_, _) => :free
-    :following(ride, _) => :following(ride.leader)
-    :presenting(summons, _) => :presenting(summons)
-  }
+  if @stance is :following(_, ride) { ride.is_settled(@clock) } else { true }
 }
 
 fn Room.people(self, follows: Follows) -> List<Person> {

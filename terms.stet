@@ -59,28 +59,55 @@ pub spec fn Room.may_follow(self, leader: Id) -> Bool {
 // Says that we aren't following as the lowest id in a circle, even one that runs through people
 // whom only our leader has told us of.
 pub spec fn Room.has_no_circle_to_break(self) -> Bool {
-  leader = @leader() else return true
-  every circle: [Id] { not chains.is_ours_to_break(circle, leader, @id, @roster) }
+  if @leader() is some(leader) { not @breaks_a_circle_above(leader) }
+}
+
+// Says that by following `leader`, we'd be the lowest id in a circle that the chain above them
+// shows.
+pub spec fn Room.breaks_a_circle_above(self, leader: Id) -> Bool {
+  any circle: [Id] { chains.is_ours_to_break(circle, leader, @id, @roster) }
+}
+
+// Says the same of a circle in that chain, or in the requests of those who are here.
+pub spec fn Room.breaks_a_circle(self, leader: Id) -> Bool {
+  @breaks_a_circle_above(leader) or any asked: Follows {
+    @has_requests_behind(asked, leader) and following.is_lowest_in_a_circle(asked, @id)
+  }
+}
+
+// Says that these would be everyone's requests, if we followed `leader`.
+pub spec fn Room.has_requests_behind(self, asked: Follows, leader: Id) -> Bool {
+  asked.get(@id) == leader and every id: Id { id == @id or asked.get(id) == @request_of(id) }
 }
 
 // The person that we'd follow, if we weren't paused.
 pub spec fn Room.paused_behind(self) -> Id? {
-  if @stance is :paused(leader, _) { leader } else { none }
+  if @stance is :paused(bond, _) { bond.leader } else { none }
+}
+
+// A presenter follows nobody, so such a pause is about to end.
+spec fn Room.is_paused_behind_a_presenter(self) -> Bool {
+  @paused_behind() is some(leader) and @role_of(leader) is :presenting(_)
+}
+
+// The chain of the circle that we're paused over, as we first saw it.
+pub spec fn Room.paused_over(self) -> Chain {
+  if @stance is :paused(_, first) { first } else { Chain() }
 }
 
 // Says that if we're paused, it's behind a leader who is here, and over a circle that's broken at
-// us. The links that we keep are the newest that we know of, unless we had them `before`.
+// us.
 pub spec fn Room.pauses_rightly(self, before: Chain) -> Bool {
-  :paused(leader, first) = @stance else return true
-  @roster.present.has(leader)
-    and ((any circle: [Id] { chains.is_ours_to_break(circle, leader, @id, @roster) })
-      or any asked: Follows {
-        asked.get(@id) == leader
-          and (every id: Id { id == @id or asked.get(id) == @request_of(id) })
-          and following.is_lowest_in_a_circle(asked, @id)
-      })
-    and (identical(first, before)
-      or every id, link in first { chains.newest_link(id, leader, @roster) == link })
+  :paused(bond, first) = @stance else return true
+  @roster.present.has(bond.leader)
+    and @breaks_a_circle(bond.leader)
+    and @has_first_sight(first, bond.leader, before)
+}
+
+// Says that these links are the newest that we know of, unless we had them `before`.
+pub spec fn Room.has_first_sight(self, first: Chain, leader: Id, before: Chain) -> Bool {
+  identical(first, before)
+    or every id, link in first { chains.newest_link(id, leader, @roster) == link }
 }
 
 pub spec fn Room.sees_a_real_circle(self, leader: Id, first: Chain) -> Bool {
@@ -92,20 +119,17 @@ pub spec fn Room.sees_a_real_circle(self, leader: Id, first: Chain) -> Bool {
 
 // The person that we follow, wait for or are paused behind, if we chose them.
 pub spec fn Room.chosen_leader(self) -> Id? {
-  match @stance {
-    :following(ride, false) => ride.leader
-    :waiting(leader, none) | :paused(leader, _) => leader
-    else => none
-  }
+  if @bond() is some(bond) and bond.reason is :chosen { bond.leader } else { none }
 }
 
 // The person that we follow or wait for, if their summons took us.
 pub spec fn Room.summoner(self) -> Id? {
-  match @stance {
-    :following(ride, true) => ride.leader
-    :waiting(leader, some(_)) => leader
-    else => none
-  }
+  if @bond() is some(bond) and bond.reason is :summoned { bond.leader } else { none }
+}
+
+// Says that we're following someone right now, because their summons took us.
+pub spec fn Room.follows_a_summons(self) -> Bool {
+  @stance is :following(bond, _) and bond.reason is :summoned
 }
 
 // Says that we still have any leader that we had chosen `before`, unless they've said goodbye,
@@ -114,21 +138,27 @@ pub spec fn Room.has_kept_leader(self, before: Room) -> Bool {
   leader = before.chosen_leader() else return true
   @chosen_leader() == leader
     or (before.awaited() is none and not before.is_here(leader))
-    or @stance is :following(_, true)
+    or @follows_a_summons()
     or @sees_a_real_circle(leader, before.paused_over())
 }
 
-// The summons that took us, or its maker's next, unless we know it to be over or have declined it.
-pub spec fn Room.summons_to_keep(self) -> Summons? {
+// The serial of the last summons that we heard from this person, unless we know it was taken over.
+pub spec fn Room.last_summons_of(self, id: Id) -> Int? {
+  serial = try @ledger.heard.get(id)
+  if history.is_serial_taken_over(@history, id, serial) { none } else { serial }
+}
+
+// The serial of the summons that took us, or of its maker's next, unless we know it to be over or
+// have declined it.
+pub spec fn Room.summons_to_keep(self) -> Int? {
   leader = try @summoner()
-  summons = try if @stance is :waiting(_, awaited) and not @is_here(leader) {
-    awaited
+  serial = try if @awaited() == leader and not @is_here(leader) {
+    @last_summons_of(leader)
   } else {
-    @standing_summons(leader)
+    @standing_summons(leader)?.serial
   }
 
-  is_over = history.is_taken_over(@history, leader, summons)
-  if is_over or @ledger.declined.get(leader) == summons.serial { none } else { summons }
+  if @ledger.declined.get(leader) == serial { none } else { serial }
 }
 
 // Says that we still follow or wait for whoever had summoned us `before`, unless that's over,
@@ -137,18 +167,18 @@ pub spec fn Room.has_kept_summoner(self, before: Room) -> Bool {
   leader = before.summoner() else return true
   before.summons_to_keep() is none
     or @summoner() == leader
-    or @stance is :following(_, true)
+    or @follows_a_summons()
     or (@is_here(leader) and not @is_rightful_presenter(leader))
 }
 
 // Says that anyone we wait for isn't here, and that we have no reason to think that a summons of
 // theirs which took us is over.
 pub spec fn Room.waits_rightly(self, before: Room) -> Bool {
-  :waiting(leader, awaited) = @stance else return true
+  :waiting(Bond { leader, reason }) = @stance else return true
   not @is_here(leader)
-    and if awaited is some(summons) {
-      not history.is_taken_over(@history, leader, summons)
-        and if before.is_here(leader) { before.role_of(leader) == :presenting(summons) }
+    and if reason is :summoned {
+      @last_summons_of(leader) is not none
+        and if before.is_here(leader) { before.role_of(leader) is :presenting(_) }
     }
 }
 
@@ -207,9 +237,8 @@ pub spec fn Room.is_rightful_presenter(self, presenter: Id?) -> Bool {
 // Says that if we're following someone because we were summoned, their summons is standing, and
 // we haven't declined it.
 pub spec fn Room.obeys_only_standing_summons(self) -> Bool {
-  if @stance is :following(ride, true) {
-    @standing_summons(ride.leader) is some(summons)
-      and @ledger.declined.get(ride.leader) != summons.serial
+  if @follows_a_summons() and @leader() is some(leader) {
+    @standing_summons(leader) is some(summons) and @ledger.declined.get(leader) != summons.serial
   }
 }
 
@@ -218,13 +247,13 @@ pub spec fn Room.obeys_only_standing_summons(self) -> Bool {
 pub spec fn Room.is_bound_by(self, id: Id, summons: Summons) -> Bool {
   @options.obeys_summons
     and @ledger.declined.get(id) != summons.serial
-    and (not @ledger.has_answered(id, summons) or @stance is :following(_, true))
+    and (not @ledger.has_answered(id, summons) or @follows_a_summons())
 }
 
 // Says that we had a leader `before`, and that this person hasn't been heard since the presenter
 // timed out. Their summons may only be on top because our own connection is lost.
 pub spec fn Room.may_put_off(self, before: Room, id: Id) -> Bool {
-  (before.chosen_leader() is not none or before.summoner() is not none)
+  before.bond() is not none
     and @presenter_lost is some(lost)
     and @roster.present.get(id) is some(peer)
     and peer.timing.heard < lost
@@ -262,8 +291,8 @@ pub spec fn Room.is_caught_up(self) -> Bool {
     :following(_, _) => @has_acted_on_summonses()
       and @has_no_circle_to_break()
       and any asked: Follows { @is_linked_by(asked) }
-    :waiting(leader, awaited) => not @is_here(leader)
-      and (if awaited is some(summons) { not history.is_taken_over(@history, leader, summons) })
+    :waiting(bond) => not @is_here(bond.leader)
+      and (if bond.reason is :summoned { @last_summons_of(bond.leader) is not none })
       and @has_acted_on_summonses()
     else => true
   }
@@ -284,13 +313,15 @@ pub spec fn Room.had_no_circle_among(self, earlier: Follows) -> Bool {
 // Says that the top summons has no more to do to us, and that its maker can't time out until after
 // the last update that we've heard from anyone.
 pub spec fn Room.has_acted_on_summonses(self) -> Bool {
-  top = @presenter() else return @stance is not :following(_, true)
+  top = @presenter() else return not @follows_a_summons()
   is_declined = @ledger.declined.get(top.id) == top.summons.serial
   is_put_off = @may_put_off(self, top.id)
-  is_spent = match @stance {
-    :following(ride, true) => ride.leader == top.id and not is_declined
-    :waiting(_, some(_)) => is_put_off or is_declined
-    else => is_put_off or @ledger.has_answered(top.id, top.summons)
+  is_spent = if @follows_a_summons() {
+    @leader() == top.id and not is_declined
+  } else if @summoner() is not none {
+    is_put_off or is_declined
+  } else {
+    is_put_off or @ledger.has_answered(top.id, top.summons)
   }
 
   is_spent and every _, peer in @roster.present { not @has_timed_out(top.id, peer.timing.heard) }
