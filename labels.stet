@@ -1,6 +1,7 @@
 // Places name labels beside pointers and markers, so that none covers another.
 
 import ./geometry { Pixel, Window }
+import ./updates { Id }
 
 // The usual place for a label is just below and to the right of an ordinary arrow.
 const beside_arrow = 12
@@ -17,7 +18,10 @@ pub data Label { left: Int, top: Int, width: u32, height: u32 }
 // Where a label is, from the tip of its pointer or marker.
 pub data Offset { x: Int, y: Int }
 
-pub data Request { tip_x: u32, tip_y: u32, size: LabelSize, previous: Offset? = none }
+// Something to be labeled: whose it is, what its label says, and the pixel that it's at.
+pub data Tag { owner: Str, text: Str, tip: Pixel }
+
+data Request { tip_x: u32, tip_y: u32, size: LabelSize, previous: Offset? = none }
 
 pub spec fn Label.is_inside(self, window: Window) -> Bool {
   @left >= 0 and @top >= 0 and @left + @width <= window.width and @top + @height <= window.height
@@ -30,17 +34,45 @@ pub spec fn Label.is_apart_from(self, other: Label) -> Bool {
     or other.top + other.height + label_gap <= @top
 }
 
-pub type Layout { pub readonly window: Window, pub readonly placed: List<Label> = [] }
-  claim every label in @placed { label.is_inside(@window) }
-  claim every i in 0..@placed.size {
-    every j in 0..i { @placed[i].is_apart_from(@placed[j]) }
+// Says that no label covers another, or is cut off by the window.
+pub spec fn are_clear(labels: [Label], window: Window) -> Bool {
+  every i in 0..labels.size {
+    labels[i].is_inside(window) and every j in 0..i { labels[i].is_apart_from(labels[j]) }
   }
+}
+
+pub type Layout { pub readonly window: Window, pub readonly placed: List<Label> = [] }
+  claim are_clear(@placed, @window)
 
 pub fn Layout.new(window: Window) -> Layout { Layout { window } }
 
+// Returns a label for each tag, or none where there's no room. `offsets` has where each owner's was
+// in the last frame, and is replaced with where they are now.
+pub fn Layout.place_all(
+  edit self,
+  tags: [Tag],
+  edit offsets: Map<Id, Offset>,
+  measure: fn(Str) -> LabelSize,
+) -> List<Label?> {
+  claim result.size == tags.size and @window == old @window
+  claim @placed == old @placed + result.filter_map(label => label)
+
+  previous = replace(edit offsets, Map())
+  var found = List<Label?>()
+  found.reserve(tags.size)
+  for tag in tags {
+    request = Request.beside(tag.tip, @window, measure(tag.text), previous.get(tag.owner))
+    label = @place(request)
+    if label is some(placed) { offsets[tag.owner] = request.offset_of(placed) }
+    found.push(label)
+  }
+
+  found
+}
+
 // Puts a label in the best free place in the column to the right or the left of its pointer.
 // Returns none if both are full, or the label is larger than the window.
-pub fn Layout.place(edit self, request: Request) -> Label? {
+fn Layout.place(edit self, request: Request) -> Label? {
   claim @window == old @window
   claim if result is some(label) {
     label.width == request.size.width and label.height == request.size.height
@@ -78,7 +110,7 @@ pub fn Layout.place(edit self, request: Request) -> Label? {
 }
 
 // Asks for a label beside a pixel that's in the window.
-pub fn Request.beside(tip: Pixel, window: Window, size: LabelSize, previous: Offset?) -> Request {
+fn Request.beside(tip: Pixel, window: Window, size: LabelSize, previous: Offset?) -> Request {
   Request {
     tip_x: u32(tip.x.round().to_int_clamped(0, window.width)),
     tip_y: u32(tip.y.round().to_int_clamped(0, window.height)),
@@ -87,7 +119,7 @@ pub fn Request.beside(tip: Pixel, window: Window, size: LabelSize, previous: Off
   }
 }
 
-pub fn Request.offset_of(self, label: Label) -> Offset {
+fn Request.offset_of(self, label: Label) -> Offset {
   Offset { x: label.left - @tip_x, y: label.top - @tip_y }
 }
 

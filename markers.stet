@@ -3,8 +3,8 @@
 // A party is the head of a chain and all who follow them. It's wherever its head's spot is.
 
 import ./following { Follows }
-import ./geometry { Camera, Pixel, Point, Window }
-import ./labels { Label, LabelSize, Layout, Offset, Request }
+import ./geometry { Camera, Pixel, Point }
+import ./labels { Label, Tag }
 import ./options { Options }
 import ./pointers { Pointer, are_at_their_spots }
 import ./roster { Roster }
@@ -21,6 +21,8 @@ pub data Marker {
   text: Text,  // The owner's name, and how many others there are, as in "Ann +3".
   label: Label? = none,  // It's none if there's no room beside the marker.
 }
+
+internal fn Marker.tag(self) -> Tag { Tag { owner: @ids[0], text: @text, tip: @at } }
 
 data Head { id: Id, name: Text, spot: Point }
 
@@ -290,43 +292,4 @@ fn are_crowded(one: Pixel, other: Pixel) -> Bool {
   across = one.x - other.x
   down = one.y - other.y
   across * across + down * down < marker_spacing * marker_spacing
-}
-
-// Says that each label is inside the window, and apart from the others and from those `before`.
-pub spec fn are_labels_clear(markers: [Marker], before: [Label], window: Window) -> Bool {
-  every i in 0..markers.size {
-    if markers[i].label is some(label) {
-      label.is_inside(window)
-        and (every other in before { label.is_apart_from(other) })
-        and every j in 0..i {
-          if markers[j].label is some(other) { label.is_apart_from(other) }
-        }
-    }
-  }
-}
-
-// `offsets` has where each owner's label was in the last frame, and is replaced with where they are
-// now.
-pub fn add_labels(
-  edit markers: [Marker],
-  edit offsets: Map<Id, Offset>,
-  edit layout: Layout,
-  measure: fn(Str) -> LabelSize,
-) {
-  claim are_labels_clear(markers, old layout.placed, old layout.window)
-  claim every i, marker in markers {
-    identical(marker, Marker { ..(old markers)[i], label: marker.label })
-  }
-
-  previous = replace(edit offsets, Map())
-  for done, edit marker in markers {
-    invariant every i in 0..done {
-      if markers[i].label is some(label) { layout.placed.has(label) }
-    }
-
-    owner = marker.ids[0]
-    request = Request.beside(marker.at, layout.window, measure(marker.text), previous.get(owner))
-    marker.label = layout.place(request)
-    if marker.label is some(label) { offsets[owner] = request.offset_of(label) }
-  }
 }

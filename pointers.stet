@@ -1,7 +1,7 @@
-// Works out which pointers to draw, and where their labels go.
+// Works out which pointers to draw.
 
-import ./geometry { Camera, Pixel, Window }
-import ./labels { Label, LabelSize, Layout, Offset, Request }
+import ./geometry { Camera, Pixel }
+import ./labels { Label, Tag }
 import ./options { Options }
 import ./roster { Roster }
 import ./updates { Id }
@@ -14,6 +14,8 @@ pub data Pointer {
   opacity: F64,          // It's above 0 and at most 1, and is meant for the label too.
   label: Label? = none,  // It's none if there's no room beside the pointer.
 }
+
+internal fn Pointer.tag(self) -> Tag { Tag { owner: @id, text: @name, tip: @at } }
 
 // Lists the pointers that are in the window and haven't faded, in order of id, without labels.
 pub fn visible_pointers(
@@ -78,45 +80,5 @@ pub spec fn has_all_in_view(
         and trail.opacity(now, options) > 0.0 {
       any pointer in pointers { pointer.id == id }
     }
-  }
-}
-
-// Says that each label is inside the window, and apart from the others.
-pub spec fn are_labels_clear(pointers: [Pointer], window: Window) -> Bool {
-  every i in 0..pointers.size {
-    if pointers[i].label is some(label) {
-      label.is_inside(window) and every j in 0..i {
-        if pointers[j].label is some(other) { label.is_apart_from(other) }
-      }
-    }
-  }
-}
-
-// `offsets` has where each label was in the last frame, and is replaced with where they are now.
-pub fn add_labels(
-  edit pointers: [Pointer],
-  edit offsets: Map<Id, Offset>,
-  edit layout: Layout,
-  measure: fn(Str) -> LabelSize,
-) {
-  claim layout.window == old layout.window and are_labels_clear(pointers, layout.window)
-  claim every pointer in pointers {
-    if pointer.label is some(label) { layout.placed.has(label) }
-  }
-
-  claim every i, pointer in pointers {
-    identical(pointer, Pointer { ..(old pointers)[i], label: pointer.label })
-  }
-
-  previous = replace(edit offsets, Map())
-  for done, edit pointer in pointers {
-    invariant every i in 0..done {
-      if pointers[i].label is some(label) { layout.placed.has(label) }
-    }
-
-    request =
-      Request.beside(pointer.at, layout.window, measure(pointer.name), previous.get(pointer.id))
-    pointer.label = layout.place(request)
-    if pointer.label is some(label) { offsets[pointer.id] = request.offset_of(label) }
   }
 }

@@ -419,7 +419,6 @@ pub fn Room.frame(
   claim @obeys_only_standing_summons() and @has_taken_over_from_absent()
   claim pointers.has_all_in_view(result.pointers, @roster, @camera, @clock, @options)
   claim every pointer in result.pointers { @rests_where_it_was_left(pointer) }
-  claim pointers.are_labels_clear(result.pointers, @camera.window)
   claim any follows: Follows {
     are_linked_by(result.people, follows)
       and following.every_chain_ends(follows)
@@ -427,7 +426,7 @@ pub fn Room.frame(
   }
 
   claim @points_to_owners(result.markers)
-  claim are_marker_labels_clear(result.markers, result.pointers, @camera.window)
+  claim labels.are_clear(all_labels(result.pointers, result.markers), @camera.window)
 
   (follows, leaders) = @advance(now)
   presenter = @presenter()?.id
@@ -463,17 +462,39 @@ fn Room.show_others(
 
   claim pointers.has_all_in_view(result.0, @roster, @camera, @clock, @options)
   claim every pointer in result.0 { @rests_where_it_was_left(pointer) }
-  claim pointers.are_labels_clear(result.0, @camera.window)
   claim @marks_everyone_once(result.1, follows, result.0) and @points_to_owners(result.1)
-  claim are_marker_labels_clear(result.1, result.0, @camera.window)
+  claim labels.are_clear(all_labels(result.0, result.1), @camera.window)
 
-  // Pointers' labels have first pick.
-  var layout = Layout.new(@camera.window)
   var shown = visible_pointers(@roster, @camera, @clock, @options)
-  pointers.add_labels(edit shown, edit @pointer_offsets, edit layout, measure)
   var marked = edge_markers(own_head, presenter, follows, shown, @roster, @camera, @clock, @options)
-  markers.add_labels(edit marked, edit @marker_offsets, edit layout, measure)
+  @add_labels(edit shown, edit marked, measure)
   (shown, marked)
+}
+
+// Pointers' labels have first pick.
+fn Room.add_labels(
+  edit self,
+  edit shown: [Pointer],
+  edit marked: [Marker],
+  measure: fn(Str) -> LabelSize,
+) {
+  claim labels.are_clear(all_labels(shown, marked), @camera.window)
+  claim every i, pointer in shown {
+    identical(pointer, Pointer { ..(old shown)[i], label: pointer.label })
+  }
+
+  claim every i, marker in marked {
+    identical(marker, Marker { ..(old marked)[i], label: marker.label })
+  }
+
+  var layout = Layout.new(@camera.window)
+  first = layout.place_all(shown.map(pointer => pointer.tag()), edit @pointer_offsets, measure)
+  second = layout.place_all(marked.map(marker => marker.tag()), edit @marker_offsets, measure)
+  for i, edit pointer in shown { pointer.label = first[i] }
+  for i, edit marker in marked { marker.label = second[i] }
+  prove shown.map(pointer => pointer.label) == first
+  prove marked.map(marker => marker.label) == second
+  prove all_labels(shown, marked) == layout.placed
 }
 
 // Acts on what has been heard, and then moves our view. Returns who follows whom, and our leaders.

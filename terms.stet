@@ -420,17 +420,8 @@ pub spec fn Room.points_to_owners(self, marked: [Marker]) -> Bool {
   }
 }
 
-// Says that each marker's label is inside the window, and apart from every other label.
-pub spec fn are_marker_labels_clear(marked: [Marker], shown: [Pointer], window: Window) -> Bool {
-  every i in 0..marked.size {
-    if marked[i].label is some(label) {
-      label.is_inside(window)
-        and (every pointer in shown {
-          if pointer.label is some(other) { label.is_apart_from(other) }
-        })
-        and every j in 0..i {
-          if marked[j].label is some(other) { label.is_apart_from(other) }
-        }
-    }
-  }
+// Every label that's drawn, of a pointer or a marker.
+pub spec fn all_labels(shown: [Pointer], marked: [Marker]) -> [Label] {
+  shown.map(pointer => pointer.label).filter_map(label => label)
+    + marked.map(marker => marker.label).filter_map(label => label)
 }
