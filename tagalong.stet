@@ -2,10 +2,14 @@
 //
 // The package has no network, clock or screen. Each `now` is the time since any fixed start, on a
 // clock that doesn't jump, and machines' clocks needn't agree.
+//
+// This file has a room's calls, each with the claims that are proved of it. The other two public
+// functions are `vet`, in server.stet, and `monospace_size`, in measure.stet. room.stet has what a
+// room keeps, and the claims that hold of every call.
 
 pub module
 
-part circles, stance, terms, proofs/leaders
+part circles, frames, measure, room, server, stance, terms, proofs/leaders
 
 import unicode
 import ./chains
@@ -74,113 +78,6 @@ pub data Frame {
   // The person that we followed until they timed out, and will follow when they're heard again.
   waiting_for: Id?,
 }
-
-// The size of a name in a 13-pixel monospace font, with some padding. It goes by columns, as a
-// terminal does, so a wide character or an emoji counts as two.
-pub fn monospace_size(name: Str) -> LabelSize {
-  LabelSize { width: u32.of(unicode.display_width(name) * 8 + 12) else u32.max_value(), height: 20 }
-}
-
-// For a server that only lets some people present. Returns what to pass on in place of `update`.
-// `trusted` gathers what those people know of summonses. Each room has one, which starts empty.
-pub fn vet(update: Update, may_present: Bool, edit trusted: History) -> Update {
-  claim if may_present {
-    identical(result, update)
-      and history.includes(trusted, update.history)
-      and history.includes(trusted, old trusted)
-  } else {
-    identical(trusted, old trusted)
-      and identical(result.history, trusted)
-      and result.state()?.role is not some(:presenting(_))
-  }
-
-  if may_present {
-    history.hear(edit trusted, update)
-    return update
-  }
-
-  // A false history could end a talk, and an empty one would hide a dead window's from its user.
-  var vetted = Update { ..update, history: trusted }
-  if edit vetted.presence is :here(state) and state.role is :presenting(_) { state.role = :free }
-  vetted
-}
-
-// One person's side of a shared canvas.
-pub type Room {
-  pub readonly id: Id,
-  pub readonly camera: Camera,  // As of the last frame, and any input since.
-  name: Text,
-  options: Options,
-  pointer: Pointing? = none,
-  stance: Stance = :free,
-  history: History = Map(),
-  ledger: Ledger = Ledger.new(),
-  pointer_offsets: Map<Id, Offset> = Map(),
-  marker_offsets: Map<Id, Offset> = Map(),
-  roster: Roster = Roster.new(),
-  outbox: Outbox = Outbox.new(),
-  first_heard: Duration? = none,
-  presenter_lost: Duration? = none,  // When we last dropped someone whom we had as the presenter.
-
-  // The latest `now` so far. A frame's time is often a little before that of the last event.
-  clock: Duration = Duration.from_ms(Int.min_value()),
-}
-  claim @camera.is_filled()
-  claim @roster.is_on_time(@clock, @options)
-  claim not @roster.present.has(@id)
-  claim if @bond() is some(bond) { bond.leader != @id }
-  claim if @summoner() is not none { @options.obeys_summons }
-  claim if @summoner() is some(id) { @ledger.heard.has(id) }
-  claim if @stance is :paused(bond, _) { bond.reason is :chosen }
-
-  claim every id, peer in @roster.present {
-    if peer.state.role is :presenting(summons) { @has_heard_summons(id, summons) }
-  }
-
-  // Only a presenter's next summons replaces the one that we heard.
-  claim every pub method except [receive] { identical(@ledger.heard, old @ledger.heard) }
-
-  // Only our own input changes which summonses we've declined.
-  claim every pub method except [follow, look_at, pan, stop_following, summon, zoom] {
-    identical(@ledger.declined, old @ledger.declined)
-  }
-
-  // When it does, it's to decline all that we've heard.
-  claim every pub method {
-    identical(@ledger.declined, old @ledger.declined) or @ledger.has_declined_all()
-  }
-
-  // Only an update changes what we know of someone, and only the timeout drops them.
-  claim every pub method except [receive] { @has_only_dropped_the_silent(old self) }
-
-  // Only our own input, or a goodbye, ends a wait or our following without one of these reasons.
-  claim every pub method except [follow, look_at, pan, receive, stop_following, summon, zoom] {
-    @has_kept_leader(old self) and @has_kept_summoner(old self)
-  }
-
-  // Nothing but a new choice brings back a leader whom we had chosen and lost.
-  claim every pub method except [follow] {
-    @chosen_leader() is none or @chosen_leader() == (old self).chosen_leader()
-  }
-
-  claim every pub method { @waits_only_after_a_timeout(old self) }
-  claim every pub method { @notes_only_a_lost_presenter(old self) }
-
-  // No call forgets how new an update has to be.
-  claim every pub method {
-    every id, before in old @roster.newest {
-      @roster.newest.get(id) is some(newest) and newest >= before
-    }
-  }
-
-  // No call lets a sequence number be used again.
-  claim every pub method { @outbox.count >= old @outbox.count }
-
-  // No call takes back a goodbye, and only `leave` says one.
-  claim every pub method except [leave] { @outbox.has_left == old @outbox.has_left }
-
-  // No call forgets a summons, or that one was taken over.
-  claim every pub method { history.includes(@history, old @history) }
 
 // Starts out showing all of `view`. Give each room a new id, even if its user has been here before.
 pub fn Room.new(
@@ -442,114 +339,4 @@ pub fn Room.frame(
     presenter,
     waiting_for: @awaited(),
   }
-}
-
-// Returns the pointers and the markers, with their labels. `own_head` is the head of our own party.
-fn Room.show_others(
-  edit self,
-  follows: Follows,
-  own_head: Id,
-  presenter: Id?,
-  measure: fn(Str) -> LabelSize,
-) -> (List<Pointer>, List<Marker>) {
-  proved require following.every_chain_ends(follows) and own_head == following.head_of(follows, @id)
-
-  claim identical(self, Room {
-    ..old self,
-    pointer_offsets: @pointer_offsets,
-    marker_offsets: @marker_offsets,
-  })
-
-  claim pointers.has_all_in_view(result.0, @roster, @camera, @clock, @options)
-  claim every pointer in result.0 { @rests_where_it_was_left(pointer) }
-  claim @marks_everyone_once(result.1, follows, result.0) and @points_to_owners(result.1)
-  claim labels.are_clear(all_labels(result.0, result.1), @camera.window)
-
-  var shown = visible_pointers(@roster, @camera, @clock, @options)
-  var marked = edge_markers(own_head, presenter, follows, shown, @roster, @camera, @clock, @options)
-  @add_labels(edit shown, edit marked, measure)
-  (shown, marked)
-}
-
-// Pointers' labels have first pick.
-fn Room.add_labels(
-  edit self,
-  edit shown: [Pointer],
-  edit marked: [Marker],
-  measure: fn(Str) -> LabelSize,
-) {
-  claim labels.are_clear(all_labels(shown, marked), @camera.window)
-  claim every i, pointer in shown {
-    identical(pointer, Pointer { ..(old shown)[i], label: pointer.label })
-  }
-
-  claim every i, marker in marked {
-    identical(marker, Marker { ..(old marked)[i], label: marker.label })
-  }
-
-  var layout = Layout.new(@camera.window)
-  first = layout.place_all(shown.map(pointer => pointer.tag()), edit @pointer_offsets, measure)
-  second = layout.place_all(marked.map(marker => marker.tag()), edit @marker_offsets, measure)
-  for i, edit pointer in shown { pointer.label = first[i] }
-  for i, edit marker in marked { marker.label = second[i] }
-  prove shown.map(pointer => pointer.label) == first
-  prove marked.map(marker => marker.label) == second
-  prove all_labels(shown, marked) == layout.placed
-}
-
-// Acts on what has been heard, and then moves our view. Returns who follows whom, and our leaders.
-fn Room.advance(edit self, now: Duration) -> ignorable (Follows, List<Id>) {
-  claim if @stance is :presenting(_, _) { @has_standing_summons(@id) }
-  claim @obeys_only_standing_summons() and @has_taken_over_from_absent()
-  claim @has_heeded(old self, @presenter()?.id)
-  claim history.includes(@history, old @history)
-  claim @notes_only_a_lost_presenter(old self)
-  claim @has_only_dropped_the_silent(old self)
-  claim @has_kept_leader(old self) and @has_kept_summoner(old self)
-  claim @is_caught_up() and @pauses_rightly((old self).paused_over())
-  claim if (old self).is_caught_up() { @has_same_leader(old self) }
-  claim @waits_rightly(old self) and @waits_only_after_a_timeout(old self)
-  claim @chosen_leader() is none or @chosen_leader() == (old self).chosen_leader()
-  claim @is_our_chain(result.1) and following.every_chain_ends(result.0)
-  claim every id: Id { @is_leader_of(id, result.0.get(id)) }
-  claim if @leader() is none { identical(@camera, old @camera) }
-  claim if @is_settled() and not result.1.is_empty() { @has_settled_behind(result.1) }
-  claim if @is_settled() {
-    every id in result.1 { @sees_view_of(id) }
-  }
-
-  claim if (old self).is_left_alone() {
-    @is_left_alone() and result.1.is_empty() and identical(@camera, old @camera)
-  }
-
-  @clock = max(@clock, now)
-  (follows, leaders) = @catch_up()
-  if edit @stance is :following(_, ride) {
-    destination = Destination.of(leaders, @roster)
-    ride.steer(destination, @clock, @options)
-    proof geometry.equal_views_fit_alike(ride.target(), destination.view, @camera.window)
-    @camera = Camera.showing(ride.view(@clock), @camera.window)
-  }
-
-  (follows, leaders)
-}
-
-fn Room.is_settled(self) -> Bool {
-  if @stance is :following(_, ride) { ride.is_settled(@clock) } else { true }
-}
-
-fn Room.people(self, follows: Follows) -> List<Person> {
-  claim are_linked_by(result, follows)
-  claim every person in result { @is_here(person.id) }
-  claim every id: Id {
-    if @is_here(id) {
-      any person in result { person.id == id }
-    }
-  }
-
-  var people =
-    @roster.present.map((id, peer) => Person { id, name: peer.state.name, leader: follows.get(id) })
-  people.push(Person { id: @id, name: @name, leader: follows.get(@id) })
-  people.sort_with((a, b) => a.id < b.id)
-  people
 }
