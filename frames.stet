@@ -4,27 +4,11 @@ part of tagalong
 
 // Acts on what has been heard, and then moves our view. Returns who follows whom, and our leaders.
 fn Room.advance(edit self, now: Duration) -> ignorable (Follows, List<Id>) {
-  claim if @stance is :presenting(_, _) { @has_standing_summons(@id) }
-  claim @obeys_only_standing_summons() and @has_taken_over_from_absent()
-  claim @has_heeded(old self, @presenter()?.id)
-  claim history.includes(@history, old @history)
-  claim @notes_only_a_lost_presenter(old self)
-  claim @has_only_dropped_the_silent(old self)
-  claim @has_kept_leader(old self) and @has_kept_summoner(old self)
-  claim @is_caught_up() and @pauses_rightly((old self).paused_over())
-  claim if (old self).is_caught_up() { @has_same_leader(old self) }
-  claim @waits_rightly(old self) and @waits_only_after_a_timeout(old self)
-  claim @chosen_leader() is none or @chosen_leader() == (old self).chosen_leader()
-  claim @is_our_chain(result.1) and following.every_chain_ends(result.0)
-  claim every id: Id { @is_leader_of(id, result.0.get(id)) }
+  claim @has_caught_up_since(old self) and @is_described_by(result.0, result.1)
   claim if @leader() is none { identical(@camera, old @camera) }
   claim if @is_settled() and not result.1.is_empty() { @has_settled_behind(result.1) }
   claim if @is_settled() {
     every id in result.1 { @sees_view_of(id) }
-  }
-
-  claim if (old self).is_left_alone() {
-    @is_left_alone() and result.1.is_empty() and identical(@camera, old @camera)
   }
 
   @clock = max(@clock, now)

@@ -26,9 +26,10 @@ pub type Room {
   claim @camera.is_filled()
   claim @roster.is_on_time(@clock, @options)
   claim not @roster.present.has(@id)
-  claim if @bond() is some(bond) { bond.leader != @id }
-  claim if @summoner() is not none { @options.obeys_summons }
-  claim if @summoner() is some(id) { @ledger.heard.has(id) }
+  claim @chosen_leader() != @id and @summoner() != @id
+  claim if @summoner() is some(id) { @options.obeys_summons and @ledger.heard.has(id) }
+
+  // A presenter follows nobody, so a summons never takes us into a circle.
   claim if @stance is :paused(bond, _) { bond.reason is :chosen }
 
   claim every id, peer in @roster.present {

@@ -82,21 +82,8 @@ fn Room.start_following(edit self, take bond: Bond) {
 
 // Acts on what has been heard, without moving our view. Returns who follows whom, and our leaders.
 fn Room.catch_up(edit self) -> ignorable (Follows, List<Id>) {
-  claim if @stance is :presenting(_, _) { @has_standing_summons(@id) }
-  claim @obeys_only_standing_summons() and @has_taken_over_from_absent()
-  claim @has_heeded(old self, @presenter()?.id)
-  claim history.includes(@history, old @history)
-  claim @notes_only_a_lost_presenter(old self)
-  claim @has_only_dropped_the_silent(old self)
-  claim @has_kept_leader(old self) and @has_kept_summoner(old self)
-  claim @is_caught_up() and @pauses_rightly((old self).paused_over())
-  claim if (old self).is_caught_up() { @has_same_leader(old self) }
-  claim @waits_rightly(old self) and @waits_only_after_a_timeout(old self)
-  claim @chosen_leader() is none or @chosen_leader() == (old self).chosen_leader()
-  claim @is_our_chain(result.1) and following.every_chain_ends(result.0)
-  claim every id: Id { @is_leader_of(id, result.0.get(id)) }
+  claim @has_caught_up_since(old self) and @is_described_by(result.0, result.1)
   claim if @leader() is some(leader) { @may_follow(leader) }
-  claim if (old self).is_left_alone() { @is_left_alone() }
 
   @heed_timeouts_and_summonses()
   @drop_leader_who_left()
@@ -117,29 +104,21 @@ fn Room.catch_up(edit self) -> ignorable (Follows, List<Id>) {
 }
 
 fn Room.heed_timeouts_and_summonses(edit self) {
-  claim if @stance is :presenting(_, _) { @has_standing_summons(@id) }
-  claim @obeys_only_standing_summons() and @has_taken_over_from_absent()
+  claim @has_kept_the_rules_since(old self)
   claim @has_heeded(old self, @presenter()?.id) or @is_paused_behind_a_presenter()
-  claim history.includes(@history, old @history)
-  claim @notes_only_a_lost_presenter(old self)
-  claim @has_only_dropped_the_silent(old self)
+  claim if @bond() is not none { @has_acted_on_summonses() }
   claim every id, _ in @roster.present { not @has_timed_out(id, @clock) }
   claim identical(@roster.newest, old @roster.newest)
-  claim if @stance is :paused(_, _) { identical(@stance, old @stance) }
-  claim if (old self).paused_behind() is some(leader) and @chosen_leader() == leader {
-    @leader() is none
-  }
 
+  // Only a summons takes us from a leader that we chose, and no pause starts or ends in following.
   claim if (old self).chosen_leader() is some(leader) {
     @chosen_leader() == leader or @follows_a_summons()
   }
 
-  claim @has_kept_summoner(old self)
-  claim if @bond() is not none { @has_acted_on_summonses() }
-  claim if (old self).is_caught_up() { @has_same_leader(old self) }
-  claim @waits_rightly(old self) and @waits_only_after_a_timeout(old self)
-  claim @chosen_leader() is none or @chosen_leader() == (old self).chosen_leader()
-  claim if (old self).is_left_alone() { @is_left_alone() }
+  claim if @stance is :paused(_, _) { identical(@stance, old @stance) }
+  claim if (old self).paused_behind() is some(leader) and @chosen_leader() == leader {
+    @leader() is none
+  }
 
   // If the person that we follow isn't here now, they had said goodbye.
   claim if @stance is :following(bond, _) | :paused(bond, _) and not @is_here(bond.leader) {
@@ -178,7 +157,7 @@ fn Room.is_silent(self, id: Id) -> Bool {
 fn Room.heed_summonses(edit self) {
   proved require if @awaited() is some(leader) { not @roster.present.has(leader) }
 
-  claim @has_taken_over_from_absent()
+  claim @obeys_only_standing_summons() and @has_taken_over_from_absent()
   claim @has_heeded(old self, @presenter()?.id) or @is_paused_behind_a_presenter()
   claim if (old self).is_left_alone() { @is_left_alone() }
 

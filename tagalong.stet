@@ -5,11 +5,14 @@
 //
 // This file has a room's calls, each with the claims that are proved of it. The other two public
 // functions are `vet`, in server.stet, and `monospace_size`, in measure.stet. room.stet has what a
-// room keeps, and the claims that hold of every call.
+// room keeps, and the claims that hold of every call. The claims' terms are defined in terms/, and
+// the rules that they serve are numbered as in NOTES.md.
 
 pub module
 
-part circles, frames, measure, room, server, stance, terms, proofs/leaders
+part circles, frames, measure, room, server, stance
+part terms/circles, terms/drawing, terms/panning, terms/people, terms/summonses, terms/views
+part terms/waits, proofs/catching_up, proofs/leaders
 
 import unicode
 import ./chains
@@ -92,6 +95,7 @@ pub fn Room.new(
 
 // Takes in an update. Returns false, and changes nothing, if it's late, repeated or our own.
 pub fn Room.receive(edit self, update: Update, now: Duration) -> ignorable Bool {
+  // Rule 4: only a newer update is taken in, and it only changes what we know of its sender.
   claim result == (update.from != @id and not (old @roster).is_late(update))
   claim if result {
     @roster.newest.get(update.from) == update.sequence
@@ -144,8 +148,11 @@ pub fn Room.receive(edit self, update: Update, now: Duration) -> ignorable Bool 
 // Returns an update to send to everyone else, if one is due. Call it on each frame, and from a
 // timer while no frames are drawn.
 pub fn Room.next_update(edit self, now: Duration) -> Update? {
+  // Like a frame, it may move our view, but not after a pan or by a summons that's over.
   claim if (old self).is_left_alone() { @is_left_alone() and identical(@camera, old @camera) }
   claim @obeys_only_standing_summons()
+
+  // An update has all of our state and a new number, and none comes after our goodbye.
   claim if old @outbox.has_left { result is none }
   claim if result is some(update) { identical(update.history, @history) }
   claim if result is some(update) and @leader() is some(leader) {
@@ -290,15 +297,10 @@ pub fn Room.frame(
   measure: fn(Str) -> LabelSize = monospace_size,
 ) -> Frame {
   claim identical(result.camera, @camera) and @clock == max(old @clock, now)
-  claim @is_our_chain(result.leaders)
-  claim @is_caught_up() and @pauses_rightly((old self).paused_over())
-  claim if (old self).is_caught_up() { @has_same_leader(old self) }
-  claim result.waiting_for == @awaited() and @waits_rightly(old self)
-  claim if result.waiting_for is not none { result.leaders.is_empty() }
-  claim if result.leaders.is_empty() { identical(@camera, old @camera) }
-  claim @has_no_circle_to_break()
 
-  claim @lists_everyone(result.people) and has_no_circle(result.people)
+  // Rule 1: once we've settled, we see all that our leaders see. With none, our view stays put.
+  claim @is_our_chain(result.leaders)
+  claim if result.leaders.is_empty() { identical(@camera, old @camera) }
   claim if result.is_settled and not result.leaders.is_empty() {
     @has_settled_behind(result.leaders)
   }
@@ -307,23 +309,39 @@ pub fn Room.frame(
     every id in result.leaders { @sees_view_of(id) }
   }
 
+  // Rule 2: nothing pulls us back after a pan.
   claim if (old self).is_left_alone() {
     @is_left_alone() and result.leaders.is_empty() and identical(@camera, old @camera)
   }
 
+  // Rule 3: nobody follows in a circle, and we only pause over one that's broken at us.
+  claim @lists_everyone(result.people) and has_no_circle(result.people)
+  claim @has_no_circle_to_break() and @pauses_rightly((old self).paused_over())
+
+  // Rule 5: no label covers another.
+  claim labels.are_clear(all_labels(result.pointers, result.markers), @camera.window)
+
+  // Rule 6: a pointer comes to rest where its owner left it.
+  claim pointers.has_all_in_view(result.pointers, @roster, @camera, @clock, @options)
+  claim every pointer in result.pointers { @rests_where_it_was_left(pointer) }
+
+  // Rules 7 to 9: the summons that wins is named and obeyed, and one that's over isn't.
   claim if result.presenter is some(id) { @has_standing_summons(id) }
   claim @is_rightful_presenter(result.presenter) and @has_heeded(old self, result.presenter)
   claim @obeys_only_standing_summons() and @has_taken_over_from_absent()
-  claim pointers.has_all_in_view(result.pointers, @roster, @camera, @clock, @options)
-  claim every pointer in result.pointers { @rests_where_it_was_left(pointer) }
+
+  // Rules 10 and 11: nobody is lost or shown twice, and each marker points to its owner.
+  claim @points_to_owners(result.markers)
   claim any follows: Follows {
     are_linked_by(result.people, follows)
       and following.every_chain_ends(follows)
       and @marks_everyone_once(result.markers, follows, result.pointers)
   }
 
-  claim @points_to_owners(result.markers)
-  claim labels.are_clear(all_labels(result.pointers, result.markers), @camera.window)
+  // Rules 12 and 13: silence only turns following into waiting.
+  claim @is_caught_up() and if (old self).is_caught_up() { @has_same_leader(old self) }
+  claim result.waiting_for == @awaited() and @waits_rightly(old self)
+  claim if result.waiting_for is not none { result.leaders.is_empty() }
 
   (follows, leaders) = @advance(now)
   presenter = @presenter()?.id
