@@ -38,6 +38,7 @@ fn Room.try_leader(self, leader: Id) -> Outcome {
     :real_circle => @sees_a_real_circle(leader, @paused_over())
   }
 
+  // A presenter follows nobody, and taking links away closes no circle.
   claim if @role_of(leader) is :presenting(_) { result is :clear(_) }
   claim every earlier: Follows {
     if @leader() == leader and @had_no_circle_among(earlier) and @has_no_circle_to_break() {

@@ -105,25 +105,11 @@ fn Room.catch_up(edit self) -> ignorable (Follows, List<Id>) {
 
 fn Room.heed_timeouts_and_summonses(edit self) {
   claim @has_kept_the_rules_since(old self)
-  claim @has_heeded(old self, @presenter()?.id) or @is_paused_behind_a_presenter()
+  claim @has_heeded(old self, @presenter()?.id) or @is_paused_behind_the_presenter()
   claim if @bond() is not none { @has_acted_on_summonses() }
-  claim every id, _ in @roster.present { not @has_timed_out(id, @clock) }
+  claim @has_left_goodbyes_and_circles_alone(old self)
   claim identical(@roster.newest, old @roster.newest)
-
-  // Only a summons takes us from a leader that we chose, and no pause starts or ends in following.
-  claim if (old self).chosen_leader() is some(leader) {
-    @chosen_leader() == leader or @follows_a_summons()
-  }
-
-  claim if @stance is :paused(_, _) { identical(@stance, old @stance) }
-  claim if (old self).paused_behind() is some(leader) and @chosen_leader() == leader {
-    @leader() is none
-  }
-
-  // If the person that we follow isn't here now, they had said goodbye.
-  claim if @stance is :following(bond, _) | :paused(bond, _) and not @is_here(bond.leader) {
-    (old self).awaited() is none and not (old self).is_here(bond.leader)
-  }
+  claim every id, _ in @roster.present { not @has_timed_out(id, @clock) }
 
   @resume_if_heard()
   @wait_if_silent()
@@ -158,7 +144,7 @@ fn Room.heed_summonses(edit self) {
   proved require if @awaited() is some(leader) { not @roster.present.has(leader) }
 
   claim @obeys_only_standing_summons() and @has_taken_over_from_absent()
-  claim @has_heeded(old self, @presenter()?.id) or @is_paused_behind_a_presenter()
+  claim @has_heeded(old self, @presenter()?.id) or @is_paused_behind_the_presenter()
   claim if (old self).is_left_alone() { @is_left_alone() }
 
   @end_talk_if_taken_over()
@@ -245,12 +231,9 @@ fn Room.heed_circle(edit self) -> Follows {
 
   proved require @obeys_only_standing_summons()
 
+  // Only a circle stops us following, and we only stay paused while there is one.
   claim identical(self, Room { ..old self, stance: @stance })
-  claim identical(@stance, old @stance)
-    or ((old self).chosen_leader() is some(leader)
-      and old @stance is not :waiting(_)
-      and ((@chosen_leader() == leader and @stance is not :waiting(_))
-        or (@stance is :free and @sees_a_real_circle(leader, (old self).paused_over()))))
+  claim identical(@stance, old @stance) or @has_heeded_a_circle(old self)
   claim every earlier: Follows {
     if (old self).leader() is not none
         and (old self).had_no_circle_among(earlier)
@@ -259,14 +242,18 @@ fn Room.heed_circle(edit self) -> Follows {
     }
   }
 
-  claim if (old self).is_paused_behind_a_presenter() { @leader() == (old self).paused_behind() }
+  claim if (old self).bond() is some(bond) and @role_of(bond.leader) is :presenting(_) {
+    @leader() == bond.leader or (old self).awaited() == bond.leader
+  }
+
   claim @pauses_rightly((old self).paused_over()) and @has_no_circle_to_break()
+
+  // The result has our link just if we're following, and has no circle.
   claim result.has(@id) == (@leader() is not none) and following.every_chain_ends(result)
+  claim every id: Id { @is_leader_of(id, result.get(id)) }
   claim if @leader() is not none {
     any asked: Follows { @is_linked_by(asked) }
   }
-
-  claim every id: Id { @is_leader_of(id, result.get(id)) }
 
   :following(bond, _) | :paused(bond, _) = @stance else return @follows()
   match @try_leader(bond.leader) {

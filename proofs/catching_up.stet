@@ -30,6 +30,28 @@ spec fn Room.has_caught_up_since(self, before: Room) -> Bool {
     and @pauses_rightly(before.paused_over())
 }
 
+// Says that only a summons has taken us from a leader that we chose, and that we've neither paused
+// nor resumed. If our leader isn't here and we aren't waiting, they had said goodbye.
+spec fn Room.has_left_goodbyes_and_circles_alone(self, before: Room) -> Bool {
+  (if before.chosen_leader() is some(leader) { @chosen_leader() == leader or @follows_a_summons() })
+    and (if @stance is :paused(_, _) { identical(@stance, before.stance) })
+    and (if before.paused_behind() is some(leader) and @chosen_leader() == leader {
+      @leader() is none
+    })
+    and if @stance is :following(bond, _) | :paused(bond, _) and not @is_here(bond.leader) {
+      before.awaited() is none and not before.is_here(bond.leader)
+    }
+}
+
+// Says that we've paused or resumed behind a leader that we chose, or dropped them over a real
+// circle.
+spec fn Room.has_heeded_a_circle(self, before: Room) -> Bool {
+  leader = before.chosen_leader() else return false
+  before.awaited() is none
+    and ((@chosen_leader() == leader and @awaited() is none)
+      or (@stance is :free and @sees_a_real_circle(leader, before.paused_over())))
+}
+
 // Says that these are who follows whom, and our own leaders.
 spec fn Room.is_described_by(self, follows: Follows, leaders: [Id]) -> Bool {
   @is_our_chain(leaders)
@@ -38,6 +60,6 @@ spec fn Room.is_described_by(self, follows: Follows, leaders: [Id]) -> Bool {
 }
 
 // A presenter follows nobody, so such a pause is about to end.
-spec fn Room.is_paused_behind_a_presenter(self) -> Bool {
-  @paused_behind() is some(leader) and @role_of(leader) is :presenting(_)
+spec fn Room.is_paused_behind_the_presenter(self) -> Bool {
+  @paused_behind() is some(leader) and @presenter()?.id == leader
 }
