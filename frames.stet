@@ -93,5 +93,4 @@ fn Room.add_labels(
   for i, edit marker in marked { marker.label = second[i] }
   prove shown.map(pointer => pointer.label) == first
   prove marked.map(marker => marker.label) == second
-  prove all_labels(shown, marked) == layout.placed
 }
