@@ -31,8 +31,8 @@ These are the ones that neither SPEC.md nor README.md gives.
 - Panning stops at ±10^15, and zooming at views of 10^-15 and 4 × 10^15 units, to keep the
   arithmetic finite.
 - A change in my role, or in who follows whom above me, is sent at once.
-- A circle only forms when requests cross on the network, or a wait or a pause ends.
-- A request may be refused over a link that has already ended, in an update that I haven't yet heard.
+- A request may be refused over a link that has already ended, in an update that I haven't yet
+  heard.
 - A room remembers the id and the last sequence number of everyone that it has ever heard.
 
 ### Summonses
@@ -40,9 +40,8 @@ These are the ones that neither SPEC.md nor README.md gives.
   maker has timed out, it's set aside.
 - A window knows of a summons once it has made it, heard it, or heard an update that someone sent
   while knowing of it.
-- A summons ranks one above the highest that its maker knew of. One from an older version, which
-  doesn't say what its maker knew of, takes over from those of lower rank that are known when it's
-  first heard.
+- A summons from an older version, which doesn't say what its maker knew of, takes over from those
+  of lower rank that are known when it's first heard.
 - A presenter who was taken over from while cut off stops presenting on hearing from the others
   again, and may summon anew.
 - Each summons pulls a person once. But someone who was summoned, and whose talk ends or who is
