@@ -10,11 +10,11 @@ import ./roster { Roster }
 import ./updates { Id }
 
 // The person that a window follows, the person that they follow, and so on.
-pub type Chain = Map<updates.Id, Link>
+pub type Chain = Map<Id, Link>
 
 // Whom someone follows, as of their update with this sequence number. `heard_ms` is when that was
 // heard from them, on the clock of the window whose chain it's in.
-pub data Link { leader: updates.Id?, sequence: Int, heard_ms: Int }
+pub data Link { leader: Id?, sequence: Int, heard_ms: Int }
 
 // Whom `id` follows, by the newer of their own update and what `leader` passes on of them.
 pub spec fn newest_leader(id: Id, leader: Id, roster: Roster) -> Id? {
